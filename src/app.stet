@@ -1,0 +1,51 @@
+// The state of the editor, and what the user can do to it. This module draws nothing.
+import ./forms { FaultForm, Invalid }
+import ./plan { Plan, Refusal }
+
+pub type Dialog = fault(FaultForm)
+
+pub type App {
+  pub readonly plan: Frozen<Plan>,
+  pub dialog: Dialog? = none,
+  // Why the last key did nothing. The next key clears it.
+  pub warning: Text = "",
+  pub fault_row: Size = 0,
+}
+
+pub fn App.new(take plan: Plan) -> App { App { plan: Frozen.of(plan) } }
+
+// Makes a change to the plan and returns true, or else tells the user why it can't be made.
+fn App.change(edit self, apply: fn(edit Plan) fails Refusal | Invalid) -> ignorable Bool {
+  var changed = copy @plan.value
+  apply(edit changed) catch e {
+    @warning = match e {
+      Refusal(refusal) => refusal.message()
+      Invalid(invalid) => invalid.message
+    }
+
+    return false
+  }
+
+  @dialog = none
+  @show_plan(Frozen.of(changed))
+  true
+}
+
+fn App.show_plan(edit self, take plan: Frozen<Plan>) {
+  @plan = plan
+  @fault_row = nearest_row(@fault_row, @plan.faults.size)
+}
+
+// Keeps a cursor on a list that may have become shorter.
+fn nearest_row(row: Size, count: Size) -> Size { max(min(row, count - 1), 0) }
+
+pub fn App.submit_fault(edit self, form: FaultForm) {
+  if @change((edit plan) => form.enter(edit plan)) and form.index is none {
+    @fault_row = @plan.faults.size - 1
+  }
+}
+
+pub fn App.delete_fault(edit self) {
+  index = @fault_row
+  @change((edit plan) => plan.remove_fault(index))
+}

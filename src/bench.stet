@@ -1,0 +1,21 @@
+// What the engineer knows about her boards.
+
+// Text that stays on one line, and can't control a terminal or a printer.
+pub type Line = Text where is_printable(it), "can't have control characters"
+pub type Name = Line where not it.is_blank(), "can't be blank"
+
+fn is_printable(text: Str) -> Bool { text.chars.all(char => not char.is_unsafe_to_print()) }
+
+pub type Number = Decimal(3)
+pub type Amount = Number where it > 0, "must be more than 0"
+
+pub fn amount_text(amount: Amount) -> Text { amount.text().without_trailing_zeros() }
+
+pub fn amount_value(amount: Amount) -> F64 { F64(amount.units) / 1000.0 }
+
+pub data Fault {
+  name: Name,
+  // How common it is compared with the other faults, so a count or a percentage will do.
+  frequency: Amount,
+  fix: Line = "",
+}

@@ -1,0 +1,27 @@
+// Runs the editor with no terminal, for the tests of its screens.
+import extra/term_ui as ui
+import ./app { App }
+import ./plan { Plan }
+import ./view
+
+pub const down = "\x1b[B"
+pub const escape = "\x1b"
+pub const clear_field = "\x15"
+
+pub data Driver { app: App, session: ui.Session, screen: Text = "", highlighted: Text = "" }
+
+pub fn Driver.new(plan: Plan, keys: Str = "") -> Driver {
+  var driver = Driver { app: App.new(plan), session: ui.Session.new((80, 24)) }
+  driver.press(keys)
+  driver
+}
+
+pub fn Driver.press(edit self, keys: Str) {
+  @session.send_keys(keys, uses_alt: false)
+  frame = @session.render((edit provider) => with ui.View = edit provider { view.show(edit @app) })
+  @screen = frame.text()
+  @highlighted = ui.highlighted_text(frame)
+}
+
+// Looks for the text on the screen, where any run of spaces or line breaks counts as one space.
+pub fn Driver.shows(self, text: Str) -> Bool { @screen.words().list().join(" ").contains(text) }

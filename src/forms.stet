@@ -1,0 +1,64 @@
+// What has been typed into a form, and how it's checked and entered in the plan.
+import unicode
+import ./bench { Amount, Fault, Line, Name, Number }
+import ./plan { Plan }
+
+pub data Invalid { message: Text }
+
+fn read_line(typed: Str) -> Line {
+  Line.of(unicode.trim(typed)) else fail Invalid { message: "Control characters can't be used." }
+}
+
+fn read_name(typed: Str) -> Name {
+  Name.of(read_line(typed)) else fail Invalid { message: "It needs a name." }
+}
+
+fn read_amount(typed: Str, label: Str) -> Amount {
+  if Number.read(unicode.trim(typed)) is some(number) and Amount.of(number) is some(amount) {
+    return amount
+  }
+
+  fail Invalid {
+    message: "\"{label}\" needs a number above 0 with up to 3 decimals, like 4 or 0.5.",
+  }
+}
+
+pub data FaultForm {
+  // The fault that's being edited, or none for a new one.
+  index: Size? = none,
+  name: Text = "",
+  frequency: Text = "",
+  fix: Text = "",
+}
+
+pub fn FaultForm.for_fault(plan: Plan, index: Size) -> FaultForm {
+  fault = plan.faults[index]
+  FaultForm {
+    index,
+    name: fault.name,
+    frequency: bench.amount_text(fault.frequency),
+    fix: fault.fix,
+  }
+}
+
+pub fn FaultForm.enter(self, edit plan: Plan) {
+  fault = Fault {
+    name: read_name(@name),
+    frequency: read_amount(@frequency, "How common"),
+    fix: read_line(@fix),
+  }
+
+  if @index is some(index) { plan.replace_fault(index, fault) } else { plan.add_fault(fault) }
+}
+
+expect read_amount(" 0.5 ", "Minutes") == 0.5
+expect read_name(" Dead MCU ") == "Dead MCU"
+
+test "an amount is a number above zero" {
+  typed = each("", "0", "-1", "two", "0.0001", "99999999999999999999")
+  expect read_amount(typed, "Minutes") fails Invalid { .. }
+}
+
+test "a name is one line that isn't blank" {
+  expect read_name(each("", "  ", "a\nb", "\x1b[2J")) fails Invalid { .. }
+}

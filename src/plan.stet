@@ -1,0 +1,51 @@
+// The document that's being edited. Every change to it goes through a method here, which either
+// makes the whole change or refuses it.
+import unicode
+import ./bench { Fault }
+
+// Faults are frozen so that copies of a plan can share them.
+pub type Plan { pub readonly faults: List<Frozen<Fault>> = [] }
+
+pub type Refusal = name_taken(Text)
+
+pub fn Refusal.message(self) -> Text {
+  match self {
+    :name_taken(name) => "The name \"{name}\" is already taken."
+  }
+}
+
+pub fn Plan.new() -> Plan { Plan {} }
+
+// A reader of the guide couldn't tell two names apart if they differed only by case.
+fn is_same_name(a: Str, b: Str) -> Bool { unicode.name_key(a) == unicode.name_key(b) }
+
+fn Plan.find_fault(self, name: Str) -> Size? {
+  @faults.find_where(fault => is_same_name(fault.name, name))
+}
+
+pub fn Plan.add_fault(edit self, take fault: Fault) {
+  if @find_fault(fault.name) is not none { fail Refusal.name_taken(fault.name) }
+  @faults.push(Frozen.of(fault))
+}
+
+pub fn Plan.replace_fault(edit self, index: Size, take fault: Fault) {
+  require index < @faults.size
+
+  if @find_fault(fault.name) is some(other) and other != index {
+    fail Refusal.name_taken(fault.name)
+  }
+
+  @faults[index] = Frozen.of(fault)
+}
+
+pub fn Plan.remove_fault(edit self, index: Size) {
+  require index < @faults.size
+
+  @faults.remove(index)
+}
+
+// Returns the fraction of dead boards that have each fault.
+pub fn Plan.fault_shares(self) -> List<F64> {
+  total = @faults.sum(fault => bench.amount_value(fault.frequency))
+  @faults.map(fault => bench.amount_value(fault.frequency) / total)
+}

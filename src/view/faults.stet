@@ -1,0 +1,60 @@
+// The list of likely faults, and the form for one.
+import extra/term_ui as ui
+import /src/app { App }
+import /src/bench
+import /src/forms { FaultForm }
+import /src/wording
+import ./widgets
+
+const columns = [
+  ui.TableColumn { title: "Fault" },
+  ui.TableColumn { title: "How common", width: :fixed(10), align: :right },
+  ui.TableColumn { title: "Share", width: :fixed(5), align: :right },
+  ui.TableColumn { title: "Fix" },
+]
+
+pub fn show(edit app: App) {
+  if app.plan.faults.is_empty() {
+    ui.text("What could be wrong with a dead board? Press a to list the first likely fault.")
+    ui.spacer()
+  } else {
+    fault_table(edit app)
+  }
+
+  if ui.is_pressed(:char('a'), help: "add") { app.dialog = :fault(FaultForm {}) }
+  if app.plan.faults.is_empty() { return }
+  if ui.is_pressed(:enter, help: "edit") {
+    app.dialog = :fault(FaultForm.for_fault(app.plan.value, app.fault_row))
+  }
+
+  if ui.is_pressed(:char('d'), help: "delete") { app.delete_fault() }
+}
+
+fn fault_table(edit app: App) {
+  faults = app.plan.faults
+  shares = app.plan.fault_shares()
+  app.fault_row = ui.table_list("faults", columns, faults.size, app.fault_row, (row, column) => {
+    fault = faults[row]
+    match column {
+      0 => ui.label(fault.name)
+      1 => ui.label(bench.amount_text(fault.frequency), align: :right)
+      2 => ui.label(wording.percent(shares[row]), align: :right)
+      else => ui.label(fault.fix)
+    }
+  })
+}
+
+pub fn form_dialog(edit app: App, take form: FaultForm) {
+  title = if form.index is none { "New fault" } else { "Edit fault" }
+  var is_submitted = false
+  is_canceled = widgets.dialog(title, "Tab next field  Enter save", app.warning, () => {
+    is_submitted = [
+      widgets.field("Name", edit form.name, "what is wrong with the board"),
+      widgets.field("How common", edit form.frequency, "such as how many boards in 50 have it"),
+      widgets.field("Fix", edit form.fix, "optional: what to do about it"),
+    ].has(true)
+  })
+
+  app.dialog = if is_canceled { none } else { :fault(form) }
+  if is_submitted { app.submit_fault(form) }
+}

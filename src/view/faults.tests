@@ -1,0 +1,36 @@
+import /src/driver { Driver, clear_field, escape }
+import /src/plan { Plan }
+
+fn with_two_faults() -> Driver {
+  Driver.new(Plan.new(), "aShort\t3\tReflow U1\raBad crystal\t1\r")
+}
+
+test "faults are listed with their shares, and the newest is selected" {
+  editor = with_two_faults()
+  expect editor.shows("Short 3 75% Reflow U1") and editor.shows("Bad crystal 1 25%")
+  expect editor.highlighted.contains("Bad crystal")
+}
+
+test "a fault is edited, unless the form is canceled" {
+  var editor = with_two_faults()
+  editor.press("\r\t{clear_field}9{escape}")
+  expect editor.shows("Bad crystal 1 25%")
+  editor.press("\r\t{clear_field}9\r")
+  expect editor.shows("Bad crystal 9 75%")
+}
+
+test "a form that's refused says why, and keeps what was typed" {
+  var editor = with_two_faults()
+  editor.press("aSHORT\r")
+  expect editor.shows("\"How common\" needs a number")
+  editor.press("\t2\r")
+  expect editor.shows("The name \"SHORT\" is already taken.") and editor.app.plan.faults.size == 2
+}
+
+test "every fault can be deleted" {
+  var editor = with_two_faults()
+  editor.press("d")
+  expect editor.shows("Short 3 100%")
+  editor.press("dd")
+  expect editor.shows("Press a to list the first")
+}

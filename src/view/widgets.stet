@@ -1,0 +1,38 @@
+// The styles and small pieces that the screens share.
+import extra/term_ui as ui
+import extra/tui { Style }
+
+pub const muted = Style { dim: true }
+pub const strong = Style { bold: true }
+pub const bad = Style { color: :red }
+
+// A labeled input in a form. Returns true when Enter is pressed in it.
+pub fn field(label: Str, edit value: Text, placeholder: Str) -> Bool {
+  var is_submitted = false
+  ui.row(() => {
+    field_label(label)
+    is_submitted = ui.text_input(label, edit value, placeholder: placeholder)
+  })
+
+  is_submitted
+}
+
+// The label of the control that has this name.
+pub fn field_label(name: Str) {
+  style = if ui.has_focus(name) { ui.theme().focus } else { Style {} }
+  ui.label(name, style: style, width: :fixed(13))
+}
+
+// A dialog that shows the warning, if there is one. Returns true when Esc is pressed.
+pub fn dialog(title: Str, hint: Str, warning: Str, children: fn()) -> Bool {
+  var is_canceled = false
+  ui.dialog(title, title, width: :fixed(72), () => {
+    children()
+    ui.label("")
+    if not warning.is_empty() { ui.text(warning, style: bad) }
+    ui.text("{hint}  Esc cancel", style: muted)
+    is_canceled = ui.is_pressed(:escape)
+  })
+
+  is_canceled
+}

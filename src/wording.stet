@@ -1,0 +1,11 @@
+// Phrases that several screens share.
+
+// Rounding never makes something look impossible or certain when it isn't.
+pub fn percent(fraction: F64) -> Text {
+  rounding_error = 1e-12
+  if 0.0 < fraction <= 0.005 { return "<1%" }
+  if 0.995 <= fraction < 1.0 - rounding_error { return ">99%" }
+  "{(fraction * 100.0).round()}%"
+}
+
+expect [0.0, 0.001, 0.125, 0.999, 1.0].map(percent) == ["0%", "<1%", "13%", ">99%", "100%"]

@@ -1,15 +1,23 @@
 // The state of the editor, and what the user can do to it. This module draws nothing.
-import ./forms { FaultForm, Invalid }
+import ./bench { CheckId }
+import ./forms { CheckForm, FaultForm, Invalid }
 import ./plan { Plan, Refusal }
 
-pub type Dialog = fault(FaultForm)
+pub table Screen | key: Char | title: Str {
+  faults         | '1'       | "Faults"
+  checks         | '2'       | "Checks"
+}
+
+pub type Dialog = fault(FaultForm) | check(CheckForm)
 
 pub type App {
   pub readonly plan: Frozen<Plan>,
+  pub screen: Screen = :faults,
   pub dialog: Dialog? = none,
   // Why the last key did nothing. The next key clears it.
   pub warning: Text = "",
   pub fault_row: Size = 0,
+  pub check_row: Size = 0,
 }
 
 pub fn App.new(take plan: Plan) -> App { App { plan: Frozen.of(plan) } }
@@ -34,6 +42,7 @@ fn App.change(edit self, apply: fn(edit Plan) fails Refusal | Invalid) -> ignora
 fn App.show_plan(edit self, take plan: Frozen<Plan>) {
   @plan = plan
   @fault_row = nearest_row(@fault_row, @plan.faults.size)
+  @check_row = nearest_row(@check_row, @plan.checks.size)
 }
 
 // Keeps a cursor on a list that may have become shorter.
@@ -48,4 +57,17 @@ pub fn App.submit_fault(edit self, form: FaultForm) {
 pub fn App.delete_fault(edit self) {
   index = @fault_row
   @change((edit plan) => plan.remove_fault(index))
+}
+
+pub fn App.selected_check(self) -> CheckId { @plan.checks.key_at(@check_row) }
+
+pub fn App.submit_check(edit self, form: CheckForm) {
+  if @change((edit plan) => form.enter(edit plan)) and form.id is none {
+    @check_row = @plan.checks.size - 1
+  }
+}
+
+pub fn App.delete_check(edit self) {
+  id = @selected_check()
+  @change((edit plan) => plan.remove_check(id))
 }

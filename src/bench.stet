@@ -19,3 +19,15 @@ pub data Fault {
   frequency: Amount,
   fix: Line = "",
 }
+
+// How a check relates to powering the board.
+pub table Power | label: Str {
+  unpowered     | "no power"
+  required      | "required to power up"
+  powered       | "needs power"
+}
+
+// Stays the same when a check is renamed, or when others are deleted.
+pub type CheckId = distinct Int
+
+pub data Check { name: Name, minutes: Amount, power: Power = :unpowered, passes_if: Line = "" }

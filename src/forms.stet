@@ -1,6 +1,6 @@
 // What has been typed into a form, and how it's checked and entered in the plan.
 import unicode
-import ./bench { Amount, Fault, Line, Name, Number }
+import ./bench { Amount, Check, CheckId, Fault, Line, Name, Number, Power }
 import ./plan { Plan }
 
 pub data Invalid { message: Text }
@@ -49,6 +49,31 @@ pub fn FaultForm.enter(self, edit plan: Plan) {
   }
 
   if @index is some(index) { plan.replace_fault(index, fault) } else { plan.add_fault(fault) }
+}
+
+pub data CheckForm {
+  // The check that's being edited, or none for a new one.
+  id: CheckId? = none,
+  name: Text = "",
+  minutes: Text = "",
+  passes_if: Text = "",
+  power: Power = :unpowered,
+}
+
+pub fn CheckForm.for_check(plan: Plan, id: CheckId) -> CheckForm {
+  Check { name, minutes, passes_if, power } = plan.checks[id]
+  CheckForm { id, name, minutes: bench.amount_text(minutes), passes_if, power }
+}
+
+pub fn CheckForm.enter(self, edit plan: Plan) {
+  check = Check {
+    name: read_name(@name),
+    minutes: read_amount(@minutes, "Minutes"),
+    passes_if: read_line(@passes_if),
+    power: @power,
+  }
+
+  if @id is some(id) { plan.replace_check(id, check) } else { plan.add_check(check) }
 }
 
 expect read_amount(" 0.5 ", "Minutes") == 0.5

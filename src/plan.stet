@@ -1,10 +1,14 @@
 // The document that's being edited. Every change to it goes through a method here, which either
 // makes the whole change or refuses it.
 import unicode
-import ./bench { Fault }
+import ./bench { Check, CheckId, Fault }
 
 // Faults are frozen so that copies of a plan can share them.
-pub type Plan { pub readonly faults: List<Frozen<Fault>> = [] }
+pub type Plan {
+  pub readonly faults: List<Frozen<Fault>> = [],
+  pub readonly checks: Map<CheckId, Check> = Map(),
+  checks_added: Int = 0,
+}
 
 pub type Refusal = name_taken(Text)
 
@@ -49,3 +53,28 @@ pub fn Plan.fault_shares(self) -> List<F64> {
   total = @faults.sum(fault => bench.amount_value(fault.frequency))
   @faults.map(fault => bench.amount_value(fault.frequency) / total)
 }
+
+fn Plan.find_check(self, name: Str) -> CheckId? {
+  for id, check in @checks {
+    if is_same_name(check.name, name) { return id }
+  }
+
+  none
+}
+
+pub fn Plan.add_check(edit self, take check: Check) -> ignorable CheckId {
+  if @find_check(check.name) is not none { fail Refusal.name_taken(check.name) }
+  id = CheckId(@checks_added)
+  @checks[id] = check
+  @checks_added += 1
+  id
+}
+
+pub fn Plan.replace_check(edit self, id: CheckId, take check: Check) {
+  require @checks.has(id)
+
+  if @find_check(check.name) is some(other) and other != id { fail Refusal.name_taken(check.name) }
+  @checks[id] = check
+}
+
+pub fn Plan.remove_check(edit self, id: CheckId) { @checks.retain((other, _) => other != id) }

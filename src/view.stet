@@ -1,6 +1,7 @@
 // The frame around the screens, and the keys that work on all of them.
 import extra/term_ui as ui
-import ./app { App }
+import ./app { App, Screen }
+import ./view/checks
 import ./view/faults
 import ./view/widgets
 
@@ -11,18 +12,36 @@ pub fn show(edit app: App) {
     false
   })
 
-  ui.label("Faults", style: widgets.strong)
+  screen_tabs(edit app)
   ui.separator()
-  faults.show(edit app)
+  match app.screen {
+    :faults => faults.show(edit app)
+    :checks => checks.show(edit app)
+  }
+
   if not app.warning.is_empty() and app.dialog is none { ui.text(app.warning, style: widgets.bad) }
   if ui.is_pressed(:char('q'), help: "quit") { ui.quit() }
   ui.key_help()
   open_dialog(edit app)
 }
 
+fn screen_tabs(edit app: App) {
+  ui.row(
+    gap: 3,
+    () => for screen in Screen.all {
+      ui.row(() => {
+        style = if screen == app.screen { widgets.current_tab } else { widgets.muted }
+        ui.label("{screen.key} {screen.title}", style: style)
+        if ui.is_pressed(:char(screen.key)) or ui.is_clicked() { app.screen = screen }
+      })
+    },
+  )
+}
+
 fn open_dialog(edit app: App) {
   dialog = app.dialog else return
   match dialog {
     :fault(form) => faults.form_dialog(edit app, form)
+    :check(form) => checks.form_dialog(edit app, form)
   }
 }

@@ -1,10 +1,17 @@
 // The styles and small pieces that the screens share.
 import extra/term_ui as ui
 import extra/tui { Style }
+import /src/bench { Power }
 
 pub const muted = Style { dim: true }
-pub const strong = Style { bold: true }
+pub const current_tab = Style { color: :cyan, bold: true, underline: true }
 pub const bad = Style { color: :red }
+
+pub table power_style(power: Power) -> Style {
+  :unpowered => muted
+  :required  => Style { color: :cyan }
+  :powered   => Style { color: :magenta }
+}
 
 // A labeled input in a form. Returns true when Enter is pressed in it.
 pub fn field(label: Str, edit value: Text, placeholder: Str) -> Bool {

@@ -1,11 +1,12 @@
 // The state of the editor, and what the user can do to it. This module draws nothing.
-import ./bench { CheckId }
+import ./bench { CheckId, Outcome }
 import ./forms { CheckForm, FaultForm, Invalid }
 import ./plan { Plan, Refusal }
 
 pub table Screen | key: Char | title: Str {
   faults         | '1'       | "Faults"
   checks         | '2'       | "Checks"
+  results        | '3'       | "Results"
 }
 
 pub type Dialog = fault(FaultForm) | check(CheckForm)
@@ -18,6 +19,9 @@ pub type App {
   pub warning: Text = "",
   pub fault_row: Size = 0,
   pub check_row: Size = 0,
+  // The table of results has a row for each fault and a column for each check.
+  pub result_row: Size = 0,
+  pub result_column: Size = 0,
 }
 
 pub fn App.new(take plan: Plan) -> App { App { plan: Frozen.of(plan) } }
@@ -43,6 +47,8 @@ fn App.show_plan(edit self, take plan: Frozen<Plan>) {
   @plan = plan
   @fault_row = nearest_row(@fault_row, @plan.faults.size)
   @check_row = nearest_row(@check_row, @plan.checks.size)
+  @result_row = nearest_row(@result_row, @plan.faults.size)
+  @result_column = nearest_row(@result_column, @plan.checks.size)
 }
 
 // Keeps a cursor on a list that may have become shorter.
@@ -70,4 +76,17 @@ pub fn App.submit_check(edit self, form: CheckForm) {
 pub fn App.delete_check(edit self) {
   id = @selected_check()
   @change((edit plan) => plan.remove_check(id))
+}
+
+// Sets the selected fault's result on the selected check, and moves on to the next cell, so that a
+// whole table can be typed without the arrow keys.
+pub fn App.enter_result(edit self, outcome: Outcome?) {
+  (fault, check) = (@result_row, @plan.checks.key_at(@result_column))
+  @change((edit plan) => plan.set_result(fault, check, outcome))
+  if @result_row + 1 < @plan.faults.size {
+    @result_row += 1
+  } else if @result_column + 1 < @plan.checks.size {
+    @result_row = 0
+    @result_column += 1
+  }
 }

@@ -48,7 +48,11 @@ pub fn FaultForm.enter(self, edit plan: Plan) {
     fix: read_line(@fix),
   }
 
-  if @index is some(index) { plan.replace_fault(index, fault) } else { plan.add_fault(fault) }
+  if @index is some(index) {
+    plan.replace_fault(index, Fault { ..fault, results: plan.faults[index].results })
+  } else {
+    plan.add_fault(fault)
+  }
 }
 
 pub data CheckForm {

@@ -1,7 +1,7 @@
 // The document that's being edited. Every change to it goes through a method here, which either
 // makes the whole change or refuses it.
 import unicode
-import ./bench { Check, CheckId, Fault }
+import ./bench { Check, CheckId, Fault, Outcome }
 
 // Faults are frozen so that copies of a plan can share them.
 pub type Plan {
@@ -77,4 +77,20 @@ pub fn Plan.replace_check(edit self, id: CheckId, take check: Check) {
   @checks[id] = check
 }
 
-pub fn Plan.remove_check(edit self, id: CheckId) { @checks.retain((other, _) => other != id) }
+pub fn Plan.remove_check(edit self, id: CheckId) {
+  for fault in 0..@faults.size { @set_result(fault, id, none) }
+  @checks.retain((other, _) => other != id)
+}
+
+// Records what a check shows on a board with this fault, or with none, that nobody knows.
+pub fn Plan.set_result(edit self, index: Size, check: CheckId, outcome: Outcome?) {
+  require index < @faults.size and @checks.has(check)
+
+  @faults[index].edit_value(fault => {
+    if outcome is some(known) {
+      fault.results[check] = known
+    } else {
+      _ = fault.results.swap_remove(check)
+    }
+  })
+}

@@ -3,6 +3,7 @@ import extra/term_ui as ui
 import ./app { App, Screen }
 import ./view/checks
 import ./view/faults
+import ./view/results
 import ./view/widgets
 
 // This runs again after every key or timer, so it changes the plan only inside a handler.
@@ -17,6 +18,7 @@ pub fn show(edit app: App) {
   match app.screen {
     :faults => faults.show(edit app)
     :checks => checks.show(edit app)
+    :results => results.show(edit app)
   }
 
   if not app.warning.is_empty() and app.dialog is none { ui.text(app.warning, style: widgets.bad) }

@@ -1,4 +1,11 @@
 // Phrases that several screens share.
+import ./bench { Outcome }
+
+pub table outcome(found: Outcome?) -> Str {
+  some(:passed) => "pass"
+  some(:failed) => "fail"
+  none          => "?"
+}
 
 // Rounding never makes something look impossible or certain when it isn't.
 pub fn percent(fraction: F64) -> Text {

@@ -1,11 +1,19 @@
 // The styles and small pieces that the screens share.
 import extra/term_ui as ui
 import extra/tui { Style }
-import /src/bench { Power }
+import /src/bench { Outcome, Power }
 
 pub const muted = Style { dim: true }
 pub const current_tab = Style { color: :cyan, bold: true, underline: true }
+pub const good = Style { color: :green }
+pub const unsure = Style { color: :yellow }
 pub const bad = Style { color: :red }
+
+pub table outcome_style(outcome: Outcome?) -> Style {
+  some(:passed) => good
+  some(:failed) => bad
+  none          => unsure
+}
 
 pub table power_style(power: Power) -> Style {
   :unpowered => muted

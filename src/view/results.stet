@@ -1,0 +1,80 @@
+// The table of what each check shows for each fault.
+import extra/term_ui as ui
+import extra/tui { Style }
+import /src/app { App }
+import /src/wording
+import ./widgets
+
+const name_width = 24
+const cell_width = 11
+
+// The room that the table itself takes, before each column and for its scrollbar.
+const gap = 2
+
+pub fn show(edit app: App) {
+  if app.plan.faults.is_empty() or app.plan.checks.is_empty() {
+    ui.text("List some faults (1) and checks (2), then say here which checks reveal which faults.")
+    return ui.spacer()
+  }
+
+  ui.with_size((width, _) => result_table(edit app, width))
+  ui.separator()
+  ui.column(height: :fixed(2), () => ui.text(selected_cell_meaning(app)))
+
+  if ui.is_pressed(:left) and app.result_column > 0 { app.result_column -= 1 }
+  if ui.is_pressed(:right) and app.result_column + 1 < app.plan.checks.size {
+    app.result_column += 1
+  }
+
+  if ui.is_pressed(:char('p'), help: "pass") { app.enter_result(:passed) }
+  if ui.is_pressed(:char('f'), help: "fail") { app.enter_result(:failed) }
+  if ui.is_pressed(:char('?'), help: "unknown") { app.enter_result(none) }
+}
+
+// Shows the page of columns that has the selected check.
+fn result_table(edit app: App, width: Size) {
+  plan = app.plan
+  page_size = max((width - name_width - gap) / (cell_width + gap), 1)
+  first = app.result_column - app.result_column % page_size
+  end = min(first + page_size, plan.checks.size)
+  corner = if plan.checks.size > page_size {
+    "←→ checks {first + 1}-{end} of {plan.checks.size}"
+  } else {
+    ""
+  }
+
+  var columns: List<ui.TableColumn> = [ui.TableColumn { title: corner, width: :fixed(name_width) }]
+  for at in first..end {
+    columns.push(ui.TableColumn { title: plan.checks.value_at(at).name })
+  }
+
+  selected = (app.result_row, app.result_column)
+  app.result_row = ui.table_list(
+    "results",
+    columns,
+    plan.faults.size,
+    selected.0,
+    (row, column) => {
+      fault = plan.faults[row]
+      if column == 0 { return ui.label(fault.name) }
+      at = first + column - 1
+      outcome = fault.results.get(plan.checks.key_at(at))
+      word = wording.outcome(outcome)
+
+      // Colors would break up the bar that marks the selected row.
+      style = if row == selected.0 { Style {} } else { widgets.outcome_style(outcome) }
+      ui.label(if (row, at) == selected { "[{word}]" } else { " {word}" }, style: style)
+    },
+  )
+}
+
+fn selected_cell_meaning(app: App) -> Text {
+  fault = app.plan.faults[app.result_row]
+  id = app.plan.checks.key_at(app.result_column)
+  check = app.plan.checks[id]
+  match fault.results.get(id) {
+    some(:passed) => "A board with \"{fault.name}\" passes \"{check.name}\"."
+    some(:failed) => "A board with \"{fault.name}\" fails \"{check.name}\"."
+    none => "\"{fault.name}\" may pass or fail \"{check.name}\", so it stays in both branches."
+  }
+}

@@ -1,0 +1,31 @@
+import /src/driver { Driver, right }
+import /src/plan { Plan }
+
+fn two_by_two() -> Driver {
+  Driver.new(Plan.new(), "aShort\t3\raCrystal\t1\r2aOhms\t1\raClock\t4\r3")
+}
+
+test "results start unknown, and are typed a column at a time" {
+  var editor = two_by_two()
+  expect editor.shows("Short [?] ? Crystal ? ?") and editor.shows("stays in both branches")
+  editor.press("fp?f")
+  expect editor.shows("Short fail ? Crystal pass [fail]")
+  editor.press("?")
+  expect editor.shows("Crystal pass [?]")
+}
+
+test "results survive renaming a fault and deleting another check" {
+  var editor = two_by_two()
+  editor.press("fp?f1\r dead\r2")
+  editor.app.check_row = 0
+  editor.press("d3")
+  expect editor.shows("Clock Short ? Crystal dead [fail]")
+}
+
+test "columns that don't fit are on a later page" {
+  var editor = two_by_two()
+  editor.press("2aC\t1\raD\t1\raLast\t1\r3")
+  expect editor.shows("checks 1-4 of 5") and not editor.shows("Last")
+  editor.press(right.repeat(9))
+  expect editor.shows("checks 5-5 of 5 Last")
+}

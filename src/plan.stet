@@ -2,19 +2,43 @@
 // makes the whole change or refuses it.
 import unicode
 import ./bench { Check, CheckId, Fault, Outcome }
+import ./order
+import ./tree { Edit, Reading, Tree }
 
 // Faults are frozen so that copies of a plan can share them.
 pub type Plan {
   pub readonly faults: List<Frozen<Fault>> = [],
   pub readonly checks: Map<CheckId, Check> = Map(),
+  pub readonly tree: Tree = :end,
   checks_added: Int = 0,
 }
+  claim order.is_in_order(@checks, [], @tree)
 
-pub type Refusal = name_taken(Text)
+// **Safe power.** Whatever a board has shown so far, nobody is told to power it unless every check
+// that's required for powering up has passed on it.
+pub proof fn never_powers_an_unsafe_board(plan: Plan, readings: [Reading]) {
+  claim if plan.tree.next_check(readings) is some(next) and plan.checks[next].power is :powered {
+    every id, check in plan.checks {
+      if check.power is :required { readings.has(Reading { check: id, outcome: :passed }) }
+    }
+  }
+
+  order.holds_on_every_route(plan.checks, [], plan.tree, readings)
+}
+
+pub type Refusal =
+  | name_taken(Text)
+  | check_in_use(Text)
+  | check_repeated(Text)
+  | powered_too_soon(powered: Text, required: Text)
 
 pub fn Refusal.message(self) -> Text {
   match self {
     :name_taken(name) => "The name \"{name}\" is already taken."
+    :check_in_use(name) => "\"{name}\" is in the tree. Delete its steps there first."
+    :check_repeated(name) => "\"{name}\" would be done twice on one board."
+    :powered_too_soon(powered, required) =>
+      "\"{powered}\" needs power, so it must be under the pass branch of \"{required}\"."
   }
 }
 
@@ -65,7 +89,7 @@ fn Plan.find_check(self, name: Str) -> CheckId? {
 pub fn Plan.add_check(edit self, take check: Check) -> ignorable CheckId {
   if @find_check(check.name) is not none { fail Refusal.name_taken(check.name) }
   id = CheckId(@checks_added)
-  @checks[id] = check
+  @put_check(id, check)
   @checks_added += 1
   id
 }
@@ -74,17 +98,24 @@ pub fn Plan.replace_check(edit self, id: CheckId, take check: Check) {
   require @checks.has(id)
 
   if @find_check(check.name) is some(other) and other != id { fail Refusal.name_taken(check.name) }
-  @checks[id] = check
+  @put_check(id, check)
+}
+
+// Even a new check can put the tree out of order, if it's required for powering up.
+fn Plan.put_check(edit self, id: CheckId, take check: Check) {
+  var checks = copy @checks
+  checks[id] = check
+  @rearrange(checks, @tree)
 }
 
 pub fn Plan.remove_check(edit self, id: CheckId) {
+  @rearrange(@checks.filter((other, _) => other != id), @tree)
   for fault in 0..@faults.size { @set_result(fault, id, none) }
-  @checks.retain((other, _) => other != id)
 }
 
 // Records what a check shows on a board with this fault, or with none, that nobody knows.
 pub fn Plan.set_result(edit self, index: Size, check: CheckId, outcome: Outcome?) {
-  require index < @faults.size and @checks.has(check)
+  require index < @faults.size and (outcome is none or @checks.has(check))
 
   @faults[index].edit_value(fault => {
     if outcome is some(known) {
@@ -93,4 +124,24 @@ pub fn Plan.set_result(edit self, index: Size, check: CheckId, outcome: Outcome?
       _ = fault.results.swap_remove(check)
     }
   })
+}
+
+pub fn Plan.edit_tree(edit self, trail: [Reading], change: Edit) {
+  @rearrange(@checks, @tree.edited(trail, change))
+}
+
+fn Plan.rearrange(edit self, take checks: Map<CheckId, Check>, take tree: Tree) {
+  claim succeeds == order.is_in_order(checks, [], tree)
+  claim if fails { identical(self, old self) }
+
+  if order.first_misplaced(checks, [], tree) is some(misplaced) {
+    id = misplaced.check
+    fail match misplaced.obstacle {
+      :unlisted => Refusal.check_in_use(@checks[id].name)
+      :already_done => Refusal.check_repeated(checks[id].name)
+      :awaits(required) => Refusal.powered_too_soon(checks[id].name, checks[required].name)
+    }
+  }
+
+  self = Plan { ..self, checks, tree }
 }

@@ -1,0 +1,75 @@
+// Which checks may come after which. Above all, a board isn't powered until that's safe.
+import ./bench { Check, CheckId }
+import ./tree { Reading, Tree }
+
+// Why a check can't go in some place.
+pub type Obstacle =
+  | unlisted
+  | already_done
+  // It needs power, and this check, which is required for powering up, hasn't passed.
+  | awaits(CheckId)
+
+pub data Misplaced { check: CheckId, obstacle: Obstacle }
+
+pub spec fn is_safe_to_power(checks: Map<CheckId, Check>, trail: [Reading]) -> Bool {
+  every id, check in checks {
+    if check.power is :required { trail.has(Reading { check: id, outcome: :passed }) }
+  }
+}
+
+pub spec fn may_follow(checks: Map<CheckId, Check>, trail: [Reading], id: CheckId) -> Bool {
+  checks.get(id) is some(check)
+    and (every reading in trail { reading.check != id })
+    and (check.power is not :powered or is_safe_to_power(checks, trail))
+}
+
+// Every step of a tree that's reached by this trail may follow the readings above it.
+pub spec fn is_in_order(checks: Map<CheckId, Check>, trail: [Reading], tree: Tree) -> Bool {
+  :step(check, on_pass, on_fail) = tree else return true
+  may_follow(checks, trail, check)
+    and is_in_order(checks, trail + [Reading { check, outcome: :passed }], on_pass.value)
+    and is_in_order(checks, trail + [Reading { check, outcome: :failed }], on_fail.value)
+}
+
+pub fn obstacle(checks: Map<CheckId, Check>, trail: [Reading], id: CheckId) -> Obstacle? {
+  claim (result is none) == may_follow(checks, trail, id)
+
+  check = checks.get(id) else return :unlisted
+  if trail.any(reading => reading.check == id) { return :already_done }
+  if check.power is not :powered { return none }
+  for other_id, other in checks {
+    if other.power is :required and not trail.has(Reading { check: other_id, outcome: :passed }) {
+      return :awaits(other_id)
+    }
+  }
+
+  none
+}
+
+pub fn first_misplaced(checks: Map<CheckId, Check>, trail: [Reading], tree: Tree) -> Misplaced? {
+  claim (result is none) == is_in_order(checks, trail, tree)
+
+  :step(check, on_pass, on_fail) = tree else return none
+  if obstacle(checks, trail, check) is some(found) { return Misplaced { check, obstacle: found } }
+  first_misplaced(checks, trail + [Reading { check, outcome: :passed }], on_pass.value)
+    else first_misplaced(checks, trail + [Reading { check, outcome: :failed }], on_fail.value)
+}
+
+// Whatever readings somebody gets from a tree that's in order, its next check may follow them.
+pub proof fn holds_on_every_route(
+  checks: Map<CheckId, Check>,
+  above: [Reading],
+  tree: Tree,
+  route: [Reading],
+) {
+  require is_in_order(checks, above, tree)
+  claim if tree.next_check(route) is some(check) { may_follow(checks, above + route, check) }
+
+  if route.first() is some(reading)
+      and tree is :step(_, on_pass, on_fail)
+      and tree.next_check(route) is not none {
+    branch = if reading.outcome is :passed { on_pass.value } else { on_fail.value }
+    holds_on_every_route(checks, above + [reading], branch, route[1..])
+    prove above + [reading] + route[1..] == above + route
+  }
+}

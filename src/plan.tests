@@ -1,0 +1,56 @@
+import ./samples { failed, look, nested, ohms, passed, rail }
+
+const rail_before_ohms = Refusal.powered_too_soon("Rail", "Ohms")
+
+// Returns why a change to the sample is refused, which has to leave it as it was.
+fn refusal(change: fn(edit Plan) fails Refusal) -> Refusal? {
+  var plan = nested()
+  change(edit plan) catch e {
+    expect plan == nested()
+    return e
+  }
+
+  none
+}
+
+test "a check that needs power can't go above a required check, or under its fail branch" {
+  expect refusal((edit plan) => plan.edit_tree([], :insert(rail))) == rail_before_ohms
+  expect refusal((edit plan) => plan.edit_tree([failed(ohms)], :insert(rail))) == rail_before_ohms
+  expect refusal((edit plan) => plan.edit_tree([failed(ohms)], :insert(look))) is none
+}
+
+test "a required check can't be removed or turned round above one that needs power" {
+  change: Edit = each(:keep_only(:passed), :swap_branches)
+  expect refusal((edit plan) => plan.edit_tree([], change)) == rail_before_ohms
+}
+
+test "a new required check is refused while the tree powers a board without it" {
+  fuse = Check { name: "Fuse", minutes: 1, power: :required }
+  expected = Refusal.powered_too_soon("Rail", "Fuse")
+  expect refusal((edit plan) => { _ = plan.add_check(fuse) }) == expected
+  expect refusal((edit plan) => plan.replace_check(look, fuse)) == expected
+}
+
+test "a check at the top can be marked as required, but not as needing power" {
+  var plan = nested()
+  plan.edit_tree([], :insert(look))
+  expect plan.replace_check(look, Check {
+    name: "Look",
+    minutes: 1,
+    power: :powered,
+  }) fails :powered_too_soon("Look", "Ohms")
+
+  plan.replace_check(look, Check { name: "Look", minutes: 1, power: :required })
+}
+
+test "with no required checks, one that needs power can come first" {
+  var plan = samples.listed()
+  plan.remove_check(ohms)
+  plan.edit_tree([], :insert(rail))
+  expect plan.faults.all(fault => not fault.results.has(ohms))
+}
+
+test "a check isn't done twice on one board, or deleted while it's in the tree" {
+  expect refusal((edit plan) => plan.edit_tree([], :insert(ohms))) == :check_repeated("Ohms")
+  expect refusal((edit plan) => plan.remove_check(rail)) == :check_in_use("Rail")
+}

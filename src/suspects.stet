@@ -1,0 +1,72 @@
+// Which faults a board could still have. A suspect is a position in the plan's list of faults.
+import ./bench { Fault }
+import ./plan { Plan }
+import ./tree { Reading }
+
+// A board with this fault could give these readings: each is as expected, or its result is unknown.
+pub spec fn could_show(fault: Fault, trail: [Reading]) -> Bool {
+  every reading in trail {
+    not fault.results.has(reading.check) or fault.results[reading.check] == reading.outcome
+  }
+}
+
+// The list has each fault that could give these readings, once, and no other.
+pub spec fn are_exact(plan: Plan, trail: [Reading], suspects: [Size]) -> Bool {
+  (every suspect in suspects { suspect < plan.faults.size })
+    and (every i in 0..suspects.size {
+      every j in 0..i { suspects[j] < suspects[i] }
+    })
+    and (every index, fault in plan.faults {
+      suspects.has(index) == could_show(fault.value, trail)
+    })
+}
+
+pub fn at_start(plan: Plan) -> List<Size> {
+  claim are_exact(plan, [], result)
+
+  List.filled_by(plan.faults.size, index => index)
+}
+
+// Returns the suspects that are left after one more reading.
+pub fn narrow(plan: Plan, suspects: [Size], reading: Reading) -> List<Size> {
+  claim every trail: List<Reading> {
+    if are_exact(plan, trail, suspects) { are_exact(plan, trail + [reading], result) }
+  }
+
+  suspects.filter(suspect => not is_ruled_out(plan.faults[suspect].value, reading))
+}
+
+fn is_ruled_out(fault: Fault, reading: Reading) -> Bool {
+  fault.results.get(reading.check) is some(expected) and expected != reading.outcome
+}
+
+// What can be said of a board at the end of a branch.
+pub type Verdict = unexplained | cause(Size) | confused
+
+pub fn verdict(suspects: [Size]) -> Verdict {
+  match suspects {
+    [] => :unexplained
+    [only] => :cause(only)
+    else => :confused
+  }
+}
+
+// **No wrong blame.** A cause is named exactly when it's the only fault that fits the readings.
+pub proof fn names_only_the_last_suspect(
+  plan: Plan,
+  trail: [Reading],
+  suspects: [Size],
+  blamed: Size,
+) {
+  require are_exact(plan, trail, suspects), blamed < plan.faults.size
+  claim (verdict(suspects) == :cause(blamed))
+    == every index, fault in plan.faults { could_show(fault.value, trail) == (index == blamed) }
+
+  if suspects.size > 0 { prove could_show(plan.faults[suspects[0]].value, trail) }
+  if suspects.size > 1 { prove could_show(plan.faults[suspects[1]].value, trail) }
+  prove suspects.has(blamed) == could_show(plan.faults[blamed].value, trail)
+}
+
+pub fn names(plan: Plan, suspects: [Size]) -> Text {
+  suspects.map(suspect => "{plan.faults[suspect].name}").join(", ")
+}

@@ -1,18 +1,23 @@
 // The state of the editor, and what the user can do to it. This module draws nothing.
 import ./bench { CheckId, Outcome }
 import ./forms { CheckForm, FaultForm, Invalid }
+import ./order
+import ./outline { Point }
 import ./plan { Plan, Refusal }
+import ./tree { Edit }
 
 pub table Screen | key: Char | title: Str {
   faults         | '1'       | "Faults"
   checks         | '2'       | "Checks"
   results        | '3'       | "Results"
+  tree           | '4'       | "Tree"
 }
 
-pub type Dialog = fault(FaultForm) | check(CheckForm)
+pub type Dialog = fault(FaultForm) | check(CheckForm) | pick_check(row: Size) | delete_step
 
 pub type App {
   pub readonly plan: Frozen<Plan>,
+  pub readonly points: Frozen<List<Point>>,
   pub screen: Screen = :faults,
   pub dialog: Dialog? = none,
   // Why the last key did nothing. The next key clears it.
@@ -22,9 +27,12 @@ pub type App {
   // The table of results has a row for each fault and a column for each check.
   pub result_row: Size = 0,
   pub result_column: Size = 0,
+  pub tree_row: Size = 0,
 }
 
-pub fn App.new(take plan: Plan) -> App { App { plan: Frozen.of(plan) } }
+pub fn App.new(take plan: Plan) -> App {
+  App { points: Frozen.of(outline.points(plan)), plan: Frozen.of(plan) }
+}
 
 // Makes a change to the plan and returns true, or else tells the user why it can't be made.
 fn App.change(edit self, apply: fn(edit Plan) fails Refusal | Invalid) -> ignorable Bool {
@@ -45,6 +53,8 @@ fn App.change(edit self, apply: fn(edit Plan) fails Refusal | Invalid) -> ignora
 
 fn App.show_plan(edit self, take plan: Frozen<Plan>) {
   @plan = plan
+  @points = Frozen.of(outline.points(@plan.value))
+  @tree_row = nearest_row(@tree_row, @points.size)
   @fault_row = nearest_row(@fault_row, @plan.faults.size)
   @check_row = nearest_row(@check_row, @plan.checks.size)
   @result_row = nearest_row(@result_row, @plan.faults.size)
@@ -88,5 +98,45 @@ pub fn App.enter_result(edit self, outcome: Outcome?) {
   } else if @result_column + 1 < @plan.checks.size {
     @result_row = 0
     @result_column += 1
+  }
+}
+
+// The point of the tree that's selected.
+pub fn App.point(self) -> read Point { @points.value[@tree_row] }
+
+pub fn App.edit_tree(edit self, change: Edit) -> ignorable Bool {
+  trail = copy @point().trail
+  @change((edit plan) => plan.edit_tree(trail, change))
+}
+
+pub fn App.allowed_checks(self) -> List<CheckId> {
+  @plan.checks.keys().filter(id => order.obstacle(@plan.checks, @point().trail, id) is none)
+}
+
+pub fn App.is_power_withheld(self) -> Bool {
+  @plan.checks.any((id, _) => order.obstacle(@plan.checks, @point().trail, id) is some(:awaits(_)))
+}
+
+pub fn App.offer_checks(edit self) {
+  if not @allowed_checks().is_empty() {
+    @dialog = :pick_check(0)
+  } else if @is_power_withheld() {
+    @warning = "The checks that are left need power, and a required check hasn't passed here."
+  } else {
+    @warning = "There's no check left to add here. Press 2 to list another."
+  }
+}
+
+// Adds the check, and moves to the first of its two branches that still needs one.
+pub fn App.place_check(edit self, check: CheckId) {
+  if not @edit_tree(:insert(check)) { return }
+  depth = @point().trail.size
+  for row in @tree_row + 1..@points.size {
+    point = @points.value[row]
+    if point.trail.size <= depth { return }
+    if point.trail.size == depth + 1 and point.is_confused() {
+      @tree_row = row
+      return
+    }
   }
 }

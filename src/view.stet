@@ -3,6 +3,7 @@ import extra/term_ui as ui
 import ./app { App, Screen }
 import ./view/checks
 import ./view/faults
+import ./view/nesting
 import ./view/results
 import ./view/widgets
 
@@ -19,6 +20,7 @@ pub fn show(edit app: App) {
     :faults => faults.show(edit app)
     :checks => checks.show(edit app)
     :results => results.show(edit app)
+    :tree => nesting.show(edit app)
   }
 
   if not app.warning.is_empty() and app.dialog is none { ui.text(app.warning, style: widgets.bad) }
@@ -45,5 +47,7 @@ fn open_dialog(edit app: App) {
   match dialog {
     :fault(form) => faults.form_dialog(edit app, form)
     :check(form) => checks.form_dialog(edit app, form)
+    :pick_check(row) => nesting.pick_dialog(edit app, row)
+    :delete_step => nesting.delete_dialog(edit app)
   }
 }

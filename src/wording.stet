@@ -1,5 +1,7 @@
 // Phrases that several screens share.
-import ./bench { Outcome }
+import ./bench { Amount, Outcome }
+
+pub fn minutes(amount: Amount) -> Text { "{bench.amount_text(amount)} min" }
 
 pub table outcome(found: Outcome?) -> Str {
   some(:passed) => "pass"

@@ -1,0 +1,139 @@
+// The tree of checks, the suspects at the selected point, and the dialogs that change the tree.
+import extra/term_ui as ui
+import extra/tui { Run, Style }
+import /src/app { App }
+import /src/outline { Point }
+import /src/plan { Plan }
+import /src/suspects
+import /src/tree { Edit, Reading }
+import /src/wording
+import ./widgets
+
+const indent_width = 2
+
+pub fn show(edit app: App) {
+  ui.with_size((width, _) => tree_list(edit app, width))
+  ui.row(height: :percent(36), () => suspect_panel(app))
+
+  if ui.is_pressed(:char('a'), help: "add check") or ui.is_pressed(:enter) { app.offer_checks() }
+  if app.point().check is not none {
+    if ui.is_pressed(:char('d'), help: "delete") { app.dialog = :delete_step }
+    if ui.is_pressed(:char('s'), help: "swap") { app.edit_tree(:swap_branches) }
+  }
+}
+
+fn tree_list(edit app: App, width: Size) {
+  // A deep tree slides left, so that the selected row has at least two thirds of the screen.
+  first_column: Size = max(app.point().trail.size * indent_width - width / 3, 0)
+  selected = app.tree_row
+  app.tree_row = ui.list("tree", app.points.size, selected, row => {
+    point = app.points.value[row]
+    var runs = branch_runs(point.trail) + point_runs(app.plan.value, point)
+
+    // Colors would break up the bar that marks the selected row.
+    if row == selected {
+      for edit run in runs { run.style = Style {} }
+    }
+
+    ui.styled_text(runs, wraps: false, first_column: first_column)
+  })
+}
+
+// The lines that join a point to the step above it.
+fn branch_runs(trail: [Reading]) -> List<Run> {
+  last = trail.last() else return []
+  var lines = ""
+  for reading in trail[..trail.size - 1] {
+    lines += if reading.outcome is :failed { "│ " } else { "  " }
+  }
+
+  lines += if last.outcome is :failed { "├ " } else { "└ " }
+  [
+    Run { text: lines, style: widgets.muted },
+    Run { text: "{wording.outcome(last.outcome)} → ", style: widgets.outcome_style(last.outcome) },
+  ]
+}
+
+fn point_runs(plan: Plan, point: Point) -> List<Run> {
+  names = suspects.names(plan, point.suspects)
+  if point.check is some(id) {
+    check = plan.checks[id]
+    return [
+      Run {
+        text: check.name,
+        style: Style { color: widgets.power_style(check.power).color, bold: true },
+      },
+      Run {
+        text: "  {wording.minutes(check.minutes)} · {point.suspects.size} left: {names}",
+        style: widgets.muted,
+      },
+    ]
+  }
+
+  match suspects.verdict(point.suspects) {
+    :cause(_) => [Run { text: "Cause: {names}", style: widgets.good }]
+    :confused => [Run { text: "{point.suspects.size} confused: {names}", style: widgets.unsure }]
+    :unexplained => [Run { text: "No listed fault", style: widgets.muted }]
+  }
+}
+
+fn suspect_panel(app: App) {
+  left = app.point().suspects
+  ui.panel("{left.size.with_noun("suspect", "suspects")} here", width: :fill, () => {
+    ui.scroll_list("suspects", left.size, row => ui.label(app.plan.faults[left[row]].name))
+  })
+}
+
+pub fn pick_dialog(edit app: App, selected: Size) {
+  choices = app.allowed_checks()
+  var chosen = selected, is_submitted = false
+  is_canceled = widgets.dialog("Add a check", "↑↓ choose  Enter add", app.warning, () => {
+    if app.point().check is not none {
+      ui.text("What's here now will move under its pass branch.\n")
+    }
+
+    chosen = ui.list(
+      "choices",
+      choices.size,
+      selected,
+      height: :fixed(min(choices.size, 10)),
+      row => {
+        check = app.plan.checks[choices[row]]
+        ui.row(gap: 2, () => {
+          ui.label(check.name, width: :fill)
+          ui.label(wording.minutes(check.minutes))
+        })
+      },
+    )
+    if app.is_power_withheld() {
+      ui.text(
+        "\nChecks that need power are offered once every required check has passed.",
+        style: widgets.muted,
+      )
+    }
+
+    is_submitted = ui.is_pressed(:enter)
+  })
+
+  app.dialog = if is_canceled { none } else { :pick_check(chosen) }
+  if is_submitted { app.place_check(choices[chosen]) }
+}
+
+table Deletion | key: Char | change: Edit        | label: Str {
+  everything   | 'd'       | :clear              | "Delete it and both of its branches"
+  keep_pass    | 'p'       | :keep_only(:passed) | "Keep its pass branch in its place"
+  keep_fail    | 'f'       | :keep_only(:failed) | "Keep its fail branch in its place"
+}
+
+pub fn delete_dialog(edit app: App) {
+  var chosen: Edit? = none
+  is_canceled = widgets.dialog("Delete this step", "d, p or f choose", app.warning, () => {
+    for deletion in Deletion.all {
+      ui.label("{deletion.key}  {deletion.label}")
+      if ui.is_pressed(:char(deletion.key)) { chosen = deletion.change }
+    }
+  })
+
+  if is_canceled { app.dialog = none }
+  if chosen is some(change) { app.edit_tree(change) }
+}

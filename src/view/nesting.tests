@@ -1,0 +1,46 @@
+import /src/driver { Driver, down, escape }
+import /src/samples
+
+test "every point of the tree shows its suspects" {
+  editor = Driver.new(samples.nested(), "4")
+  expect editor.screen.lines()[2..9].map(line => line.trim_end()) == [
+    "Ohms  1 min · 4 left: Short, Regulator, Crystal, Firmware",
+    "├ fail → Cause: Short",
+    "└ pass → Rail  2 min · 3 left: Regulator, Crystal, Firmware",
+    "  ├ fail → Cause: Regulator",
+    "  └ pass → Clock  5 min · 2 left: Crystal, Firmware",
+    "    ├ fail → 2 confused: Crystal, Firmware",
+    "    └ pass → Cause: Firmware",
+  ]
+}
+
+test "checks that need power are offered only after the required ones" {
+  var editor = Driver.new(samples.listed(), "4a")
+  expect editor.shows("Ohms")
+    and not editor.shows("Rail")
+    and editor.shows("Checks that need power")
+  editor.press("\r")
+  expect editor.highlighted.contains("pass → 3 confused")
+  editor.press("a")
+  expect editor.shows("Rail") and not editor.shows("Checks that need power")
+}
+
+test "a check is added above a step, and deleted again" {
+  var editor = Driver.new(samples.nested(), "4a{down}\r")
+  expect editor.shows("└ pass → Ohms")
+  editor.press("s")
+  expect editor.shows("├ fail → Ohms")
+  editor.press("df")
+  expect editor.app.plan.value == samples.nested()
+}
+
+test "an edit that would power a board too soon is refused, with the reason" {
+  var editor = Driver.new(samples.nested(), "4" + each("s", "dp"))
+  expect editor.shows(`"Rail" needs power, so it must be under the pass branch of "Ohms".`)
+  editor.press(escape)
+  expect editor.app.plan.value == samples.nested() and not editor.shows("needs power")
+}
+
+test "an empty plan has nothing to add" {
+  expect Driver.new(Plan.new(), "4a").shows("There's no check left to add here.")
+}

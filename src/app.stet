@@ -1,5 +1,6 @@
 // The state of the editor, and what the user can do to it. This module draws nothing.
 import ./bench { CheckId, Outcome }
+import ./forecast { Forecast }
 import ./forms { CheckForm, FaultForm, Invalid }
 import ./order
 import ./outline { Point }
@@ -11,13 +12,16 @@ pub table Screen | key: Char | title: Str {
   checks         | '2'       | "Checks"
   results        | '3'       | "Results"
   tree           | '4'       | "Tree"
+  confused       | '5'       | "Confused"
 }
 
 pub type Dialog = fault(FaultForm) | check(CheckForm) | pick_check(row: Size) | delete_step
 
 pub type App {
   pub readonly plan: Frozen<Plan>,
+  // These are worked out again whenever the plan changes.
   pub readonly points: Frozen<List<Point>>,
+  pub readonly forecast: Forecast,
   pub screen: Screen = :faults,
   pub dialog: Dialog? = none,
   // Why the last key did nothing. The next key clears it.
@@ -28,10 +32,12 @@ pub type App {
   pub result_row: Size = 0,
   pub result_column: Size = 0,
   pub tree_row: Size = 0,
+  pub confusion_row: Size = 0,
 }
 
 pub fn App.new(take plan: Plan) -> App {
-  App { points: Frozen.of(outline.points(plan)), plan: Frozen.of(plan) }
+  points = outline.points(plan)
+  App { forecast: Forecast.new(plan, points), points: Frozen.of(points), plan: Frozen.of(plan) }
 }
 
 // Makes a change to the plan and returns true, or else tells the user why it can't be made.
@@ -54,6 +60,8 @@ fn App.change(edit self, apply: fn(edit Plan) fails Refusal | Invalid) -> ignora
 fn App.show_plan(edit self, take plan: Frozen<Plan>) {
   @plan = plan
   @points = Frozen.of(outline.points(@plan.value))
+  @forecast = Forecast.new(@plan.value, @points.value)
+  @confusion_row = nearest_row(@confusion_row, @forecast.confusions.size)
   @tree_row = nearest_row(@tree_row, @points.size)
   @fault_row = nearest_row(@fault_row, @plan.faults.size)
   @check_row = nearest_row(@check_row, @plan.checks.size)
@@ -139,4 +147,10 @@ pub fn App.place_check(edit self, check: CheckId) {
       return
     }
   }
+}
+
+pub fn App.go_to_next_confusion(edit self) {
+  rows = @forecast.confusions.map(confusion => confusion.row)
+  next = rows.filter(row => row > @tree_row).min() else rows.min()
+  if next is some(row) { @tree_row = row } else { @warning = "No faults are confused." }
 }

@@ -72,9 +72,13 @@ pub fn Plan.remove_fault(edit self, index: Size) {
   @faults.remove(index)
 }
 
+pub fn Plan.total_frequency(self) -> F64 {
+  @faults.sum(fault => bench.amount_value(fault.frequency))
+}
+
 // Returns the fraction of dead boards that have each fault.
 pub fn Plan.fault_shares(self) -> List<F64> {
-  total = @faults.sum(fault => bench.amount_value(fault.frequency))
+  total = @total_frequency()
   @faults.map(fault => bench.amount_value(fault.frequency) / total)
 }
 

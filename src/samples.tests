@@ -1,7 +1,9 @@
 // Plans for other tests to start from.
-import ./bench { Amount, Check, CheckId, Fault, Name }
+import random
+import ./bench { Amount, Check, CheckId, Fault, Name, Number, Power }
+import ./outline
 import ./plan { Plan }
-import ./tree { Reading }
+import ./tree { Edit, Reading }
 
 pub const ohms = CheckId(0)
 pub const look = CheckId(1)
@@ -43,5 +45,35 @@ pub fn nested() -> Plan {
   plan.edit_tree([], :insert(ohms))
   plan.edit_tree([passed(ohms)], :insert(rail))
   plan.edit_tree([passed(ohms), passed(rail)], :insert(clock))
+  plan
+}
+
+// Up to six checks and six faults, with a tree that's made by random edits.
+pub fn random_plan(seed: u64) -> Plan {
+  var rng = random.new(seed), plan = Plan.new()
+  for number in 0..=rng.below(6) {
+    minutes = Number.units(1 + rng.below(9000))
+    plan.add_check(Check { name: "C{number}", minutes, power: Power.all[rng.below(3)] })
+  }
+
+  for number in 0..=rng.below(6) {
+    var results = ""
+    for _ in 0..plan.checks.size { results += ["p", "p", "f", "?"][rng.below(4)] }
+    plan.add_fault(fault("F{number}", Number.units(1 + rng.below(9000)), results))
+  }
+
+  for _ in 0..rng.below(80) {
+    points = outline.points(plan)
+    change: Edit = match rng.below(20) {
+      0 => :swap_branches
+      1 => :keep_only(:passed)
+      2 => :keep_only(:failed)
+      else => :insert(CheckId(rng.below(plan.checks.size)))
+    }
+
+    // Many of these are refused, as a user's would be.
+    plan.edit_tree(points[rng.below(points.size)].trail, change) catch _ {}
+  }
+
   plan
 }

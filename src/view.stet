@@ -1,11 +1,15 @@
 // The frame around the screens, and the keys that work on all of them.
 import extra/term_ui as ui
+import extra/tui { Run }
 import ./app { App, Screen }
+import ./forecast { Forecast }
 import ./view/checks
+import ./view/confused
 import ./view/faults
 import ./view/nesting
 import ./view/results
 import ./view/widgets
+import ./wording
 
 // This runs again after every key or timer, so it changes the plan only inside a handler.
 pub fn show(edit app: App) {
@@ -15,12 +19,14 @@ pub fn show(edit app: App) {
   })
 
   screen_tabs(edit app)
+  summary(app)
   ui.separator()
   match app.screen {
     :faults => faults.show(edit app)
     :checks => checks.show(edit app)
     :results => results.show(edit app)
     :tree => nesting.show(edit app)
+    :confused => confused.show(edit app)
   }
 
   if not app.warning.is_empty() and app.dialog is none { ui.text(app.warning, style: widgets.bad) }
@@ -40,6 +46,24 @@ fn screen_tabs(edit app: App) {
       })
     },
   )
+}
+
+fn summary(app: App) {
+  if app.plan.faults.is_empty() { return ui.label("No faults are listed yet") }
+  Forecast { average_minutes, share_solved, confusions } = app.forecast
+  runs: List<Run> = [
+    Run { text: "Average diagnosis " },
+    Run { text: wording.average(average_minutes), style: widgets.strong },
+    Run { text: " · one cause for " },
+    Run { text: wording.percent(share_solved), style: widgets.strong },
+    Run { text: " of boards · " },
+    Run {
+      text: confusions.size.with_noun("confused end", "confused ends"),
+      style: if confusions.is_empty() { widgets.good } else { widgets.unsure },
+    },
+  ]
+
+  ui.styled_text(runs, wraps: false)
 }
 
 fn open_dialog(edit app: App) {

@@ -3,6 +3,10 @@ import ./bench { Amount, Outcome }
 
 pub fn minutes(amount: Amount) -> Text { "{bench.amount_text(amount)} min" }
 
+pub fn average(time_in_minutes: F64) -> Text {
+  "{time_in_minutes.to_fixed(2).without_trailing_zeros()} min"
+}
+
 pub table outcome(found: Outcome?) -> Str {
   some(:passed) => "pass"
   some(:failed) => "fail"

@@ -2,6 +2,7 @@
 import extra/term_ui as ui
 import extra/tui { Run, Style }
 import /src/app { App }
+import /src/forecast
 import /src/outline { Point }
 import /src/plan { Plan }
 import /src/suspects
@@ -16,6 +17,7 @@ pub fn show(edit app: App) {
   ui.row(height: :percent(36), () => suspect_panel(app))
 
   if ui.is_pressed(:char('a'), help: "add check") or ui.is_pressed(:enter) { app.offer_checks() }
+  if ui.is_pressed(:char('n'), help: "next confused") { app.go_to_next_confusion() }
   if app.point().check is not none {
     if ui.is_pressed(:char('d'), help: "delete") { app.dialog = :delete_step }
     if ui.is_pressed(:char('s'), help: "swap") { app.edit_tree(:swap_branches) }
@@ -78,9 +80,12 @@ fn point_runs(plan: Plan, point: Point) -> List<Run> {
 }
 
 fn suspect_panel(app: App) {
-  left = app.point().suspects
+  left = forecast.chances(app.plan.value, app.point())
   ui.panel("{left.size.with_noun("suspect", "suspects")} here", width: :fill, () => {
-    ui.scroll_list("suspects", left.size, row => ui.label(app.plan.faults[left[row]].name))
+    ui.scroll_list("suspects", left.size, row => {
+      (suspect, chance) = left[row]
+      ui.label("{wording.percent(chance).pad_start(4)} {app.plan.faults[suspect].name}")
+    })
   })
 }
 

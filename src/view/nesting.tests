@@ -3,7 +3,7 @@ import /src/samples
 
 test "every point of the tree shows its suspects" {
   editor = Driver.new(samples.nested(), "4")
-  expect editor.screen.lines()[2..9].map(line => line.trim_end()) == [
+  expect editor.screen.lines()[3..10].map(line => line.trim_end()) == [
     "Ohms  1 min · 4 left: Short, Regulator, Crystal, Firmware",
     "├ fail → Cause: Short",
     "└ pass → Rail  2 min · 3 left: Regulator, Crystal, Firmware",

@@ -4,6 +4,7 @@ import extra/tui { Style }
 import /src/bench { Outcome, Power }
 
 pub const muted = Style { dim: true }
+pub const strong = Style { bold: true }
 pub const current_tab = Style { color: :cyan, bold: true, underline: true }
 pub const good = Style { color: :green }
 pub const unsure = Style { color: :yellow }

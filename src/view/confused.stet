@@ -1,0 +1,34 @@
+// The groups of faults that the tree doesn't yet tell apart.
+import extra/term_ui as ui
+import /src/app { App }
+import /src/forecast { Confusion }
+import /src/suspects
+import /src/wording
+import ./widgets
+
+pub fn show(edit app: App) {
+  confusions = app.forecast.confusions
+  if confusions.is_empty() {
+    ui.text("No faults are confused: every branch ends with one suspect at most.")
+    return ui.spacer()
+  }
+
+  selected = app.confusion_row
+  app.confusion_row =
+    ui.list("confusions", confusions.size, selected, row => { entry(app, confusions[row]) })
+  if ui.is_pressed(:enter, help: "show in the tree") {
+    app.tree_row = confusions[app.confusion_row].row
+    app.screen = :tree
+  }
+}
+
+fn entry(app: App, confusion: Confusion) {
+  plan = app.plan.value
+  point = app.points.value[confusion.row]
+  readings = point.trail.map(reading => "{plan.checks[reading.check].name} {reading.outcome.name}")
+  place = if readings.is_empty() { "before any check" } else { "after {readings.join(", ")}" }
+  ui.text(suspects.names(plan, point.suspects), style: widgets.strong)
+  ui.column(padding: (2, 0), () => {
+    ui.text("{wording.percent(confusion.share_of_boards)} of boards, {place}.")
+  })
+}

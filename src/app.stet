@@ -1,4 +1,5 @@
 // The state of the editor, and what the user can do to it. This module draws nothing.
+import ./advice { Advice }
 import ./bench { CheckId, Outcome }
 import ./forecast { Forecast }
 import ./forms { CheckForm, FaultForm, Invalid }
@@ -153,4 +154,14 @@ pub fn App.go_to_next_confusion(edit self) {
   rows = @forecast.confusions.map(confusion => confusion.row)
   next = rows.filter(row => row > @tree_row).min() else rows.min()
   if next is some(row) { @tree_row = row } else { @warning = "No faults are confused." }
+}
+
+pub fn App.advice(self) -> Advice { advice.recommend(@plan.value, @point()) }
+
+pub fn App.take_advice(edit self) {
+  match @advice() {
+    :next(choice) if @point().check == choice.check => @warning = "That check is already here."
+    :next(choice) => @place_check(choice.check)
+    other => @warning = other.sentence(@plan.value)
+  }
 }

@@ -1,5 +1,6 @@
 // The groups of faults that the tree doesn't yet tell apart.
 import extra/term_ui as ui
+import /src/advice
 import /src/app { App }
 import /src/forecast { Confusion }
 import /src/suspects
@@ -30,5 +31,6 @@ fn entry(app: App, confusion: Confusion) {
   ui.text(suspects.names(plan, point.suspects), style: widgets.strong)
   ui.column(padding: (2, 0), () => {
     ui.text("{wording.percent(confusion.share_of_boards)} of boards, {place}.")
+    ui.text(advice.recommend(plan, point).sentence(plan))
   })
 }

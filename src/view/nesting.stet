@@ -2,6 +2,7 @@
 import extra/term_ui as ui
 import extra/tui { Run, Style }
 import /src/app { App }
+import /src/bench { CheckId, Outcome }
 import /src/forecast
 import /src/outline { Point }
 import /src/plan { Plan }
@@ -14,9 +15,13 @@ const indent_width = 2
 
 pub fn show(edit app: App) {
   ui.with_size((width, _) => tree_list(edit app, width))
-  ui.row(height: :percent(36), () => suspect_panel(app))
+  ui.row(height: :percent(36), () => {
+    suspect_panel(app)
+    advice_panel(app)
+  })
 
-  if ui.is_pressed(:char('a'), help: "add check") or ui.is_pressed(:enter) { app.offer_checks() }
+  if ui.is_pressed(:char('r'), help: "recommended") { app.take_advice() }
+  if ui.is_pressed(:char('a'), help: "add") or ui.is_pressed(:enter) { app.offer_checks() }
   if ui.is_pressed(:char('n'), help: "next confused") { app.go_to_next_confusion() }
   if app.point().check is not none {
     if ui.is_pressed(:char('d'), help: "delete") { app.dialog = :delete_step }
@@ -89,30 +94,40 @@ fn suspect_panel(app: App) {
   })
 }
 
+fn advice_panel(app: App) {
+  plan = app.plan.value
+  ui.panel("Recommended next check", width: :fill, () => {
+    advice = app.advice()
+    :next(choice) = advice else return ui.text(advice.sentence(plan))
+    check = plan.checks[choice.check]
+    ui.text("{check.name} ({wording.minutes(check.minutes)})", style: widgets.strong)
+    ui.text("Suspects left: {split(app, choice.check)}")
+    if choice.unlocks is some(id) { ui.text("It's required before \"{plan.checks[id].name}\".") }
+    if app.point().check == choice.check { ui.text("This is the check here.", style: widgets.good) }
+  })
+}
+
+// Says how many suspects each outcome of a check would leave at the selected point.
+fn split(app: App, check: CheckId) -> Text {
+  Outcome.all
+    .map(outcome => {
+      left = suspects.narrow(app.plan.value, app.point().suspects, Reading { check, outcome })
+      "{left.size} on {wording.outcome(outcome)}"
+    })
+    .join(", ")
+}
+
 pub fn pick_dialog(edit app: App, selected: Size) {
-  choices = app.allowed_checks()
+  ids = app.allowed_checks()
+  height: ui.Length = :fixed(min(ids.size, 10))
   var chosen = selected, is_submitted = false
   is_canceled = widgets.dialog("Add a check", "↑↓ choose  Enter add", app.warning, () => {
-    if app.point().check is not none {
-      ui.text("What's here now will move under its pass branch.\n")
-    }
-
-    chosen = ui.list(
-      "choices",
-      choices.size,
-      selected,
-      height: :fixed(min(choices.size, 10)),
-      row => {
-        check = app.plan.checks[choices[row]]
-        ui.row(gap: 2, () => {
-          ui.label(check.name, width: :fill)
-          ui.label(wording.minutes(check.minutes))
-        })
-      },
-    )
+    if app.point().check is not none { ui.text("The step here will move under its pass branch.") }
+    ui.label("suspects left", style: widgets.muted, align: :right)
+    chosen = ui.list("choices", ids.size, selected, height: height, row => offer(app, ids[row]))
     if app.is_power_withheld() {
       ui.text(
-        "\nChecks that need power are offered once every required check has passed.",
+        "\nChecks that need power come after every required check has passed.",
         style: widgets.muted,
       )
     }
@@ -121,7 +136,16 @@ pub fn pick_dialog(edit app: App, selected: Size) {
   })
 
   app.dialog = if is_canceled { none } else { :pick_check(chosen) }
-  if is_submitted { app.place_check(choices[chosen]) }
+  if is_submitted { app.place_check(ids[chosen]) }
+}
+
+fn offer(app: App, id: CheckId) {
+  check = app.plan.checks[id]
+  ui.row(gap: 2, () => {
+    ui.label(check.name, width: :fill)
+    ui.label(wording.minutes(check.minutes))
+    ui.label(split(app, id), align: :right, width: :fixed(24))
+  })
 }
 
 table Deletion | key: Char | change: Edit        | label: Str {

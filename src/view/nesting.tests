@@ -44,3 +44,11 @@ test "an edit that would power a board too soon is refused, with the reason" {
 test "an empty plan has nothing to add" {
   expect Driver.new(Plan.new(), "4a").shows("There's no check left to add here.")
 }
+
+test "r adds the recommended check, until none helps" {
+  var editor = Driver.new(samples.listed(), "4")
+  expect editor.shows("Ohms (1 min)") and editor.shows("3 on pass, 1 on fail")
+  editor.press("rrrr")
+  expect editor.app.plan.value == samples.nested()
+  expect editor.app.warning.starts_with("No check that's left tells these apart.")
+}

@@ -1,8 +1,8 @@
 // The state of the editor, and what the user can do to it. This module draws nothing.
 import ./advice { Advice }
 import ./bench { CheckId, Outcome }
-import ./forecast { Forecast }
 import ./forms { CheckForm, FaultForm, Invalid }
+import ./guide { Guide }
 import ./order
 import ./outline { Point }
 import ./plan { Plan, Refusal }
@@ -14,15 +14,15 @@ pub table Screen | key: Char | title: Str {
   results        | '3'       | "Results"
   tree           | '4'       | "Tree"
   confused       | '5'       | "Confused"
+  guide          | '6'       | "Guide"
 }
 
 pub type Dialog = fault(FaultForm) | check(CheckForm) | pick_check(row: Size) | delete_step
 
 pub type App {
   pub readonly plan: Frozen<Plan>,
-  // These are worked out again whenever the plan changes.
-  pub readonly points: Frozen<List<Point>>,
-  pub readonly forecast: Forecast,
+  // This is worked out again whenever the plan changes.
+  pub readonly guide: Frozen<Guide>,
   pub screen: Screen = :faults,
   pub dialog: Dialog? = none,
   // Why the last key did nothing. The next key clears it.
@@ -37,8 +37,8 @@ pub type App {
 }
 
 pub fn App.new(take plan: Plan) -> App {
-  points = outline.points(plan)
-  App { forecast: Forecast.new(plan, points), points: Frozen.of(points), plan: Frozen.of(plan) }
+  frozen = Frozen.of(plan)
+  App { plan: frozen, guide: Frozen.of(Guide.new(frozen)) }
 }
 
 // Makes a change to the plan and returns true, or else tells the user why it can't be made.
@@ -60,10 +60,9 @@ fn App.change(edit self, apply: fn(edit Plan) fails Refusal | Invalid) -> ignora
 
 fn App.show_plan(edit self, take plan: Frozen<Plan>) {
   @plan = plan
-  @points = Frozen.of(outline.points(@plan.value))
-  @forecast = Forecast.new(@plan.value, @points.value)
-  @confusion_row = nearest_row(@confusion_row, @forecast.confusions.size)
-  @tree_row = nearest_row(@tree_row, @points.size)
+  @guide = Frozen.of(Guide.new(@plan))
+  @confusion_row = nearest_row(@confusion_row, @guide.forecast.confusions.size)
+  @tree_row = nearest_row(@tree_row, @guide.points.size)
   @fault_row = nearest_row(@fault_row, @plan.faults.size)
   @check_row = nearest_row(@check_row, @plan.checks.size)
   @result_row = nearest_row(@result_row, @plan.faults.size)
@@ -111,7 +110,7 @@ pub fn App.enter_result(edit self, outcome: Outcome?) {
 }
 
 // The point of the tree that's selected.
-pub fn App.point(self) -> read Point { @points.value[@tree_row] }
+pub fn App.point(self) -> read Point { @guide.points[@tree_row] }
 
 pub fn App.edit_tree(edit self, change: Edit) -> ignorable Bool {
   trail = copy @point().trail
@@ -140,8 +139,8 @@ pub fn App.offer_checks(edit self) {
 pub fn App.place_check(edit self, check: CheckId) {
   if not @edit_tree(:insert(check)) { return }
   depth = @point().trail.size
-  for row in @tree_row + 1..@points.size {
-    point = @points.value[row]
+  for row in @tree_row + 1..@guide.points.size {
+    point = @guide.points[row]
     if point.trail.size <= depth { return }
     if point.trail.size == depth + 1 and point.is_confused() {
       @tree_row = row
@@ -151,7 +150,7 @@ pub fn App.place_check(edit self, check: CheckId) {
 }
 
 pub fn App.go_to_next_confusion(edit self) {
-  rows = @forecast.confusions.map(confusion => confusion.row)
+  rows = @guide.forecast.confusions.map(confusion => confusion.row)
   next = rows.filter(row => row > @tree_row).min() else rows.min()
   if next is some(row) { @tree_row = row } else { @warning = "No faults are confused." }
 }

@@ -51,3 +51,10 @@ fn add_points(edit found: List<Point>, plan: Plan, tree: Tree, trail: [Reading],
   add_points(edit found, plan, on_fail.value, trail + [failed], suspects.narrow(plan, left, failed))
   add_points(edit found, plan, on_pass.value, trail + [passed], suspects.narrow(plan, left, passed))
 }
+
+// Returns the rows at which the pass and fail branches of the step in this row begin.
+pub fn branch_rows(all: [Point], row: Size) -> (Size, Size) {
+  var pass_row = row + 2
+  while all[pass_row].trail.size > all[row].trail.size + 1 { pass_row += 1 }
+  (pass_row, row + 1)
+}

@@ -7,6 +7,7 @@ import ./view/checks
 import ./view/confused
 import ./view/faults
 import ./view/nesting
+import ./view/preview
 import ./view/results
 import ./view/widgets
 import ./wording
@@ -27,6 +28,7 @@ pub fn show(edit app: App) {
     :results => results.show(edit app)
     :tree => nesting.show(edit app)
     :confused => confused.show(edit app)
+    :guide => preview.show(app)
   }
 
   if not app.warning.is_empty() and app.dialog is none { ui.text(app.warning, style: widgets.bad) }
@@ -50,7 +52,7 @@ fn screen_tabs(edit app: App) {
 
 fn summary(app: App) {
   if app.plan.faults.is_empty() { return ui.label("No faults are listed yet") }
-  Forecast { average_minutes, share_solved, confusions } = app.forecast
+  Forecast { average_minutes, share_solved, confusions } = app.guide.forecast
   runs: List<Run> = [
     Run { text: "Average diagnosis " },
     Run { text: wording.average(average_minutes), style: widgets.strong },

@@ -8,7 +8,7 @@ import /src/wording
 import ./widgets
 
 pub fn show(edit app: App) {
-  confusions = app.forecast.confusions
+  confusions = app.guide.forecast.confusions
   if confusions.is_empty() {
     ui.text("No faults are confused: every branch ends with one suspect at most.")
     return ui.spacer()
@@ -25,7 +25,7 @@ pub fn show(edit app: App) {
 
 fn entry(app: App, confusion: Confusion) {
   plan = app.plan.value
-  point = app.points.value[confusion.row]
+  point = app.guide.points[confusion.row]
   readings = point.trail.map(reading => "{plan.checks[reading.check].name} {reading.outcome.name}")
   place = if readings.is_empty() { "before any check" } else { "after {readings.join(", ")}" }
   ui.text(suspects.names(plan, point.suspects), style: widgets.strong)

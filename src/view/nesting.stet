@@ -33,9 +33,11 @@ fn tree_list(edit app: App, width: Size) {
   // A deep tree slides left, so that the selected row has at least two thirds of the screen.
   first_column: Size = max(app.point().trail.size * indent_width - width / 3, 0)
   selected = app.tree_row
-  app.tree_row = ui.list("tree", app.points.size, selected, row => {
-    point = app.points.value[row]
-    var runs = branch_runs(point.trail) + point_runs(app.plan.value, point)
+  app.tree_row = ui.list("tree", app.guide.points.size, selected, row => {
+    point = app.guide.points[row]
+    var runs = branch_runs(point.trail)
+    if app.guide.numbers.get(row) is some(number) { runs.push(Run { text: "{number}. " }) }
+    runs += point_runs(app.plan.value, point)
 
     // Colors would break up the bar that marks the selected row.
     if row == selected {

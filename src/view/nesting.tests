@@ -4,11 +4,11 @@ import /src/samples
 test "every point of the tree shows its suspects" {
   editor = Driver.new(samples.nested(), "4")
   expect editor.screen.lines()[3..10].map(line => line.trim_end()) == [
-    "Ohms  1 min · 4 left: Short, Regulator, Crystal, Firmware",
+    "1. Ohms  1 min · 4 left: Short, Regulator, Crystal, Firmware",
     "├ fail → Cause: Short",
-    "└ pass → Rail  2 min · 3 left: Regulator, Crystal, Firmware",
+    "└ pass → 2. Rail  2 min · 3 left: Regulator, Crystal, Firmware",
     "  ├ fail → Cause: Regulator",
-    "  └ pass → Clock  5 min · 2 left: Crystal, Firmware",
+    "  └ pass → 3. Clock  5 min · 2 left: Crystal, Firmware",
     "    ├ fail → 2 confused: Crystal, Firmware",
     "    └ pass → Cause: Firmware",
   ]
@@ -27,9 +27,9 @@ test "checks that need power are offered only after the required ones" {
 
 test "a check is added above a step, and deleted again" {
   var editor = Driver.new(samples.nested(), "4a{down}\r")
-  expect editor.shows("└ pass → Ohms")
+  expect editor.shows("└ pass → 2. Ohms")
   editor.press("s")
-  expect editor.shows("├ fail → Ohms")
+  expect editor.shows("├ fail → 2. Ohms")
   editor.press("df")
   expect editor.app.plan.value == samples.nested()
 }

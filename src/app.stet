@@ -19,10 +19,15 @@ pub table Screen | key: Char | title: Str {
 
 pub type Dialog = fault(FaultForm) | check(CheckForm) | pick_check(row: Size) | delete_step
 
+// An earlier or later plan, and where to look to see how it differs.
+data Version { plan: Frozen<Plan>, screen: Screen, tree_row: Size }
+
 pub type App {
   pub readonly plan: Frozen<Plan>,
   // This is worked out again whenever the plan changes.
   pub readonly guide: Frozen<Guide>,
+  earlier: List<Version> = [],
+  later: List<Version> = [],
   pub screen: Screen = :faults,
   pub dialog: Dialog? = none,
   // Why the last key did nothing. The next key clears it.
@@ -54,8 +59,31 @@ fn App.change(edit self, apply: fn(edit Plan) fails Refusal | Invalid) -> ignora
   }
 
   @dialog = none
-  @show_plan(Frozen.of(changed))
+  if changed != @plan.value {
+    @earlier.push(Version { plan: @plan, screen: @screen, tree_row: @tree_row })
+    @later.clear()
+    @show_plan(Frozen.of(changed))
+  }
+
   true
+}
+
+pub fn App.undo(edit self) {
+  version = @earlier.pop() else return @warning.add("There's nothing to undo.")
+  @later.push(Version { ..version, plan: @plan })
+  @restore(version)
+}
+
+pub fn App.redo(edit self) {
+  version = @later.pop() else return @warning.add("There's nothing to redo.")
+  @earlier.push(Version { ..version, plan: @plan })
+  @restore(version)
+}
+
+fn App.restore(edit self, version: Version) {
+  @screen = version.screen
+  @tree_row = version.tree_row
+  @show_plan(version.plan)
 }
 
 fn App.show_plan(edit self, take plan: Frozen<Plan>) {

@@ -32,6 +32,8 @@ pub fn show(edit app: App) {
   }
 
   if not app.warning.is_empty() and app.dialog is none { ui.text(app.warning, style: widgets.bad) }
+  if ui.is_pressed(:char('u'), help: "undo") { app.undo() }
+  if ui.is_pressed(:char('U'), help: "redo") { app.redo() }
   if ui.is_pressed(:char('q'), help: "quit") { ui.quit() }
   ui.key_help()
   open_dialog(edit app)

@@ -22,7 +22,7 @@ pub fn show(edit app: App) {
 
   if ui.is_pressed(:char('r'), help: "recommended") { app.take_advice() }
   if ui.is_pressed(:char('a'), help: "add") or ui.is_pressed(:enter) { app.offer_checks() }
-  if ui.is_pressed(:char('n'), help: "next confused") { app.go_to_next_confusion() }
+  if ui.is_pressed(:char('n'), help: "next") { app.go_to_next_confusion() }
   if app.point().check is not none {
     if ui.is_pressed(:char('d'), help: "delete") { app.dialog = :delete_step }
     if ui.is_pressed(:char('s'), help: "swap") { app.edit_tree(:swap_branches) }

@@ -131,8 +131,10 @@ pub fn Plan.set_result(edit self, index: Size, check: CheckId, outcome: Outcome?
 }
 
 pub fn Plan.edit_tree(edit self, trail: [Reading], change: Edit) {
-  @rearrange(@checks, @tree.edited(trail, change))
+  @set_tree(@tree.edited(trail, change))
 }
+
+pub fn Plan.set_tree(edit self, take tree: Tree) { @rearrange(@checks, tree) }
 
 fn Plan.rearrange(edit self, take checks: Map<CheckId, Check>, take tree: Tree) {
   claim succeeds == order.is_in_order(checks, [], tree)

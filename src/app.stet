@@ -26,12 +26,15 @@ pub type App {
   pub readonly plan: Frozen<Plan>,
   // This is worked out again whenever the plan changes.
   pub readonly guide: Frozen<Guide>,
+  // Goes up whenever the plan changes, even by an undo.
+  pub readonly revision: Int = 0,
   earlier: List<Version> = [],
   later: List<Version> = [],
   pub screen: Screen = :faults,
   pub dialog: Dialog? = none,
   // Why the last key did nothing. The next key clears it.
   pub warning: Text = "",
+  pub save_failure: Text? = none,
   pub fault_row: Size = 0,
   pub check_row: Size = 0,
   // The table of results has a row for each fault and a column for each check.
@@ -88,6 +91,7 @@ fn App.restore(edit self, version: Version) {
 
 fn App.show_plan(edit self, take plan: Frozen<Plan>) {
   @plan = plan
+  @revision += 1
   @guide = Frozen.of(Guide.new(@plan))
   @confusion_row = nearest_row(@confusion_row, @guide.forecast.confusions.size)
   @tree_row = nearest_row(@tree_row, @guide.points.size)

@@ -1,37 +1,72 @@
 // These tests run the real main on a fake terminal. Time is simulated, so waiting takes no time.
 import sockets { FakeSignals }
-import system { FakeEnv, FakeLog, FakeStdin, FakeStdout }
+import system { FakeDisk, FakeEnv, FakeLog, FakeStdin, FakeStdout }
+import tasks
 import unix { FakeTerminal }
 
-with Env = FakeEnv.new(),
+with Env = FakeEnv { vars: Map(), arguments: ["plan.json"] },
+  Fs, Disk, FileInfo, FileControl = FakeDisk.new(),
   Log = FakeLog.new(),
   Signals = FakeSignals.new(),
   Stdin = FakeStdin { input: [], stays_open: true },
   Stdout, Console = FakeStdout.new(),
   Terminal = FakeTerminal.new()
 
-test "q quits, and the terminal is put back" {
-  // If the q were lost, the program would rightly keep running.
-  run_as_written()
-  Stdin.after(2s, "q")
+fn saved_faults() -> List<Text> {
+  plan_json.decode(Fs.files["plan.json"]).faults.map(fault => "{fault.name}")
+}
+
+fn logged(text: Str) -> Bool { Log.lines.any(line => line.contains(text)) }
+
+test "a change just before quitting is saved, and is there the next time" {
+  run_as_written()  // If the q were lost, the program would rightly keep running.
+  Stdin.after(1s, "aShort\t3\rq")
   expect main() == 0 and Terminal.mode is :normal
-  expect Stdout.out.contains("Faults")
-}
-
-test "Ctrl-C isn't a success" {
-  run_as_written()
-  Stdin.after(1s, "\x03")
+  Stdin.after(1s, "aCrystal\t1\r\x03")
   expect main() == 130
+  expect saved_faults() == ["Short", "Crystal"]
 }
 
-test "the terminal is put back after SIGTERM" {
-  run_as_written()  // If the signal were lost, the program would rightly keep running.
-  Signals.after(1s, :term)
+test "after SIGTERM, the work is saved and the terminal is put back" {
+  run_as_written()
+  Stdin.after(1s, "aShort\t3\r")
+  Signals.after(1100ms, :term)
   _ = main()
   expect Terminal.mode is :normal and Signals.exit_signal == :term
+  expect saved_faults() == ["Short"]
+}
+
+test "a save that fails is reported, and tried again while the editor is open" {
+  run_as_written()
+  Fs.free_bytes = 0
+  Stdin.after(1s, "aShort\t3\r")
+  Stdin.after(5s, "q")
+  _ = tasks.all(
+    () => main(),
+    () => {
+      _ = tasks.sleep(2s)
+      expect Stdout.out.contains("NOT SAVED")
+      Fs.free_bytes = 1_000_000
+      _ = tasks.sleep(1s)
+      expect saved_faults() == ["Short"]
+    },
+  )
+}
+
+test "work that can't be saved is printed at the end" {
+  run_as_written()
+  Fs.free_bytes = 0
+  Stdin.after(1s, "aShort\t3\rq")
+  expect main() == 1 and Stdout.out.contains(`"name": "Short"`) and logged("can't save")
+}
+
+test "a file that isn't a plan is left alone" {
+  run_as_written()
+  Fs.files["plan.json"] = copy "shopping list".bytes
+  expect main() == 1 and Fs.files["plan.json"] == "shopping list" and logged("isn't a valid plan")
 }
 
 test "it says so if there's no terminal" {
   Terminal.attached = false
-  expect main() == 1 and Log.lines.any(line => line.contains("can't use the terminal"))
+  expect main() == 1 and logged("can't use the terminal")
 }

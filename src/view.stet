@@ -31,6 +31,10 @@ pub fn show(edit app: App) {
     :guide => preview.show(app)
   }
 
+  if app.save_failure is some(reason) {
+    ui.text("NOT SAVED: {reason}. If you quit, your plan is printed instead.", style: widgets.bad)
+  }
+
   if not app.warning.is_empty() and app.dialog is none { ui.text(app.warning, style: widgets.bad) }
   if ui.is_pressed(:char('u'), help: "undo") { app.undo() }
   if ui.is_pressed(:char('U'), help: "redo") { app.redo() }

@@ -17,7 +17,14 @@ pub table Screen | key: Char | title: Str {
   guide          | '6'       | "Guide"
 }
 
-pub type Dialog = fault(FaultForm) | check(CheckForm) | pick_check(row: Size) | delete_step
+pub type Dialog =
+  | fault(FaultForm)
+  | check(CheckForm)
+  | pick_check(row: Size)
+  | delete_step
+  | replace_guide(path: Text)
+
+pub type PrintRequest = if_new | replacing
 
 // An earlier or later plan, and where to look to see how it differs.
 data Version { plan: Frozen<Plan>, screen: Screen, tree_row: Size }
@@ -32,9 +39,11 @@ pub type App {
   later: List<Version> = [],
   pub screen: Screen = :faults,
   pub dialog: Dialog? = none,
-  // Why the last key did nothing. The next key clears it.
+  // What the last key did, or why it did nothing. The next key clears them.
+  pub notice: Text = "",
   pub warning: Text = "",
   pub save_failure: Text? = none,
+  pub print_request: PrintRequest? = none,
   pub fault_row: Size = 0,
   pub check_row: Size = 0,
   // The table of results has a row for each fault and a column for each check.

@@ -1,4 +1,4 @@
-// benchtree FILE
+// benchtree FILE [--guide OUT | --print]
 //
 // An editor for nesting bench checks into a diagnosis guide.
 import cli
@@ -7,15 +7,20 @@ import screen_io { ScreenIo }
 import system
 import terminal
 import extra/term_ui as ui
+import ./guide { Guide }
 import ./plan { Plan }
 import ./plan_file
 import ./plan_json
 import ./workspace { Workspace }
 
 // Nests bench checks into a diagnosis guide. Every change is saved in FILE.
-data Options { file: cli.File }
+data Options {
+  file: cli.File,
+  guide: cli.File?,  // where p writes the guide, if not guide.txt
+  print: Bool,       // print the guide to standard output, and don't open the editor
+} where guide is none or not print, "--guide and --print can't be used together"
 
-Options is cli.Cli { file as "FILE" }
+Options is cli.Cli { file as "FILE", guide as "--guide OUT" }
 
 // How long the program has to finish after a signal such as SIGTERM.
 const time_to_stop = 5s
@@ -49,6 +54,14 @@ fn run_editor(take work: Workspace) -> u8 {
   exit_code
 }
 
+fn print_guide(plan: Plan) -> u8 {
+  io.write_stdout(Guide.new(Frozen.of(plan)).to_text()) catch e {
+    return io.report(1, "benchtree: can't print the guide: {e}")
+  }
+
+  0
+}
+
 fn main() -> u8 {
   options = cli.read<Options>("benchtree") catch e { return cli.report(e) }
   (file, saved) = plan_file.open(options.file.path()) catch e {
@@ -61,5 +74,11 @@ fn main() -> u8 {
     }
   }
 
-  run_editor(Workspace.new(file, saved else Plan.new()))
+  if options.print {
+    found = saved else return io.report(1, "benchtree: {options.file}: no such file")
+    return print_guide(found)
+  }
+
+  guide_path: Path = if options.guide is some(chosen) { chosen.path() } else { "guide.txt" }
+  run_editor(Workspace.new(file, saved else Plan.new(), guide_path))
 }

@@ -3,6 +3,7 @@ import sockets { FakeSignals }
 import system { FakeDisk, FakeEnv, FakeLog, FakeStdin, FakeStdout }
 import tasks
 import unix { FakeTerminal }
+import ./samples
 
 with Env = FakeEnv { vars: Map(), arguments: ["plan.json"] },
   Fs, Disk, FileInfo, FileControl = FakeDisk.new(),
@@ -69,4 +70,46 @@ test "a file that isn't a plan is left alone" {
 test "it says so if there's no terminal" {
   Terminal.attached = false
   expect main() == 1 and logged("can't use the terminal")
+}
+
+fn start_with_sample(arguments: List<Text>) {
+  run_as_written()
+  Env.arguments = arguments
+  Fs.files["plan.json"] = plan_json.encode(samples.nested()).into_bytes()
+}
+
+fn sample_guide() -> Text { Guide.new(Frozen.of(samples.nested())).to_text() }
+
+test "--print needs no terminal" {
+  start_with_sample(["plan.json", "--print"])
+  Terminal.attached = false
+  expect main() == 0 and Stdout.out == sample_guide()
+}
+
+test "--print doesn't make up a guide for a missing plan" {
+  start_with_sample(["typo.json", "--print"])
+  expect main() == 1 and Stdout.out.is_empty() and logged("no such file")
+}
+
+test "p writes the guide" {
+  start_with_sample(["plan.json"])
+  Stdin.after(1s, "6p")
+  Stdin.after(2s, "q")
+  expect main() == 0 and Fs.files["guide.txt"] == sample_guide()
+  expect Stdout.out.contains("The guide is in guide.txt.")
+}
+
+test "p replaces a file only after y" {
+  start_with_sample(["plan.json", "--guide", "notes.txt"])
+  Fs.files["notes.txt"] = copy "mine".bytes
+  answer = each("y", "\x1b")
+  Stdin.after(1s, "6p{answer}q")
+  expect main() == 0
+  expect Fs.files["notes.txt"] == if answer == "y" { sample_guide() } else { "mine" }
+}
+
+test "the guide is never written over the plan" {
+  start_with_sample(["plan.json", "--guide", "./plan.json"])
+  Stdin.after(1s, "6pyq")
+  expect main() == 0 and saved_faults().size == 4
 }

@@ -15,6 +15,7 @@ import ./wording
 // This runs again after every key or timer, so it changes the plan only inside a handler.
 pub fn show(edit app: App) {
   ui.intercept_keys(_ => {
+    app.notice.clear()
     app.warning.clear()
     false
   })
@@ -28,13 +29,14 @@ pub fn show(edit app: App) {
     :results => results.show(edit app)
     :tree => nesting.show(edit app)
     :confused => confused.show(edit app)
-    :guide => preview.show(app)
+    :guide => preview.show(edit app)
   }
 
   if app.save_failure is some(reason) {
     ui.text("NOT SAVED: {reason}. If you quit, your plan is printed instead.", style: widgets.bad)
   }
 
+  if not app.notice.is_empty() { ui.text(app.notice, style: widgets.good) }
   if not app.warning.is_empty() and app.dialog is none { ui.text(app.warning, style: widgets.bad) }
   if ui.is_pressed(:char('u'), help: "undo") { app.undo() }
   if ui.is_pressed(:char('U'), help: "redo") { app.redo() }
@@ -81,5 +83,6 @@ fn open_dialog(edit app: App) {
     :check(form) => checks.form_dialog(edit app, form)
     :pick_check(row) => nesting.pick_dialog(edit app, row)
     :delete_step => nesting.delete_dialog(edit app)
+    :replace_guide(path) => preview.replace_dialog(edit app, path)
   }
 }

@@ -1,21 +1,25 @@
 // The editor together with its files.
+import io
 import extra/term_ui as ui
-import ./app { App }
+import ./app { App, PrintRequest }
 import ./plan { Plan }
 import ./plan_file { PlanFile }
 import ./view
 
 const save_interval = 250ms
 
-pub type Workspace { pub readonly app: App, file: PlanFile, saved_revision: Int }
+pub type Workspace { pub readonly app: App, file: PlanFile, saved_revision: Int, guide_path: Path }
 
-pub fn Workspace.new(take file: PlanFile, take plan: Plan) -> Workspace {
+pub fn Workspace.new(take file: PlanFile, take plan: Plan, take guide_path: Path) -> Workspace {
   app = App.new(plan)
-  Workspace { saved_revision: app.revision, app, file }
+  Workspace { saved_revision: app.revision, app, file, guide_path }
 }
 
 pub fn Workspace.show(edit self) {
   view.show(edit @app)
+  if @app.print_request.take() is some(request) {
+    @print_guide(request) catch e { @app.warning = "The guide wasn't written: {e}" }
+  }
 
   // Editing goes on after a failure, and the save is tried again.
   if @app.revision != @saved_revision and ui.every("save", save_interval) {
@@ -28,4 +32,22 @@ pub fn Workspace.save_changes(edit self) {
   if @app.revision == @saved_revision { return }
   @file.save(@app.plan.value)
   @saved_revision = @app.revision
+}
+
+fn Workspace.print_guide(edit self, request: PrintRequest) {
+  if io.is_same_file(@guide_path, @file.path) {
+    @app.warning = "The guide can't be written over the plan. Choose another file with --guide."
+    return
+  }
+
+  text = @app.guide.to_text()
+  match request {
+    :replacing => io.save(@guide_path, text)
+    :if_new => io.save_new(@guide_path, text) catch io.Error { reason: :exists, .. } {
+      @app.dialog = :replace_guide(@guide_path.display())
+      return
+    }
+  }
+
+  @app.notice = "The guide is in {@guide_path.display()}."
 }

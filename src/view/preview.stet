@@ -3,11 +3,24 @@ import extra/term_ui as ui
 import /src/app { App }
 import ./widgets
 
-pub fn show(app: App) {
+pub fn show(edit app: App) {
   ui.scroll_list("guide", app.guide.section_count(), number => {
     section = app.guide.section(number)
     (heading, rest) = section.cut('\n')
     ui.text(heading, style: widgets.strong)
     if rest is some(body) { ui.text(body) }
   })
+
+  if ui.is_pressed(:char('p'), help: "print to a file") { app.print_request = :if_new }
+}
+
+pub fn replace_dialog(edit app: App, path: Str) {
+  var is_confirmed = false
+  is_canceled = widgets.dialog("Replace the file?", "y replace", app.warning, () => {
+    ui.text("{path} already exists.")
+    is_confirmed = ui.is_pressed(:char('y'))
+  })
+
+  if is_confirmed { app.print_request = :replacing }
+  if is_confirmed or is_canceled { app.dialog = none }
 }

@@ -190,9 +190,13 @@ pub fn App.place_check(edit self, check: CheckId) {
   }
 }
 
+// Passes over the ends where no check would help, unless only those are left.
 pub fn App.go_to_next_confusion(edit self) {
-  rows = @guide.forecast.confusions.map(confusion => confusion.row)
-  next = rows.filter(row => row > @tree_row).min() else rows.min()
+  rows = @guide.forecast.confusions
+    .map(confusion => confusion.row)
+    .sorted_by(row => (row <= @tree_row, row))
+  next = rows.first_where(row => advice.recommend(@plan.value, @guide.points[row]) is :next(_))
+    else rows.first()
   if next is some(row) { @tree_row = row } else { @warning = "No faults are confused." }
 }
 

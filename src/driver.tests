@@ -5,6 +5,7 @@ import ./plan { Plan }
 import ./view
 
 pub const down = "\x1b[B"
+pub const left = "\x1b[D"
 pub const right = "\x1b[C"
 pub const escape = "\x1b"
 pub const clear_field = "\x15"

@@ -77,7 +77,13 @@ pub fn CheckForm.enter(self, edit plan: Plan) {
     power: @power,
   }
 
-  if @id is some(id) { plan.replace_check(id, check) } else { plan.add_check(check) }
+  if @id is some(id) { return plan.replace_check(id, check) }
+  _ = plan.add_check(check) catch :powered_too_soon(powered, _) {
+    fail Invalid {
+      message: "The tree powers a board for \"{powered}\" without this check. Save it as "
+        + "\"no power\", add it to the tree above that step, and then mark it as required.",
+    }
+  }
 }
 
 expect read_amount(" 0.5 ", "Minutes") == 0.5

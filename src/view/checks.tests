@@ -1,5 +1,6 @@
 import /src/driver { Driver, clear_field, right }
 import /src/plan { Plan }
+import /src/samples
 
 fn with_two_checks() -> Driver {
   Driver.new(Plan.new(), "2aRail ohms\t0.5\tover 1k\t{right}\raClock\t4\r")
@@ -23,4 +24,11 @@ test "a check that's added after a deletion replaces no other" {
   editor.app.check_row = 0
   editor.press("daLook\t1\r")
   expect editor.app.plan.checks.map((_, check) => "{check.name}") == ["Clock", "Look"]
+}
+
+test "a required check that's thought of late can be added as the refusal says" {
+  var editor = Driver.new(samples.nested(), "2aFuse\t1\t\t{right}\r")
+  expect editor.app.warning.contains(`Save it as "no power"`)
+  editor.press("{driver.left}\r4a{driver.down}{driver.down}\r2\r\t\t\t{right}\r")
+  expect editor.shows("Fuse 1 required to power up")
 }

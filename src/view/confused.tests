@@ -28,3 +28,12 @@ test "filling in an unknown result clears up a confusion" {
   editor.press("p5")
   expect editor.shows("No faults are confused") and editor.shows("100% of boards")
 }
+
+test "n passes over an end where no check would help" {
+  var plan = samples.listed()
+  plan.add_fault(samples.fault("Another short", 1, "f???"))
+  var editor = Driver.new(plan, "4r")
+  editor.app.tree_row = 0
+  editor.press("n")
+  expect editor.highlighted.contains("pass → 3 confused")
+}

@@ -9,6 +9,7 @@ pub fn show(edit app: App) {
     (heading, rest) = section.cut('\n')
     ui.text(heading, style: widgets.strong)
     if rest is some(body) { ui.text(body) }
+    ui.label("")
   })
 
   if ui.is_pressed(:char('p'), help: "print to a file") { app.print_request = :if_new }

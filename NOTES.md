@@ -16,3 +16,27 @@
 5. The average time is what following the guide takes, with common faults counting for more.
 6. A recommended check is one that I may place there, and that helps to tell the suspects apart.
 7. My work is never silently lost or overwritten.
+
+## Other rules
+- A dead board is taken to have exactly one of the listed faults. An end with no suspects says to
+  set the board aside, and one with several lists them all, the likeliest first.
+- "How common" is a relative weight. It and a check's minutes are above 0, with up to 3 decimals.
+- The average counts every check up to the end of the board's branch, even if that end is confused.
+- No two faults, and no two checks, have the same name, ignoring case.
+- A check can't both need power and be required for powering up.
+- The guide says "power off" for every check that doesn't need power.
+- A check is done at most once on any route, and can't be deleted while it's in the tree.
+- An edit that would break the power rule is refused, and the tree is never trimmed to fit. So a
+  required check that's thought of late goes into the tree first, and is marked as required after.
+- Adding a check where there's already a step moves that step under the new check's pass branch.
+- The recommended check gives the most information about the fault per minute, and the first listed
+  wins a tie. One that needs power is judged together with the required checks still to do, and if
+  it wins, the first of those is recommended.
+- Steps that come before any power are numbered first, so the power rule holds down the page too.
+- `n` passes over confused ends where no check would help, unless only those are left.
+- A file that isn't a valid plan is refused and left alone. A new file is made at the first change.
+- A file that another program has changed isn't overwritten. While a save fails, the screen says so
+  and the save is tried again. If it still fails at the end, the plan goes to standard output and
+  the exit code is 1.
+- `p` asks before it replaces a file, and won't write over the plan.
+- Undo reaches back to the start of the session.

@@ -70,6 +70,5 @@ pub proof fn holds_on_every_route(
       and tree.next_check(route) is not none {
     branch = if reading.outcome is :passed { on_pass.value } else { on_fail.value }
     holds_on_every_route(checks, above + [reading], branch, route[1..])
-    prove above + [reading] + route[1..] == above + route
   }
 }

@@ -64,7 +64,6 @@ pub proof fn names_only_the_last_suspect(
 
   if suspects.size > 0 { prove could_show(plan.faults[suspects[0]].value, trail) }
   if suspects.size > 1 { prove could_show(plan.faults[suspects[1]].value, trail) }
-  prove suspects.has(blamed) == could_show(plan.faults[blamed].value, trail)
 }
 
 pub fn names(plan: Plan, suspects: [Size]) -> Text {

@@ -30,8 +30,9 @@
   required check that's thought of late goes into the tree first, and is marked as required after.
 - Adding a check where there's already a step moves that step under the new check's pass branch.
 - The recommended check gives the most information about the fault per minute, and the first listed
-  wins a tie. One that needs power is judged together with the required checks still to do, and if
-  it wins, the first of those is recommended.
+  wins a tie. Rates within a billionth of each other tie. A check that needs power is judged together
+  with the required checks still to do, ranked by the same rule, and if it wins, the first of those
+  is recommended.
 - Steps that come before any power are numbered first, so the power rule holds down the page too.
 - `n` passes over confused ends where no check would help, unless only those are left.
 - A file that isn't a valid plan is refused and left alone. A new file is made at the first change.

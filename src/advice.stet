@@ -24,8 +24,9 @@ pub fn recommend(plan: Plan, point: Point) -> Advice {
   claim if result is :next(choice) { order.may_follow(plan.checks, point.trail, choice.check) }
 
   if point.suspects.size <= 1 { return :finished }
-  if choices(plan, point).min_by(choice => -choice.bits_per_minute) is some(best) {
-    return :next(best)
+  found = choices(plan, point)
+  if find_best(found.map(choice => choice.bits_per_minute)) is some(best) {
+    return :next(found[best])
   }
 
   for id, _ in plan.checks {
@@ -35,6 +36,15 @@ pub fn recommend(plan: Plan, point: Point) -> Advice {
 
   :nothing_helps
 }
+
+// Returns the position of the first rate that ties with the highest.
+fn find_best(rates: [F64]) -> Size? {
+  highest = try rates.max()
+  rates.find_where(rate => not beats(highest, rate))
+}
+
+// Equal rates can be rounded differently, so those within a billionth of each other tie.
+fn beats(rate: F64, other: F64) -> Bool { rate > other and rate > other * (1.0 + 1e-9) }
 
 // Returns each way to make progress from this point. A check that can't have power yet is judged
 // together with the required checks that have to come first.
@@ -82,7 +92,14 @@ fn checks_to_power_up(plan: Plan, point: Point, start: Trial) -> List<CheckId> {
     }
   }
 
-  pending.sorted_by(id => -start.then(plan, id).rate())
+  // A sort would let rounding decide the ties.
+  var rates = pending.map(id => start.then(plan, id).rate()), ranked = List<CheckId>()
+  while find_best(rates) is some(best) {
+    rates.remove(best)
+    ranked.push(pending.remove(best))
+  }
+
+  ranked
 }
 
 // Whether some outcome of the check would rule out one of these faults and keep another.
@@ -111,31 +128,40 @@ fn Trial.rate_ending_with(self, plan: Plan, check: CheckId) -> F64? {
 }
 
 fn Trial.then(self, plan: Plan, check: CheckId) -> Trial {
-  var passing = List<(Size, F64)>(), unknown = 0.0
+  var passing = List<(Size, F64)>(), split = Split {}
   for (suspect, chance) in @chances {
     match expected(plan, suspect, check) {
-      some(:passed) => passing.push((suspect, chance))
-      some(:failed) => {}
+      some(:passed) => {
+        passing.push((suspect, chance))
+        split.passed += chance
+      }
+      some(:failed) => split.failed += chance
       none => {
         passing.push((suspect, chance / 2.0))
-        unknown += chance
+        split.unknown += chance
       }
     }
   }
 
-  reached = @chances.sum(pair => pair.1)
-  if reached == 0.0 { return self }
-
-  // An unknown result is a coin toss, whose one bit says nothing about the fault.
-  learned = reached * entropy(passing.sum(pair => pair.1) / reached) - unknown
-  spent = reached * bench.amount_value(plan.checks[check].minutes)
-  Trial { chances: passing, bits: @bits + learned, minutes: @minutes + spent }
+  spent = @chances.sum(pair => pair.1) * bench.amount_value(plan.checks[check].minutes)
+  Trial { chances: passing, bits: @bits + split.bits(), minutes: @minutes + spent }
 }
 
-// The bits of information in an outcome that's a pass with this chance.
-fn entropy(chance: F64) -> F64 {
-  if chance <= 0.0 or chance >= 1.0 { return 0.0 }
-  -(chance * chance.log2() + (1.0 - chance) * (1.0 - chance).log2())
+// The shares of boards whose fault is known to pass a check, known to fail it, or neither.
+data Split { passed: F64 = 0.0, failed: F64 = 0.0, unknown: F64 = 0.0 }
+
+// What the outcome says about the fault. That's its entropy, less one bit for each unknown result,
+// which is a coin toss. It's written as a sum of terms that are never negative, because that
+// subtraction would round a rare fault's part away.
+fn Split.bits(self) -> F64 {
+  passing = @passed + @unknown / 2.0
+  failing = @failed + @unknown / 2.0
+  if passing == 0.0 or failing == 0.0 { return 0.0 }
+  lean = (@passed - @failed) / 2.0
+  nats = @passed * (failing / passing).log1p()
+    + @failed * (passing / failing).log1p()
+    + @unknown / 2.0 * ((lean / passing) * (lean / failing)).log1p()
+  nats / F64(2.0).ln()
 }
 
 pub fn Advice.sentence(self, plan: Plan) -> Text {

@@ -1,4 +1,4 @@
-import ./bench { Check }
+import ./bench { Amount, Check, Power }
 import ./samples { failed, fault, look, ohms, rail }
 
 fn at_row(plan: Plan, row: Size) -> Advice { recommend(plan, outline.points(plan)[row]) }
@@ -14,6 +14,59 @@ test "an even split wins, unless it's slow, and the first listed wins a tie" {
   }
 
   expect at_row(plan, 0) is :next(choice) and choice.check == CheckId(winner)
+}
+
+// Each check is its minutes and power, and each fault is how common it is and its results.
+fn plan_of(checks: [(Amount, Power)], faults: [(Amount, Str)]) -> Plan {
+  var plan = Plan.new()
+  for number, (minutes, power) in checks {
+    plan.add_check(Check { name: "C{number}", minutes, power })
+  }
+
+  for number, (frequency, results) in faults {
+    plan.add_fault(fault("F{number}", frequency, results))
+  }
+
+  plan
+}
+
+fn first_check(plan: Plan) -> CheckId? {
+  if at_row(plan, 0) is :next(choice) { choice.check } else { none }
+}
+
+test "the first listed wins a tie between opposite checks" {
+  (a, b) = each(("pf", "fp"), ("fp", "pf"))
+  expect first_check(plan_of([(1, :unpowered), (1, :unpowered)], [(1, a), (2, b)])) == CheckId(0)
+}
+
+test "opposite checks tie, however common the faults are" (a: Amount, b: Amount, c: Amount) {
+  plan = plan_of([(1, :unpowered), (1, :unpowered)], [(a, "pf"), (b, "fp"), (c, "??")])
+  expect first_check(plan) == CheckId(0)
+}
+
+test "a check that tells a third as much in a third of the time ties" {
+  slow_first =
+    plan_of([(0.3, :unpowered), (0.1, :unpowered)], [(1, "pp"), (2, "p?"), (1, "ff"), (2, "f?")])
+  quick_first =
+    plan_of([(0.1, :unpowered), (0.3, :unpowered)], [(1, "pp"), (2, "?p"), (1, "ff"), (2, "?f")])
+  expect first_check(slow_first) == CheckId(0) and first_check(quick_first) == CheckId(0)
+}
+
+test "the first listed wins a tie between the required checks that unlock another" {
+  (a, b) = each(("pfp", "fpp"), ("fpp", "pfp"))
+  weight: Amount = bench.Number.units(each(1..40) * 100)
+  plan = plan_of(
+    [(1, :required), (1, :required), (0.1, :powered)],
+    [(0.1, a), (0.2, a), (0.3, b), (weight, "ppp"), (weight, "ppf")],
+  )
+  expect at_row(plan, 0) is :next(choice)
+    and choice.check == CheckId(0)
+    and choice.unlocks == CheckId(2)
+}
+
+test "a check that's only slightly quicker still wins" {
+  plan = plan_of([(1000, :unpowered), (999.999, :unpowered)], [(1, "pf"), (2, "fp")])
+  expect first_check(plan) == CheckId(1)
 }
 
 test "a required check that reveals nothing is recommended for what it unlocks" {

@@ -1,3 +1,4 @@
+import ./advice_model
 import ./bench { Amount, Check, Power }
 import ./samples { failed, fault, look, ohms, rail }
 
@@ -116,5 +117,24 @@ test "a recommended check, or the one that it unlocks, can rule a suspect out" (
       suspect => plan.faults[suspect].results.get(choice.unlocks else choice.check)
     )
     expect results.any(one => one != results[0])
+  }
+}
+
+test "the advice at every point is what weighing every possible board gives" (
+  seed: u64,
+  has_round_amounts: Bool,
+) {
+  plan = samples.random_plan(seed, has_round_amounts)
+  for point in outline.points(plan) {
+    given = recommend(plan, point)
+    match advice_model.expected(plan, point.trail) {
+      :run(checks, rate) => expect given is :next(choice)
+        and choice.check == checks[0]
+        and choice.unlocks == checks[1..].last()
+        and (choice.bits_per_minute - rate).abs() < 1e-9
+      :finished => expect given == :finished
+      :unsafe_to_power(id) => expect given == :unsafe_to_power(id)
+      :nothing_helps => expect given == :nothing_helps
+    }
   }
 }

@@ -48,18 +48,23 @@ pub fn nested() -> Plan {
   plan
 }
 
+// Round amounts make ties common.
+fn random_amount(edit rng: random.Rng, is_round: Bool) -> Amount {
+  Number.units(if is_round { 100 * (1 + rng.below(3)) } else { 1 + rng.below(9000) })
+}
+
 // Up to six checks and six faults, with a tree that's made by random edits.
-pub fn random_plan(seed: u64) -> Plan {
+pub fn random_plan(seed: u64, has_round_amounts: Bool = false) -> Plan {
   var rng = random.new(seed), plan = Plan.new()
   for number in 0..=rng.below(6) {
-    minutes = Number.units(1 + rng.below(9000))
+    minutes = random_amount(edit rng, has_round_amounts)
     plan.add_check(Check { name: "C{number}", minutes, power: Power.all[rng.below(3)] })
   }
 
   for number in 0..=rng.below(6) {
     var results = ""
     for _ in 0..plan.checks.size { results += ["p", "p", "f", "?"][rng.below(4)] }
-    plan.add_fault(fault("F{number}", Number.units(1 + rng.below(9000)), results))
+    plan.add_fault(fault("F{number}", random_amount(edit rng, has_round_amounts), results))
   }
 
   for _ in 0..rng.below(80) {

@@ -131,6 +131,12 @@ pub fn Plan.set_result(edit self, index: Size, check: CheckId, outcome: Outcome?
 }
 
 pub fn Plan.edit_tree(edit self, trail: [Reading], change: Edit) {
+  // An edit is refused only if it would put the checks out of order, and it changes only the tree.
+  spec edited = (old @tree).edited(trail, change)
+  claim succeeds == order.is_in_order(old @checks, [], edited)
+  claim @tree == if succeeds { edited } else { old @tree }
+  claim identical(@faults, old @faults), identical(@checks, old @checks)
+
   @set_tree(@tree.edited(trail, change))
 }
 

@@ -37,10 +37,33 @@ pub type Edit =
   // Removes the step and all that's under it.
   | clear
 
+// What each edit leaves in the place where it's made.
+spec fn Edit.turns(self, before: Tree, after: Tree) -> Bool {
+  match (self, before) {
+    (:insert(check), _) => after is :step(top, on_pass, on_fail)
+      and top == check
+      and on_pass.value == before
+      and on_fail.value is :end
+    (:keep_only(outcome), :step(check, _, _)) => before.at([Reading { check, outcome }]) == after
+    (:swap_branches, :step(check, on_pass, on_fail)) => after == :step(check, on_fail, on_pass)
+    (:clear, _) | (_, :end) => after is :end
+  }
+}
+
 // Returns the tree with an edit made at the end of the trail.
 pub fn Tree.edited(self, trail: [Reading], change: Edit) -> Tree {
+  claim @at(trail) is some(before)
+    and result.at(trail) is some(after)
+    and change.turns(before, after)
+
+  // **Every other branch is left as it was,** and so are the steps above this place.
+  claim every route: List<Reading> {
+    trail.is_prefix_of(route) or result.next_check(route) == @next_check(route)
+  }
+
   [reading, ..] = trail else return @edited_at_top(change)
   :step(check, on_pass, on_fail) = self else panic("a trail leads to a place in the tree")
+  if reading.check != check { panic("a trail names the checks on its way") }
   match reading.outcome {
     :passed => Tree.fork(check, on_pass.edited(trail[1..], change), on_fail.value)
     :failed => Tree.fork(check, on_pass.value, on_fail.edited(trail[1..], change))

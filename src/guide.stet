@@ -17,6 +17,7 @@ pub type Guide {
   // The number of each step by its row in `points`, in the order that they're printed.
   pub readonly numbers: Map<Size, Size>,
 }
+  claim outline.is_outline(@plan.value, @points)
 
 pub fn Guide.new(take plan: Frozen<Plan>) -> Guide {
   points = outline.points(plan.value)
@@ -75,7 +76,8 @@ fn Guide.step(self, row: Size) -> Text {
   margin = " ".repeat(label.size)
   var text = paragraph(label, "{check.name} ({wording.minutes(check.minutes)}, {power})")
   if not check.passes_if.is_blank() { text += paragraph("{margin}Passes if: ", check.passes_if) }
-  (pass_row, fail_row) = outline.branch_rows(@points, row)
+  pass_row = outline.branch_row(@points, row, :passed)
+  fail_row = outline.branch_row(@points, row, :failed)
   text + @branch("{margin}PASS: ", pass_row) + @branch("{margin}FAIL: ", fail_row)
 }
 

@@ -1,5 +1,5 @@
 // The tree laid out from top to bottom, with the suspects that are left at every point.
-import ./bench { CheckId }
+import ./bench { CheckId, Outcome }
 import ./order
 import ./plan { Plan }
 import ./suspects
@@ -17,9 +17,11 @@ pub fn Point.is_confused(self) -> Bool {
 }
 
 // **The real fault is never ruled out,** and no fault that contradicts a reading is kept. The check
-// here is also safe to do after these readings.
-spec fn is_right(plan: Plan, point: Point) -> Bool {
+// here is the tree's, and is safe to do after these readings.
+pub spec fn is_right(plan: Plan, point: Point) -> Bool {
   suspects.are_exact(plan, point.trail, point.suspects)
+    and plan.tree.at(point.trail) is not none
+    and point.check == plan.tree.next_check(point.trail)
     and if point.check is some(check) {
       order.may_follow(plan.checks, point.trail, check)
     } else {
@@ -27,10 +29,50 @@ spec fn is_right(plan: Plan, point: Point) -> Bool {
     }
 }
 
+// This outcome of the point's check leads straight to `next`.
+pub spec fn Point.leads_to(self, outcome: Outcome, next: Point) -> Bool {
+  @check is some(check) and next.trail == @trail + [Reading { check, outcome }]
+}
+
+pub spec fn has_both_branches(all: [Point], row: Int) -> Bool {
+  0 <= row < all.size
+    and (all[row].check is none
+      or (any later in row + 1..all.size { all[row].leads_to(:passed, all[later]) })
+        and (any later in row + 1..all.size { all[row].leads_to(:failed, all[later]) }))
+}
+
+// The list starts at the top of the tree, misses no branch, and has no place twice.
+pub spec fn is_outline(plan: Plan, all: [Point]) -> Bool {
+  all.size > 0
+    and all[0].trail.size == 0
+    and (every point in all { is_right(plan, point) })
+    and (every row in 0..all.size { has_both_branches(all, row) })
+    and (every row in 0..all.size {
+      every earlier in 0..row { all[earlier].trail != all[row].trail }
+    })
+}
+
+// **No board falls off the outline.** Wherever its readings lead in the tree, that place is listed.
+pub proof fn has_every_place(plan: Plan, all: [Point], trail: [Reading]) {
+  require is_outline(plan, all), plan.tree.at(trail) is not none
+  claim any point in all { point.trail == trail }
+  decreases trail.size
+
+  if trail.last() is some(last) {
+    above = trail[..trail.size - 1]
+    prove above + [last] == trail
+    plan.tree.goes_one_further(above, last)
+    has_every_place(plan, all, above)
+    if all.find_where(point => point.trail == above) is some(row) {
+      prove has_both_branches(all, row) and all[row].check == last.check
+    }
+  }
+}
+
 // Each step is followed by all of its fail branch, which is usually the shorter, and then by all of
 // its pass branch.
 pub fn points(plan: Plan) -> List<Point> {
-  claim every point in result { is_right(plan, point) }
+  claim is_outline(plan, result)
 
   var found = List<Point>()
   add_points(edit found, plan, plan.tree, [], suspects.at_start(plan))
@@ -39,8 +81,16 @@ pub fn points(plan: Plan) -> List<Point> {
 
 fn add_points(edit found: List<Point>, plan: Plan, tree: Tree, trail: [Reading], left: [Size]) {
   proved require suspects.are_exact(plan, trail, left), order.is_in_order(plan.checks, trail, tree)
-  proved require every point in found { is_right(plan, point) }
-  claim every point in found { is_right(plan, point) }
+  proved require plan.tree.at(trail) == tree
+  spec top = old found.size
+  claim found.size > top, found[top].trail == trail
+  claim every row in 0..top { identical(found[row], (old found)[row]) }
+  claim every row in top..found.size { is_right(plan, found[row]) }
+  claim every row in top..found.size { has_both_branches(found, row) }
+  claim every row in top..found.size { trail.is_prefix_of(found[row].trail) }
+  claim every row in top..found.size {
+    every earlier in top..row { found[earlier].trail != found[row].trail }
+  }
 
   :step(check, on_pass, on_fail) =
     tree else return found.push(Point { trail, suspects: left, check: none })
@@ -48,13 +98,31 @@ fn add_points(edit found: List<Point>, plan: Plan, tree: Tree, trail: [Reading],
   found.push(Point { trail, suspects: left, check })
   failed = Reading { check, outcome: :failed }
   passed = Reading { check, outcome: :passed }
+  proof plan.tree.goes_one_further(trail, failed)
+  proof plan.tree.goes_one_further(trail, passed)
   add_points(edit found, plan, on_fail.value, trail + [failed], suspects.narrow(plan, left, failed))
+  spec middle = found
   add_points(edit found, plan, on_pass.value, trail + [passed], suspects.narrow(plan, left, passed))
+  prove found[top].leads_to(:failed, found[top + 1])
+  prove found[top].leads_to(:passed, found[middle.size])
+  prove every row in top + 1..middle.size { found[row].trail.get(trail.size) == failed }
+  prove every row in middle.size..found.size { found[row].trail.get(trail.size) == passed }
+  prove every row in top + 1..middle.size { has_both_branches(found, row) } by {
+    prove has_both_branches(middle, row)
+  }
 }
 
-// Returns the rows at which the pass and fail branches of the step in this row begin.
-pub fn branch_rows(all: [Point], row: Size) -> (Size, Size) {
-  var pass_row = row + 2
-  while all[pass_row].trail.size > all[row].trail.size + 1 { pass_row += 1 }
-  (pass_row, row + 1)
+// Returns the row that this outcome of the step in `row` leads to.
+pub fn branch_row(all: [Point], row: Size, outcome: Outcome) -> Size {
+  proved require has_both_branches(all, row), all[row].check is not none
+  claim row < result < all.size, all[row].leads_to(outcome, all[result])
+
+  check = all[row].check else panic("only a step has branches")
+  trail = all[row].trail + [Reading { check, outcome }]
+  for later in row + 1..all.size {
+    if all[later].trail == trail { return later }
+  }
+
+  prove false
+  panic("both branches of a step come after it")
 }

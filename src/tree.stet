@@ -23,6 +23,16 @@ pub spec fn Tree.at(self, trail: [Reading]) -> Tree? {
   }
 }
 
+pub proof fn Tree.goes_one_further(self, trail: [Reading], last: Reading) {
+  claim @at(trail + [last]) == if @at(trail) is some(branch) { branch.at([last]) } else { none }
+
+  if trail.first() is some(reading) and self is :step(_, on_pass, on_fail) {
+    branch = if reading.outcome is :passed { on_pass.value } else { on_fail.value }
+    branch.goes_one_further(trail[1..], last)
+    prove (trail + [last])[1..] == trail[1..] + [last]
+  }
+}
+
 // Returns the check that the tree asks for after these readings.
 pub spec fn Tree.next_check(self, trail: [Reading]) -> CheckId? {
   if @at(trail) is some(:step(check, _, _)) { check } else { none }

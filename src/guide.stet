@@ -1,8 +1,8 @@
 // The numbered guide, and all else that's worked out from a plan.
 import unicode
 import unicode/wrapping
-import ./bench { CheckId }
 import ./forecast { Forecast }
+import ./numbering
 import ./outline { Point }
 import ./plan { Plan }
 import ./suspects
@@ -18,36 +18,18 @@ pub type Guide {
   pub readonly numbers: Map<Size, Size>,
 }
   claim outline.is_outline(@plan.value, @points)
+  claim numbering.covers_the_steps(@points, @numbers)
+  claim numbering.puts_power_last(@plan.value, @points, @numbers)
 
 pub fn Guide.new(take plan: Frozen<Plan>) -> Guide {
   points = outline.points(plan.value)
   Guide {
     forecast: Forecast.new(plan.value, points),
-    numbers: number_steps(plan.value, points),
+    numbers: numbering.number_steps(plan.value, points),
     points,
     plan,
   }
 }
-
-// The steps that come before any power are numbered first. So a check that needs power follows the
-// required checks on the page, as well as on every route through the tree.
-fn number_steps(plan: Plan, points: [Point]) -> Map<Size, Size> {
-  var before_power = List<Size>(), after_power = List<Size>()
-  for row, point in points {
-    check = point.check else continue
-    if needs_power(plan, check) or point.trail.any(reading => needs_power(plan, reading.check)) {
-      after_power.push(row)
-    } else {
-      before_power.push(row)
-    }
-  }
-
-  var numbers = Map<Size, Size>()
-  for index, row in before_power + after_power { numbers[row] = index + 1 }
-  numbers
-}
-
-fn needs_power(plan: Plan, check: CheckId) -> Bool { plan.checks[check].power is :powered }
 
 pub fn Guide.to_text(self) -> Text {
   List.filled_by(@section_count(), number => @section(number)).join("\n")

@@ -1,4 +1,4 @@
-import ./bench { Outcome }
+import ./bench { CheckId, Outcome }
 import ./samples
 import ./tree { Tree }
 

@@ -38,6 +38,17 @@ pub spec fn Tree.next_check(self, trail: [Reading]) -> CheckId? {
   if @at(trail) is some(:step(check, _, _)) { check } else { none }
 }
 
+pub proof fn Tree.asks_for_each_reading(self, trail: [Reading], depth: Int) {
+  require @at(trail) is not none, 0 <= depth < trail.size
+  claim @next_check(trail[..depth]) == trail[depth].check
+
+  if depth > 0 and self is :step(_, on_pass, on_fail) {
+    branch = if trail[0].outcome is :passed { on_pass.value } else { on_fail.value }
+    branch.asks_for_each_reading(trail[1..], depth - 1)
+    prove trail[..depth][1..] == trail[1..][..depth - 1]
+  }
+}
+
 pub type Edit =
   // Puts a check here. Whatever was here moves under its pass branch.
   | insert(CheckId)

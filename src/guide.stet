@@ -1,14 +1,12 @@
 // The numbered guide, and all else that's worked out from a plan.
-import unicode
-import unicode/wrapping
+import ./bench { Check, Fault }
 import ./forecast { Forecast }
 import ./numbering
 import ./outline { Point }
+import ./page { Paragraph }
 import ./plan { Plan }
 import ./suspects
 import ./wording
-
-const page_width = 78
 
 pub type Guide {
   plan: Frozen<Plan>,
@@ -39,57 +37,73 @@ pub fn Guide.section_count(self) -> Size { @numbers.size + 1 }
 
 // Returns the step that has this number, or for 0, the introduction.
 pub fn Guide.section(self, number: Size) -> Text {
-  if number == 0 { @introduction() } else { @step(@numbers.key_at(number - 1)) }
+  page.lay_out(if number == 0 { @introduction() } else { @step(number) })
 }
 
-fn Guide.introduction(self) -> Text {
-  title = "TROUBLESHOOTING GUIDE\n\n"
-  if @numbers.is_empty() { return title + "There are no steps yet.\n" + @branch("", 0) }
-  title
-    + "Start at step 1. Do the check, then follow the line for PASS or FAIL.\n"
-    + "Keep the board unpowered, except in a step that says POWER ON.\n"
-    + "An average diagnosis takes {wording.average(@forecast.average_minutes)}.\n"
+fn Guide.introduction(self) -> List<Paragraph> {
+  title: List<Paragraph> = [Paragraph { text: "TROUBLESHOOTING GUIDE" }, Paragraph { text: "" }]
+  if @numbers.is_empty() {
+    return title + [Paragraph { text: "There are no steps yet." }] + @branch(0, "", 0)
+  }
+
+  title + [
+    Paragraph { text: "Start at step 1. Do the check, then follow the line for PASS or FAIL." },
+    Paragraph { text: "Keep the board unpowered, except in a step that says POWER ON." },
+    Paragraph { text: "An average diagnosis takes {wording.average(@forecast.average_minutes)}." },
+  ]
 }
 
-fn Guide.step(self, row: Size) -> Text {
+fn Guide.step(self, number: Size) -> List<Paragraph> {
+  row = @numbers.key_at(number - 1)
   check = @plan.checks[@points[row].check else panic("only a point with a check has a number")]
+  top = heading(number, check)
+  on_pass = @branch(top[0].margin(), "PASS: ", outline.branch_row(@points, row, :passed))
+  on_fail = @branch(top[0].margin(), "FAIL: ", outline.branch_row(@points, row, :failed))
+  top + on_pass + on_fail
+}
+
+fn heading(number: Size, check: Check) -> List<Paragraph> {
   power = if check.power is :powered { "POWER ON" } else { "power off" }
-  label = "{@numbers[row]}. "
-  margin = " ".repeat(label.size)
-  var text = paragraph(label, "{check.name} ({wording.minutes(check.minutes)}, {power})")
-  if not check.passes_if.is_blank() { text += paragraph("{margin}Passes if: ", check.passes_if) }
-  pass_row = outline.branch_row(@points, row, :passed)
-  fail_row = outline.branch_row(@points, row, :failed)
-  text + @branch("{margin}PASS: ", pass_row) + @branch("{margin}FAIL: ", fail_row)
+  text = "{check.name} ({wording.minutes(check.minutes)}, {power})"
+  with_note(Paragraph { label: "{number}. ", text }, "Passes if: ", check.passes_if)
 }
 
 // Says what to do on reaching the point in this row.
-fn Guide.branch(self, label: Str, row: Size) -> Text {
-  if @numbers.get(row) is some(number) { return paragraph(label, "Go to step {number}.") }
-  margin = " ".repeat(label.size)
-  match suspects.verdict(@points[row].suspects) {
-    :unexplained => paragraph(label, "No listed fault fits. Set the board aside for an engineer.")
-    :cause(fault) => paragraph(label, "Cause: {@plan.faults[fault].name}") + @fix(margin, fault)
+fn Guide.branch(self, indent: Size, label: Str, row: Size) -> List<Paragraph> {
+  number = @numbers.get(row) else return ending(@plan.value, indent, label, @points[row])
+  [Paragraph { indent, label, text: "Go to step {number}." }]
+}
+
+fn ending(plan: Plan, indent: Size, label: Str, point: Point) -> List<Paragraph> {
+  match suspects.verdict(point.suspects) {
+    :unexplained => {
+      text = "No listed fault fits. Set the board aside for an engineer."
+      [Paragraph { indent, label, text }]
+    }
+    :cause(suspect) => {
+      fault = plan.faults[suspect]
+      with_note(Paragraph { indent, label, text: "Cause: {fault.name}" }, "Fix: ", fault.fix)
+    }
     :confused => {
-      var text = paragraph(label, "No single cause. It could be any of these:")
-      for (fault, chance) in forecast.chances(@plan.value, @points[row]) {
-        text += paragraph("{margin}- ", "{@plan.faults[fault].name} ({wording.percent(chance)})")
-        text += @fix("{margin}  ", fault)
+      first = Paragraph { indent, label, text: "No single cause. It could be any of these:" }
+      var said: List<Paragraph> = [first]
+      for (suspect, chance) in forecast.chances(plan, point) {
+        said += list_item(first.margin(), plan.faults[suspect].value, chance)
       }
 
-      text
+      said
     }
   }
 }
 
-fn Guide.fix(self, margin: Str, fault: Size) -> Text {
-  fix = @plan.faults[fault].fix
-  if fix.is_blank() { "" } else { paragraph("{margin}Fix: ", fix) }
+fn list_item(indent: Size, fault: Fault, chance: F64) -> List<Paragraph> {
+  text = "{fault.name} ({wording.percent(chance)})"
+  with_note(Paragraph { indent, label: "- ", text }, "Fix: ", fault.fix)
 }
 
-// Wraps the text to the page, with its later lines indented past the label.
-fn paragraph(label: Str, text: Str) -> Text {
-  lines =
-    wrapping.at_spaces(text, F64(page_width - label.size), word => F64(unicode.display_width(word)))
-  "{label}{lines.join("\n" + " ".repeat(label.size))}\n"
+// Puts a note under the paragraph, unless it's blank.
+fn with_note(take paragraph: Paragraph, label: Str, text: Str) -> List<Paragraph> {
+  if text.is_blank() { return [paragraph] }
+  note = Paragraph { indent: paragraph.margin(), label, text }
+  [paragraph, note]
 }

@@ -36,11 +36,6 @@ test "a guide with no steps blames nothing" {
   expect printed(samples.listed()).contains("There are no steps yet.\nNo single cause.")
 }
 
-test "long text wraps under its label" {
-  word = "x".repeat(40)
-  expect paragraph("1. ", "{word} {word}") == "1. {word}\n   {word}\n"
-}
-
 // Reads the guide as a technician would, and returns what it says after this outcome of a step.
 fn instruction(step: Str, outcome: Outcome) -> Text {
   (_, some(rest)) = step.cut_text("PASS: ") else panic("no PASS in {step}")

@@ -15,6 +15,12 @@ fn weights(plan: Plan, point: Point) -> List<F64> {
 
 // Returns each suspect with the chance that a board at this point has it, the likeliest first.
 pub fn chances(plan: Plan, point: Point) -> List<(Size, F64)> {
+  claim result.size == point.suspects.size
+  claim every pair in result { point.suspects.has(pair.0) }
+  claim every suspect in point.suspects {
+    any pair in result { pair.0 == suspect }
+  }
+
   each_weight = weights(plan, point)
   total = each_weight.sum()
   List

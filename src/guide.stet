@@ -1,11 +1,11 @@
 // The numbered guide, and all else that's worked out from a plan.
-import ./bench { Check, Fault }
+import ./bench { Check }
+import ./ending
 import ./forecast { Forecast }
 import ./numbering
 import ./outline { Point }
 import ./page { Paragraph }
 import ./plan { Plan }
-import ./suspects
 import ./wording
 
 pub type Guide {
@@ -65,45 +65,11 @@ fn Guide.step(self, number: Size) -> List<Paragraph> {
 fn heading(number: Size, check: Check) -> List<Paragraph> {
   power = if check.power is :powered { "POWER ON" } else { "power off" }
   text = "{check.name} ({wording.minutes(check.minutes)}, {power})"
-  with_note(Paragraph { label: "{number}. ", text }, "Passes if: ", check.passes_if)
+  Paragraph { label: "{number}. ", text }.with_note("Passes if: ", check.passes_if)
 }
 
 // Says what to do on reaching the point in this row.
 fn Guide.branch(self, indent: Size, label: Str, row: Size) -> List<Paragraph> {
-  number = @numbers.get(row) else return ending(@plan.value, indent, label, @points[row])
+  number = @numbers.get(row) else return ending.paragraphs(@plan.value, indent, label, @points[row])
   [Paragraph { indent, label, text: "Go to step {number}." }]
-}
-
-fn ending(plan: Plan, indent: Size, label: Str, point: Point) -> List<Paragraph> {
-  match suspects.verdict(point.suspects) {
-    :unexplained => {
-      text = "No listed fault fits. Set the board aside for an engineer."
-      [Paragraph { indent, label, text }]
-    }
-    :cause(suspect) => {
-      fault = plan.faults[suspect]
-      with_note(Paragraph { indent, label, text: "Cause: {fault.name}" }, "Fix: ", fault.fix)
-    }
-    :confused => {
-      first = Paragraph { indent, label, text: "No single cause. It could be any of these:" }
-      var said: List<Paragraph> = [first]
-      for (suspect, chance) in forecast.chances(plan, point) {
-        said += list_item(first.margin(), plan.faults[suspect].value, chance)
-      }
-
-      said
-    }
-  }
-}
-
-fn list_item(indent: Size, fault: Fault, chance: F64) -> List<Paragraph> {
-  text = "{fault.name} ({wording.percent(chance)})"
-  with_note(Paragraph { indent, label: "- ", text }, "Fix: ", fault.fix)
-}
-
-// Puts a note under the paragraph, unless it's blank.
-fn with_note(take paragraph: Paragraph, label: Str, text: Str) -> List<Paragraph> {
-  if text.is_blank() { return [paragraph] }
-  note = Paragraph { indent: paragraph.margin(), label, text }
-  [paragraph, note]
 }

@@ -9,6 +9,11 @@ pub data Paragraph { indent: Size = 0, label: Text = "", text: Text }
 // The column at which each line of the text begins.
 pub fn Paragraph.margin(self) -> Size { @indent + @label.size }
 
+// Puts a note under the paragraph, unless the note is blank.
+pub fn Paragraph.with_note(self, label: Str, text: Str) -> List<Paragraph> {
+  if text.is_blank() { [self] } else { [self, Paragraph { indent: @margin(), label, text }] }
+}
+
 fn Paragraph.wrapped(self) -> Text {
   width = F64(page_width - @margin())
   lines = wrapping.at_spaces(@text, width, word => F64(unicode.display_width(word)))

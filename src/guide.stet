@@ -1,11 +1,12 @@
 // The numbered guide, and all else that's worked out from a plan.
-import ./bench { Check }
+import ./bench { Check, CheckId }
 import ./ending
 import ./forecast { Forecast }
 import ./numbering
 import ./outline { Point }
 import ./page { Paragraph }
 import ./plan { Plan }
+import ./tree { Reading }
 import ./wording
 
 pub type Guide {
@@ -18,6 +19,72 @@ pub type Guide {
   claim outline.is_outline(@plan.value, @points)
   claim numbering.covers_the_steps(@points, @numbers)
   claim numbering.puts_power_last(@plan.value, @points, @numbers)
+
+// What a board has shown by the time that it's sent to the step with this number.
+spec fn Guide.trail_to(self, number: Int) -> List<Reading>? {
+  entry = try @numbers.entry_list().get(number - 1)
+  @points.get(entry.key)?.trail
+}
+
+// **The step numbers lead down the tree.** A step asks for the tree's check, and then says what to
+// do after a pass, and after a fail.
+spec fn Guide.is_step(self, number: Int, said: [Paragraph]) -> Bool {
+  trail = @trail_to(number) else return false
+  id = @plan.tree.next_check(trail) else return false
+  check = @plan.checks.get(id) else return false
+  any fail_at in 0..said.size {
+    any pass_at in 0..fail_at {
+      is_heading(number, check, said[..pass_at])
+        and @directs(
+          "PASS: ",
+          trail + [Reading { check: id, outcome: :passed }],
+          said[pass_at..fail_at],
+        )
+        and @directs("FAIL: ", trail + [Reading { check: id, outcome: :failed }], said[fail_at..])
+    }
+  }
+}
+
+spec fn is_heading(number: Int, check: Check, said: [Paragraph]) -> Bool {
+  said.size > 0
+    and said[0].label == "{number}. "
+    and said[0].text.starts_with("{check.name} (")
+    and said[0].text.ends_with(if check.power is :powered { "POWER ON)" } else { "power off)" })
+    and every note in said[1..] { note.label == "Passes if: " and note.text == check.passes_if }
+}
+
+// A board with these readings is sent to the step that's meant for them, or at the end of a branch,
+// is given its verdict.
+spec fn Guide.directs(self, label: Str, trail: [Reading], said: [Paragraph]) -> Bool {
+  if said.size == 0 or said[0].label != label { return false }
+  if @plan.tree.next_check(trail) is none { return ending.is_right(@plan.value, trail, said) }
+  said.size == 1 and any next in 1..=@numbers.size {
+    said[0].text == "Go to step {next}." and @trail_to(next) is some(there) and there == trail
+  }
+}
+
+// **Safe power, on paper.** A reader reaches a step that needs power only after each required check
+// has passed, in a step with a lower number.
+pub proof fn Guide.powers_only_after_required_steps(self, number: Int, required: CheckId) {
+  require @plan.checks.get(required)?.power == :required
+  claim if @trail_to(number) is some(trail)
+      and @plan.tree.next_check(trail) is some(id)
+      and @plan.checks[id].power is :powered {
+    any earlier in 1..number {
+      @trail_to(earlier) is some(above)
+        and (above + [Reading { check: required, outcome: :passed }]).is_prefix_of(trail)
+    }
+  }
+
+  if @trail_to(number) is some(trail)
+      and trail.find(Reading { check: required, outcome: :passed }) is some(depth) {
+    @plan.tree.asks_for_each_reading(trail, depth)
+    outline.has_every_place(@plan.value, @points, trail[..depth])
+    if @points.find_where(point => point.trail == trail[..depth]) is some(row) {
+      prove @trail_to(@numbers[row]) == @points[row].trail
+    }
+  }
+}
 
 pub fn Guide.new(take plan: Frozen<Plan>) -> Guide {
   points = outline.points(plan.value)
@@ -37,10 +104,19 @@ pub fn Guide.section_count(self) -> Size { @numbers.size + 1 }
 
 // Returns the step that has this number, or for 0, the introduction.
 pub fn Guide.section(self, number: Size) -> Text {
+  claim number == 0
+    or any said: List<Paragraph> { @is_step(number, said) and result == page.lay_out(said) }
+
   page.lay_out(if number == 0 { @introduction() } else { @step(number) })
 }
 
 fn Guide.introduction(self) -> List<Paragraph> {
+  claim if @plan.tree is :end {
+    @directs("", [], result[3..])
+  } else {
+    result[2].text.starts_with("Start at step 1.") and @trail_to(1) is some([])
+  }
+
   title: List<Paragraph> = [Paragraph { text: "TROUBLESHOOTING GUIDE" }, Paragraph { text: "" }]
   if @numbers.is_empty() {
     return title + [Paragraph { text: "There are no steps yet." }] + @branch(0, "", 0)
@@ -54,15 +130,24 @@ fn Guide.introduction(self) -> List<Paragraph> {
 }
 
 fn Guide.step(self, number: Size) -> List<Paragraph> {
+  require 1 <= number <= @numbers.size
+  claim @is_step(number, result)
+
   row = @numbers.key_at(number - 1)
   check = @plan.checks[@points[row].check else panic("only a point with a check has a number")]
   top = heading(number, check)
   on_pass = @branch(top[0].margin(), "PASS: ", outline.branch_row(@points, row, :passed))
   on_fail = @branch(top[0].margin(), "FAIL: ", outline.branch_row(@points, row, :failed))
+  spec said = top + on_pass + on_fail
+  prove said[..top.size] == top
+  prove said[top.size..top.size + on_pass.size] == on_pass
+  prove said[top.size + on_pass.size..] == on_fail
   top + on_pass + on_fail
 }
 
 fn heading(number: Size, check: Check) -> List<Paragraph> {
+  claim is_heading(number, check, result)
+
   power = if check.power is :powered { "POWER ON" } else { "power off" }
   text = "{check.name} ({wording.minutes(check.minutes)}, {power})"
   Paragraph { label: "{number}. ", text }.with_note("Passes if: ", check.passes_if)
@@ -70,6 +155,10 @@ fn heading(number: Size, check: Check) -> List<Paragraph> {
 
 // Says what to do on reaching the point in this row.
 fn Guide.branch(self, indent: Size, label: Str, row: Size) -> List<Paragraph> {
+  proved require row < @points.size
+  claim @directs(label, @points[row].trail, result)
+
   number = @numbers.get(row) else return ending.paragraphs(@plan.value, indent, label, @points[row])
+  prove @trail_to(number) == @points[row].trail
   [Paragraph { indent, label, text: "Go to step {number}." }]
 }

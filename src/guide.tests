@@ -1,4 +1,4 @@
-import ./bench { CheckId, Outcome }
+import ./bench { Outcome }
 import ./samples
 import ./tree { Tree }
 

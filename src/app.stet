@@ -52,6 +52,13 @@ pub type App {
   pub tree_row: Size = 0,
   pub confusion_row: Size = 0,
 }
+  // What's shown and printed is never that of an earlier plan.
+  claim identical(@guide.plan.value, @plan.value)
+  // Saving goes by the revision, so no change may get past it.
+  claim every method {
+    @revision > old @revision
+      or @revision == old @revision and identical(@plan.value, old @plan.value)
+  }
 
 pub fn App.new(take plan: Plan) -> App {
   frozen = Frozen.of(plan)

@@ -10,7 +10,7 @@ import ./tree { Reading }
 import ./wording
 
 pub type Guide {
-  plan: Frozen<Plan>,
+  pub readonly plan: Frozen<Plan>,
   pub readonly points: List<Point>,
   pub readonly forecast: Forecast,
   // The number of each step by its row in `points`, in the order that they're printed.

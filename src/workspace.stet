@@ -29,6 +29,12 @@ pub fn Workspace.show(edit self) {
 }
 
 pub fn Workspace.save_changes(edit self) {
+  // Work only counts as saved once it has been written.
+  claim if fails { @saved_revision == old @saved_revision }
+  claim if succeeds and @app.revision != old @saved_revision {
+    any PlanFile.save(_, saved) returned _ { identical(saved, @app.plan.value) }
+  }
+
   if @app.revision == @saved_revision { return }
   @file.save(@app.plan.value)
   @saved_revision = @app.revision

@@ -1,6 +1,7 @@
 // Recommends the next check: the one that's expected to tell the most about the fault per minute.
 import ./bench { CheckId, Outcome }
 import ./forecast
+import ./helping { helps, is_left, is_power_barred, known_result, would_help_with_power }
 import ./order
 import ./outline { Point }
 import ./plan { Plan }
@@ -20,13 +21,47 @@ pub data Choice {
   bits_per_minute: F64,
 }
 
+// The check may be placed here, and either it helps, or it's required before one that does.
+spec fn is_sound(plan: Plan, point: Point, choice: Choice) -> Bool {
+  order.may_follow(plan.checks, point.trail, choice.check)
+    and helps(plan, point, choice.goal())
+    and (choice.unlocks is none
+      or plan.checks[choice.check].power is :required
+        and plan.checks[choice.goal()].power is :powered)
+}
+
+spec fn Choice.goal(self) -> CheckId { @unlocks else @check }
+
 pub fn recommend(plan: Plan, point: Point) -> Advice {
-  claim if result is :next(choice) { order.may_follow(plan.checks, point.trail, choice.check) }
+  proved require outline.is_right(plan, point)
+
+  // **No wasted check, and no giving up early.**
+  claim (result is :next(_)) == any id, _ in plan.checks { helps(plan, point, id) }
+  claim (result is :finished) == (point.suspects.size <= 1)
+  claim if result is :next(choice) { is_sound(plan, point, choice) }
+  claim if result is :next(choice) and choices(plan, point) returns all {
+    any at, one in all {
+      identical(one, choice) and is_best(all.map(other => other.bits_per_minute), at)
+    }
+  }
+
+  claim if result is :unsafe_to_power(id) { would_help_with_power(plan, point, id) }
+  claim if result is :nothing_helps {
+    every id, _ in plan.checks { not would_help_with_power(plan, point, id) }
+  }
 
   if point.suspects.size <= 1 { return :finished }
   found = choices(plan, point)
   if find_best(found.map(choice => choice.bits_per_minute)) is some(best) {
     return :next(found[best])
+  }
+
+  // Nothing helps, so a check that would can only be held back by its need for power.
+  prove every id, _ in plan.checks {
+    if order.may_follow(plan.checks, point.trail, id) { not would_help_with_power(plan, point, id) }
+  } by {
+    helping.every_suspect_can_do(plan, point, id)
+    prove not helps(plan, point, id)
   }
 
   for id, _ in plan.checks {
@@ -37,8 +72,18 @@ pub fn recommend(plan: Plan, point: Point) -> Advice {
   :nothing_helps
 }
 
-// Returns the position of the first rate that ties with the highest.
+// No rate beats this one, and it's the first of which that's so.
+spec fn is_best(rates: [F64], at: Int) -> Bool {
+  0 <= at < rates.size
+    and ((any rate in rates { rate.is_nan() })
+      or (every rate in rates { not beats(rate, rates[at]) }) and every earlier in rates[..at] {
+        any rate in rates { beats(rate, earlier) }
+      })
+}
+
 fn find_best(rates: [F64]) -> Size? {
+  claim if result is some(best) { is_best(rates, best) } else { rates.is_empty() }
+
   highest = try rates.max()
   rates.find_where(rate => not beats(highest, rate))
 }
@@ -49,35 +94,96 @@ fn beats(rate: F64, other: F64) -> Bool { rate > other and rate > other * (1.0 +
 // Returns each way to make progress from this point. A check that can't have power yet is judged
 // together with the required checks that have to come first.
 pub fn choices(plan: Plan, point: Point) -> List<Choice> {
-  claim every choice in result { order.may_follow(plan.checks, point.trail, choice.check) }
+  proved require outline.is_right(plan, point)
+  claim every choice in result { is_sound(plan, point, choice) }
+  claim every id, _ in plan.checks {
+    if helps(plan, point, id) {
+      any choice in result { choice.goal() == id }
+    }
+  }
 
   start = Trial { chances: forecast.chances(plan, point) }
-  to_power_up = checks_to_power_up(plan, point, start)
-  var powered_up = start
-  for id in to_power_up { powered_up = powered_up.then(plan, id) }
+  prove every suspect: Size { start.has(suspect) == point.suspects.has(suspect) }
+  power_up = PowerUp.new(plan, point, start)
 
   var found = List<Choice>()
   for id, _ in plan.checks {
-    match order.obstacle(plan.checks, point.trail, id) {
-      none => if start.rate_ending_with(plan, id) is some(rate) {
-        found.push(Choice { check: id, unlocks: none, bits_per_minute: rate })
+    invariant every choice in found { is_sound(plan, point, choice) }
+    invariant every other, _ in plan.checks {
+      if not _rest.has(other) and helps(plan, point, other) {
+        any choice in found { choice.goal() == other }
       }
-      some(:awaits(_)) => {
-        first = to_power_up.first() else continue
-        rate = powered_up.rate_ending_with(plan, id) else continue
-        found.push(Choice { check: first, unlocks: id, bits_per_minute: rate })
-      }
-      some(:already_done) | some(:unlisted) => {}
     }
+
+    if choice_for(plan, point, start, power_up, id) is some(choice) { found.push(choice) }
   }
 
   found
 }
 
-// Returns the required checks that are still to do, the most telling first. Once one has failed,
-// there's no way to power up, so it returns none of them.
-fn checks_to_power_up(plan: Plan, point: Point, start: Trial) -> List<CheckId> {
-  claim every id in result { order.may_follow(plan.checks, point.trail, id) }
+fn choice_for(plan: Plan, point: Point, start: Trial, power_up: PowerUp?, id: CheckId) -> Choice? {
+  proved require outline.is_right(plan, point), is_power_up(plan, point, power_up)
+  proved require every suspect: Size { start.has(suspect) == point.suspects.has(suspect) }
+  claim (result is not none) == helps(plan, point, id)
+  claim if result is some(choice) { choice.goal() == id and is_sound(plan, point, choice) }
+
+  match order.obstacle(plan.checks, point.trail, id) {
+    none => {
+      proof helping.every_suspect_can_do(plan, point, id)
+      Choice { check: id, unlocks: none, bits_per_minute: try start.rate_ending_with(plan, id) }
+    }
+    some(:awaits(_)) => {
+      PowerUp { first, trial } = try power_up
+      Choice { check: first, unlocks: id, bits_per_minute: try trial.rate_ending_with(plan, id) }
+    }
+    some(:already_done) | some(:unlisted) => none
+  }
+}
+
+// The first of the required checks that are still to do, and what comes of doing them all.
+data PowerUp { first: CheckId, trial: Trial }
+
+spec fn is_power_up(plan: Plan, point: Point, power_up: PowerUp?) -> Bool {
+  found = power_up
+    else return is_power_barred(plan, point) or order.is_safe_to_power(plan.checks, point.trail)
+  is_left(plan, point, found.first)
+    and plan.checks[found.first].power is :required
+    and every suspect: Size {
+      found.trial.has(suspect)
+        == (point.suspects.has(suspect) and helping.could_power(plan, point, suspect))
+    }
+}
+
+fn PowerUp.new(plan: Plan, point: Point, start: Trial) -> PowerUp? {
+  proved require outline.is_right(plan, point)
+  proved require every suspect: Size { start.has(suspect) == point.suspects.has(suspect) }
+  claim is_power_up(plan, point, result)
+
+  checks = best_first(plan, start, checks_to_power_up(plan, point))
+  first = try checks.first()
+  var trial = copy start
+  for done, id in checks {
+    invariant every suspect: Size {
+      trial.has(suspect)
+        == (start.has(suspect)
+          and every earlier in checks[..done] { known_result(plan, suspect, earlier) != :failed })
+    }
+
+    trial = trial.then(plan, id)
+  }
+
+  PowerUp { first, trial }
+}
+
+// Returns the required checks that are still to do. Once one has failed, there's no way to power
+// up, so it returns none of them.
+fn checks_to_power_up(plan: Plan, point: Point) -> List<CheckId> {
+  claim every id: CheckId {
+    result.has(id)
+      == (not is_power_barred(plan, point)
+        and is_left(plan, point, id)
+        and plan.checks[id].power is :required)
+  }
 
   if point.trail.any(
     done => done.outcome is :failed and plan.checks[done.check].power is :required
@@ -85,18 +191,23 @@ fn checks_to_power_up(plan: Plan, point: Point, start: Trial) -> List<CheckId> {
     return []
   }
 
-  var pending = List<CheckId>()
-  for id, check in plan.checks {
-    if check.power is :required and order.obstacle(plan.checks, point.trail, id) is none {
-      pending.push(id)
-    }
-  }
+  plan.checks.keys().filter(
+    id => plan.checks[id].power is :required
+      and order.obstacle(plan.checks, point.trail, id) is none
+  )
+}
 
-  // A sort would let rounding decide the ties.
-  var rates = pending.map(id => start.then(plan, id).rate()), ranked = List<CheckId>()
+// A sort would let rounding decide the ties.
+fn best_first(plan: Plan, start: Trial, take checks: List<CheckId>) -> List<CheckId> {
+  claim every id: CheckId { result.has(id) == (old checks).has(id) }
+
+  var rates = checks.map(id => start.then(plan, id).rate()), ranked = List<CheckId>()
   while find_best(rates) is some(best) {
+    invariant rates.size == checks.size
+    invariant every id: CheckId { (ranked.has(id) or checks.has(id)) == (old checks).has(id) }
+
     rates.remove(best)
-    ranked.push(pending.remove(best))
+    ranked.push(checks.remove(best))
   }
 
   ranked
@@ -104,6 +215,8 @@ fn checks_to_power_up(plan: Plan, point: Point, start: Trial) -> List<CheckId> {
 
 // Whether some outcome of the check would rule out one of these faults and keep another.
 fn tells_apart(plan: Plan, suspects: [Size], check: CheckId) -> Bool {
+  claim result == helping.any_differ(plan, suspects, check)
+
   suspects.any(suspect => expected(plan, suspect, check) != expected(plan, suspects[0], check))
 }
 
@@ -119,15 +232,26 @@ data Trial {
   minutes: F64 = 0.0,
 }
 
+spec fn Trial.has(self, suspect: Int) -> Bool {
+  any pair in @chances { pair.0 == suspect }
+}
+
 fn Trial.rate(self) -> F64 { @bits / @minutes }
 
 // Returns none if the last check would be no help by the time that it's reached.
 fn Trial.rate_ending_with(self, plan: Plan, check: CheckId) -> F64? {
+  claim (result is not none)
+    == any a: Size, b: Size { @has(a) and @has(b) and helping.differ(plan, a, b, check) }
+
   if not tells_apart(plan, @chances.map(pair => pair.0), check) { return none }
   @then(plan, check).rate()
 }
 
 fn Trial.then(self, plan: Plan, check: CheckId) -> Trial {
+  claim every suspect: Size {
+    result.has(suspect) == (@has(suspect) and known_result(plan, suspect, check) != :failed)
+  }
+
   var passing = List<(Size, F64)>(), split = Split {}
   for (suspect, chance) in @chances {
     match expected(plan, suspect, check) {

@@ -33,6 +33,8 @@ pub spec fn is_in_order(checks: Map<CheckId, Check>, trail: [Reading], tree: Tre
 
 pub fn obstacle(checks: Map<CheckId, Check>, trail: [Reading], id: CheckId) -> Obstacle? {
   claim (result is none) == may_follow(checks, trail, id)
+  claim (result == :unlisted) == not checks.has(id)
+  claim (result == :already_done) == (checks.has(id) and any done in trail { done.check == id })
 
   check = checks.get(id) else return :unlisted
   if trail.any(reading => reading.check == id) { return :already_done }

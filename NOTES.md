@@ -39,5 +39,5 @@
 - A file that another program has changed isn't overwritten. While a save fails, the screen says so
   and the save is tried again. If it still fails at the end, the plan goes to standard output and
   the exit code is 1.
-- `p` asks before it replaces a file, and won't write over the plan.
+- `p` asks before it replaces a file, and won't write over the plan, even one that's yet to be saved.
 - Undo reaches back to the start of the session.

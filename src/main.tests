@@ -113,3 +113,10 @@ test "the guide is never written over the plan" {
   Stdin.after(1s, "6pyq")
   expect main() == 0 and saved_faults().size == 4
 }
+
+test "the guide doesn't take the file of a plan that's yet to be saved" {
+  run_as_written()
+  Env.arguments = ["plan.json", "--guide", each("plan.json", "./plan.json")]
+  Stdin.after(1s, each("6p1aShort\t3\rq", "aShort\t3\r6pq"))
+  expect main() == 0 and saved_faults() == ["Short"]
+}

@@ -41,7 +41,8 @@ pub fn Workspace.save_changes(edit self) {
 }
 
 fn Workspace.print_guide(edit self, request: PrintRequest) {
-  if io.is_same_file(@guide_path, @file.path) {
+  // A new plan has no file yet, and only `is_within` can compare paths that lead to nothing.
+  if io.is_same_file(@guide_path, @file.path) or io.is_within(@guide_path, @file.path) {
     @app.warning = "The guide can't be written over the plan. Choose another file with --guide."
     return
   }

@@ -13,6 +13,10 @@ pub type Plan {
   checks_added: Int = 0,
 }
   claim order.is_in_order(@checks, [], @tree)
+  // So a new check never takes the place of another.
+  claim every id, _ in @checks { Int(id) < @checks_added }
+  // A change that's refused leaves no trace.
+  claim every method { succeeds or identical(self, old self) }
 
 // **Safe power.** Whatever a board has shown so far, nobody is told to power it unless every check
 // that's required for powering up has passed on it.
@@ -91,10 +95,15 @@ fn Plan.find_check(self, name: Str) -> CheckId? {
 }
 
 pub fn Plan.add_check(edit self, take check: Check) -> ignorable CheckId {
+  claim if succeeds {
+    not (old @checks).has(result) and @checks.get(result) == old check
+  }
+
   if @find_check(check.name) is not none { fail Refusal.name_taken(check.name) }
   id = CheckId(@checks_added)
-  @put_check(id, check)
-  @checks_added += 1
+  var changed = Plan { ..self, checks_added: @checks_added + 1 }
+  changed.put_check(id, check)
+  self = changed
   id
 }
 
@@ -107,6 +116,8 @@ pub fn Plan.replace_check(edit self, id: CheckId, take check: Check) {
 
 // Even a new check can put the tree out of order, if it's required for powering up.
 fn Plan.put_check(edit self, id: CheckId, take check: Check) {
+  proved require Int(id) < @checks_added
+
   var checks = copy @checks
   checks[id] = check
   @rearrange(checks, @tree)
@@ -120,6 +131,15 @@ pub fn Plan.remove_check(edit self, id: CheckId) {
 // Records what a check shows on a board with this fault, or with none, that nobody knows.
 pub fn Plan.set_result(edit self, index: Size, check: CheckId, outcome: Outcome?) {
   require index < @faults.size and (outcome is none or @checks.has(check))
+
+  // Every other cell of the table is left alone.
+  claim @faults.size == old @faults.size
+  claim every row, fault in @faults {
+    every id: CheckId {
+      fault.results.get(id)
+        == if row == index and id == check { outcome } else { (old @faults)[row].results.get(id) }
+    }
+  }
 
   @faults[index].edit_value(fault => {
     if outcome is some(known) {
@@ -143,6 +163,7 @@ pub fn Plan.edit_tree(edit self, trail: [Reading], change: Edit) {
 pub fn Plan.set_tree(edit self, take tree: Tree) { @rearrange(@checks, tree) }
 
 fn Plan.rearrange(edit self, take checks: Map<CheckId, Check>, take tree: Tree) {
+  proved require every id, _ in checks { Int(id) < @checks_added }
   claim succeeds == order.is_in_order(checks, [], tree)
   claim if fails { identical(self, old self) }
 

@@ -54,3 +54,8 @@ test "a check isn't done twice on one board, or deleted while it's in the tree" 
   expect refusal((edit plan) => plan.edit_tree([], :insert(ohms))) == :check_repeated("Ohms")
   expect refusal((edit plan) => plan.remove_check(rail)) == :check_in_use("Rail")
 }
+
+test "a fault can't be renamed to another's name" {
+  renamed = samples.fault("CRYSTAL", 4, "f???")
+  expect refusal((edit plan) => plan.replace_fault(0, renamed)) == :name_taken("CRYSTAL")
+}

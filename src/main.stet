@@ -13,6 +13,9 @@ import ./plan_file
 import ./plan_json
 import ./workspace { Workspace }
 
+// Only these two write to a file, and each looks at what's there first.
+claim never uses files except [files.read, plan_file.PlanFile.save, Workspace.print_guide]
+
 // Nests bench checks into a diagnosis guide. Every change is saved in FILE.
 data Options {
   file: cli.File,

@@ -61,6 +61,31 @@ test "work that can't be saved is printed at the end" {
   expect main() == 1 and Stdout.out.contains(`"name": "Short"`) and logged("can't save")
 }
 
+test "an undo is saved like any other change" {
+  run_as_written()
+  Stdin.after(1s, "aShort\t3\raCrystal\t1\r")
+  Stdin.after(3s, "uq")
+  expect main() == 0 and saved_faults() == ["Short"]
+}
+
+test "a file that another program changes is kept, and the work is printed" {
+  run_as_written()
+  Stdin.after(1s, "aShort\t3\r")
+  Stdin.after(3s, "aCrystal\t1\r")
+  Stdin.after(5s, "q")
+  (exit_code, _) = tasks.all(
+    () => main(),
+    () => {
+      _ = tasks.sleep(2s)
+      Fs.files["plan.json"] = copy "theirs".bytes
+    },
+  )
+
+  expect exit_code == 1 and Fs.files["plan.json"] == "theirs"
+  expect Stdout.out.contains("NOT SAVED") and Stdout.out.contains(`"name": "Crystal"`)
+  expect logged("another program has changed the file")
+}
+
 test "a file that isn't a plan is left alone" {
   run_as_written()
   Fs.files["plan.json"] = copy "shopping list".bytes
@@ -97,6 +122,15 @@ test "p writes the guide" {
   Stdin.after(2s, "q")
   expect main() == 0 and Fs.files["guide.txt"] == sample_guide()
   expect Stdout.out.contains("The guide is in guide.txt.")
+}
+
+test "p says so if the guide can't be written" {
+  start_with_sample(["plan.json"])
+  Fs.free_bytes = 0
+  Stdin.after(1s, "6p")
+  Stdin.after(2s, "q")
+  expect main() == 0 and not Fs.files.has("guide.txt")
+  expect Stdout.out.contains("wasn't written") and not Stdout.out.contains("The guide is in")
 }
 
 test "p replaces a file only after y" {

@@ -20,6 +20,15 @@ test "a save that fails leaves a whole plan, and can be tried again" {
   expect open("plan.json").1 == Plan.new()
 }
 
+test "a plan that can't be read is never taken for a new one" {
+  var file = open("plan.json").0
+  file.save(samples.nested())
+  simulate(() => {
+    (_, found) = open("plan.json") catch io.Error(_) { return }
+    expect found == samples.nested()
+  })
+}
+
 test "of two editors that save at once, one wins and the other is told" {
   file = open("plan.json").0
   winners = tasks.map([samples.listed(), samples.nested()], plan => save_or_lose(file, plan))

@@ -41,6 +41,12 @@ pub fn Workspace.save_changes(edit self) {
 }
 
 fn Workspace.print_guide(edit self, request: PrintRequest) {
+  // A file is only replaced when that was asked for, and never if it's the plan's.
+  claim never uses files except [files.read, io.save, io.save_new]
+  claim before io.save(path, _, _) {
+    request is :replacing and last io.is_same_file(path, old @file.path) returned false
+  }
+
   // A new plan has no file yet, and only `is_within` can compare paths that lead to nothing.
   if io.is_same_file(@guide_path, @file.path) or io.is_within(@guide_path, @file.path) {
     @app.warning = "The guide can't be written over the plan. Choose another file with --guide."

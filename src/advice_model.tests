@@ -100,3 +100,14 @@ pub fn expected(plan: Plan, trail: [Reading]) -> Expected {
   telling = plan.checks.keys().first_where(id => bits(boards, [id]) > rounding_error)
   if telling is some(id) { :unsafe_to_power(id) } else { :nothing_helps }
 }
+
+// The share of the boards with these readings that have this fault.
+pub fn chance(plan: Plan, trail: [Reading], fault: Size) -> F64 {
+  boards = boards_after(plan, trail)
+  weight(boards.filter(board => board.fault == fault)) / weight(boards)
+}
+
+// The share of all boards that have these readings.
+pub fn share(plan: Plan, trail: [Reading]) -> F64 {
+  weight(boards_after(plan, trail)) / weight(boards_after(plan, []))
+}

@@ -1,3 +1,4 @@
+import ./advice_model
 import ./samples
 import ./tree { Tree }
 
@@ -50,4 +51,23 @@ test "the average is that of timing every possible board" (seed: u64) {
   made = forecast_for(plan)
   expect is_close(made.average_minutes, minutes / boards)
   expect is_close(made.share_solved + made.confusions.sum(end => end.share_of_boards), 1.0)
+}
+
+test "the percentages are those of weighing every possible board, the largest first" (seed: u64) {
+  plan = samples.random_plan(seed)
+  points = outline.points(plan)
+  for point in points {
+    left = chances(plan, point)
+    expect left.map(((_, chance)) => -chance).is_sorted()
+    for (suspect, chance) in left {
+      expect is_close(chance, advice_model.chance(plan, point.trail, suspect))
+    }
+  }
+
+  confusions = forecast_for(plan).confusions
+  expect confusions.size == points.count(point => point.check is none and point.suspects.size > 1)
+  expect confusions.map(end => -end.share_of_boards).is_sorted()
+  for end in confusions {
+    expect is_close(end.share_of_boards, advice_model.share(plan, points[end.row].trail))
+  }
 }

@@ -51,6 +51,13 @@ fn follow(plan: Plan, steps: [Str], said: Str, tree: Tree, seen: [(CheckId, Outc
     )
     expect said.contains("Cause:") == (left.size == 1) and not said.contains("Go to")
     for fault in plan.faults { expect said.contains(fault.name) == left.has(fault) }
+    lines = said.lines()
+    for fault in left {
+      named_at = lines.find_where(line => line.contains(fault.name)) else panic("it says {said}")
+      below = lines.get(named_at + 1) else ""
+      expect (below.trim().strip_prefix("Fix: ") else "") == fault.fix
+    }
+
     return
   }
 

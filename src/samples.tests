@@ -64,7 +64,8 @@ pub fn random_plan(seed: u64, has_round_amounts: Bool = false) -> Plan {
   for number in 0..=rng.below(6) {
     var results = ""
     for _ in 0..plan.checks.size { results += ["p", "p", "f", "?"][rng.below(4)] }
-    plan.add_fault(fault("F{number}", random_amount(edit rng, has_round_amounts), results))
+    drawn = fault("F{number}", random_amount(edit rng, has_round_amounts), results)
+    plan.add_fault(Fault { ..drawn, fix: if number % 3 == 0 { "" } else { "Replace U{number}" } })
   }
 
   for _ in 0..rng.below(80) {

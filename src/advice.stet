@@ -61,7 +61,6 @@ pub fn recommend(plan: Plan, point: Point) -> Advice {
     if order.may_follow(plan.checks, point.trail, id) { not would_help_with_power(plan, point, id) }
   } by {
     helping.every_suspect_can_do(plan, point, id)
-    prove not helps(plan, point, id)
   }
 
   for id, _ in plan.checks {
@@ -103,18 +102,10 @@ pub fn choices(plan: Plan, point: Point) -> List<Choice> {
   }
 
   start = Trial { chances: forecast.chances(plan, point) }
-  prove every suspect: Size { start.has(suspect) == point.suspects.has(suspect) }
   power_up = PowerUp.new(plan, point, start)
 
   var found = List<Choice>()
   for id, _ in plan.checks {
-    invariant every choice in found { is_sound(plan, point, choice) }
-    invariant every other, _ in plan.checks {
-      if not _rest.has(other) and helps(plan, point, other) {
-        any choice in found { choice.goal() == other }
-      }
-    }
-
     if choice_for(plan, point, start, power_up, id) is some(choice) { found.push(choice) }
   }
 
@@ -203,7 +194,6 @@ fn best_first(plan: Plan, start: Trial, take checks: List<CheckId>) -> List<Chec
 
   var rates = checks.map(id => start.then(plan, id).rate()), ranked = List<CheckId>()
   while find_best(rates) is some(best) {
-    invariant rates.size == checks.size
     invariant every id: CheckId { (ranked.has(id) or checks.has(id)) == (old checks).has(id) }
 
     rates.remove(best)

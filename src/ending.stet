@@ -72,7 +72,6 @@ pub fn paragraphs(plan: Plan, indent: Size, label: Str, point: Point) -> List<Pa
       Paragraph { indent, label, text: "Cause: {fault.name}" }.with_note("Fix: ", fault.fix)
     }
     :confused => {
-      prove could_show(plan.faults[point.suspects[0]].value, point.trail)
       prove could_show(plan.faults[point.suspects[1]].value, point.trail)
       prove several_fit(plan, point.trail)
       first = Paragraph { indent, label, text: "No single cause. It could be any of these:" }

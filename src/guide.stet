@@ -138,10 +138,9 @@ fn Guide.step(self, number: Size) -> List<Paragraph> {
   top = heading(number, check)
   on_pass = @branch(top[0].margin(), "PASS: ", outline.branch_row(@points, row, :passed))
   on_fail = @branch(top[0].margin(), "FAIL: ", outline.branch_row(@points, row, :failed))
-  spec said = top + on_pass + on_fail
-  prove said[..top.size] == top
-  prove said[top.size..top.size + on_pass.size] == on_pass
-  prove said[top.size + on_pass.size..] == on_fail
+
+  // This shows the prover where `is_step` should cut the result.
+  prove (top + on_pass + on_fail)[..top.size] == top
   top + on_pass + on_fail
 }
 
@@ -159,6 +158,5 @@ fn Guide.branch(self, indent: Size, label: Str, row: Size) -> List<Paragraph> {
   claim @directs(label, @points[row].trail, result)
 
   number = @numbers.get(row) else return ending.paragraphs(@plan.value, indent, label, @points[row])
-  prove @trail_to(number) == @points[row].trail
   [Paragraph { indent, label, text: "Go to step {number}." }]
 }

@@ -60,12 +60,8 @@ pub proof fn has_every_place(plan: Plan, all: [Point], trail: [Reading]) {
 
   if trail.last() is some(last) {
     above = trail[..trail.size - 1]
-    prove above + [last] == trail
     plan.tree.goes_one_further(above, last)
     has_every_place(plan, all, above)
-    if all.find_where(point => point.trail == above) is some(row) {
-      prove has_both_branches(all, row) and all[row].check == last.check
-    }
   }
 }
 
@@ -101,15 +97,12 @@ fn add_points(edit found: List<Point>, plan: Plan, tree: Tree, trail: [Reading],
   proof plan.tree.goes_one_further(trail, failed)
   proof plan.tree.goes_one_further(trail, passed)
   add_points(edit found, plan, on_fail.value, trail + [failed], suspects.narrow(plan, left, failed))
-  spec middle = found
+  spec pass_row = found.size
   add_points(edit found, plan, on_pass.value, trail + [passed], suspects.narrow(plan, left, passed))
+
+  // These are the rows at which the two branches begin.
   prove found[top].leads_to(:failed, found[top + 1])
-  prove found[top].leads_to(:passed, found[middle.size])
-  prove every row in top + 1..middle.size { found[row].trail.get(trail.size) == failed }
-  prove every row in middle.size..found.size { found[row].trail.get(trail.size) == passed }
-  prove every row in top + 1..middle.size { has_both_branches(found, row) } by {
-    prove has_both_branches(middle, row)
-  }
+    and found[top].leads_to(:passed, found[pass_row])
 }
 
 // Returns the row that this outcome of the step in `row` leads to.
@@ -123,6 +116,6 @@ pub fn branch_row(all: [Point], row: Size, outcome: Outcome) -> Size {
     if all[later].trail == trail { return later }
   }
 
-  prove false
+  prove false  // The search never gets this far.
   panic("both branches of a step come after it")
 }

@@ -29,7 +29,6 @@ pub proof fn Tree.goes_one_further(self, trail: [Reading], last: Reading) {
   if trail.first() is some(reading) and self is :step(_, on_pass, on_fail) {
     branch = if reading.outcome is :passed { on_pass.value } else { on_fail.value }
     branch.goes_one_further(trail[1..], last)
-    prove (trail + [last])[1..] == trail[1..] + [last]
   }
 }
 
@@ -45,7 +44,6 @@ pub proof fn Tree.asks_for_each_reading(self, trail: [Reading], depth: Int) {
   if depth > 0 and self is :step(_, on_pass, on_fail) {
     branch = if trail[0].outcome is :passed { on_pass.value } else { on_fail.value }
     branch.asks_for_each_reading(trail[1..], depth - 1)
-    prove trail[..depth][1..] == trail[1..][..depth - 1]
   }
 }
 

@@ -14,8 +14,10 @@
 4. Whoever follows the printed step numbers does the tree's checks, in its order, and ends with its
    suspects.
 5. The average time is what following the guide takes, with common faults counting for more.
-6. A recommended check is one that I may place there, and that helps to tell the suspects apart.
-7. My work is never silently lost or overwritten.
+6. A recommended check is one that I may place there, and that helps to tell the suspects apart, or
+   is required before one that does. At the end of a branch, one is recommended if any would help.
+7. My work is never silently lost or overwritten. An edit at one place in the tree leaves every other
+   branch as it was.
 
 ## Other rules
 - A dead board is taken to have exactly one of the listed faults. An end with no suspects says to
@@ -33,6 +35,8 @@
   wins a tie. Rates within a billionth of each other tie. A check that needs power is judged together
   with the required checks still to do, ranked by the same rule, and if it wins, the first of those
   is recommended.
+- If the best check is already the step here, or is further down this branch, the advice says so, and
+  `r` changes nothing.
 - Steps that come before any power are numbered first, so the power rule holds down the page too.
 - `n` passes over confused ends where no check would help, unless only those are left.
 - A file that isn't a valid plan is refused and left alone. A new file is made at the first change.

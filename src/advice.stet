@@ -8,6 +8,8 @@ import ./plan { Plan }
 
 pub type Advice =
   | next(Choice)
+  // The best check can't be placed here, because a step under this one already has it.
+  | further_down(Choice)
   // There's one suspect at most.
   | finished
   // This check would help, but it needs power, and these boards don't pass the required checks.
@@ -36,13 +38,19 @@ pub fn recommend(plan: Plan, point: Point) -> Advice {
   proved require outline.is_right(plan, point)
 
   // **No wasted check, and no giving up early.**
-  claim (result is :next(_)) == any id, _ in plan.checks { helps(plan, point, id) }
+  claim (result is :next(_) | :further_down(_))
+    == any id, _ in plan.checks { helps(plan, point, id) }
   claim (result is :finished) == (point.suspects.size <= 1)
-  claim if result is :next(choice) { is_sound(plan, point, choice) }
-  claim if result is :next(choice) and choices(plan, point) returns all {
+  claim if result is :next(choice) | :further_down(choice) { is_sound(plan, point, choice) }
+  claim if result is :next(choice) | :further_down(choice) and choices(plan, point) returns all {
     any at, one in all {
       identical(one, choice) and is_best(all.map(other => other.bits_per_minute), at)
     }
+  }
+
+  claim if result is :next(choice) | :further_down(choice) {
+    plan.tree.at(point.trail) is some(here)
+      and (result is :further_down(_)) == (point.check != choice.check and here.has(choice.check))
   }
 
   claim if result is :unsafe_to_power(id) { would_help_with_power(plan, point, id) }
@@ -53,7 +61,9 @@ pub fn recommend(plan: Plan, point: Point) -> Advice {
   if point.suspects.size <= 1 { return :finished }
   found = choices(plan, point)
   if find_best(found.map(choice => choice.bits_per_minute)) is some(best) {
-    return :next(found[best])
+    choice = found[best]
+    is_further_down = point.check != choice.check and plan.tree.has_from(point.trail, choice.check)
+    return if is_further_down { :further_down(choice) } else { :next(choice) }
   }
 
   // Nothing helps, so a check that would can only be held back by its need for power.
@@ -69,6 +79,20 @@ pub fn recommend(plan: Plan, point: Point) -> Advice {
   }
 
   :nothing_helps
+}
+
+// **Taking the advice is never refused.** The tree stays in order, which is all that an edit needs.
+pub proof fn advice_can_be_taken(plan: Plan, point: Point, id: CheckId) {
+  require outline.is_right(plan, point), point.check != id
+  require recommend(plan, point) returns _
+  require recommend(plan, point) is :next(best) and best.check == id
+  claim if plan.tree.edited(point.trail, :insert(id)) returns edited {
+    order.is_in_order(plan.checks, [], edited)
+  }
+
+  if plan.tree.edited(point.trail, :insert(id)) returns edited {
+    order.insertion_keeps_order(plan.checks, [], plan.tree, edited, point.trail, id)
+  }
 }
 
 // No rate beats this one, and it's the first of which that's so.
@@ -281,6 +305,8 @@ fn Split.bits(self) -> F64 {
 pub fn Advice.sentence(self, plan: Plan) -> Text {
   match self {
     :next(choice) => "Try \"{plan.checks[choice.check].name}\" next."
+    :further_down(choice) =>
+      "\"{plan.checks[choice.check].name}\" would be best here, but it's already further down."
     :finished => "No more checks are needed here."
     :unsafe_to_power(id) =>
       "\"{plan.checks[id].name}\" would help, but these boards can't be powered."

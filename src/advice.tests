@@ -112,7 +112,7 @@ test "following the advice separates all faults that a check could safely separa
 test "a recommended check, or the one that it unlocks, can rule a suspect out" (seed: u64) {
   plan = samples.random_plan(seed)
   for point in outline.points(plan) {
-    :next(choice) = recommend(plan, point) else continue
+    :next(choice) | :further_down(choice) = recommend(plan, point) else continue
     results = point.suspects.map(
       suspect => plan.faults[suspect].results.get(choice.unlocks else choice.check)
     )
@@ -128,7 +128,7 @@ test "the advice at every point is what weighing every possible board gives" (
   for point in outline.points(plan) {
     given = recommend(plan, point)
     match advice_model.expected(plan, point.trail) {
-      :run(checks, rate) => expect given is :next(choice)
+      :run(checks, rate) => expect given is :next(choice) | :further_down(choice)
         and choice.check == checks[0]
         and choice.unlocks == checks[1..].last()
         and (choice.bits_per_minute - rate).abs() < 1e-9

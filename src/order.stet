@@ -1,6 +1,6 @@
 // Which checks may come after which. Above all, a board isn't powered until that's safe.
 import ./bench { Check, CheckId }
-import ./tree { Reading, Tree }
+import ./tree { Edit, Reading, Tree }
 
 // Why a check can't go in some place.
 pub type Obstacle =
@@ -72,5 +72,51 @@ pub proof fn holds_on_every_route(
       and tree.next_check(route) is not none {
     branch = if reading.outcome is :passed { on_pass.value } else { on_fail.value }
     holds_on_every_route(checks, above + [reading], branch, route[1..])
+  }
+}
+
+// A check may be inserted wherever it may follow the readings, unless it's already further down.
+pub proof fn insertion_keeps_order(
+  checks: Map<CheckId, Check>,
+  above: [Reading],
+  before: Tree,
+  after: Tree,
+  route: [Reading],
+  id: CheckId,
+) {
+  require is_in_order(checks, above, before), Edit.insert(id).turns_at(route, before, after)
+  require may_follow(checks, above + route, id),
+    before.at(route) is some(moved) and not moved.has(id)
+  claim is_in_order(checks, above, after)
+
+  if route.first() is some(reading) {
+    if before.at([reading]) is some(branch) and after.at([reading]) is some(new_branch) {
+      insertion_keeps_order(checks, above + [reading], branch, new_branch, route[1..], id)
+    }
+  } else {
+    passed = Reading { check: id, outcome: :passed }
+    allows_one_more_reading(checks, above, above + [passed], before, passed)
+  }
+}
+
+proof fn allows_one_more_reading(
+  checks: Map<CheckId, Check>,
+  trail: [Reading],
+  longer: [Reading],
+  tree: Tree,
+  extra: Reading,
+) {
+  require is_in_order(checks, trail, tree), not tree.has(extra.check)
+  require every reading: Reading {
+    longer.has(reading) == (trail.has(reading) or reading == extra)
+  }
+
+  claim is_in_order(checks, longer, tree)
+
+  if tree is :step(check, on_pass, on_fail) {
+    passed = Reading { check, outcome: :passed }
+    failed = Reading { check, outcome: :failed }
+    allows_one_more_reading(checks, trail + [passed], longer + [passed], on_pass.value, extra)
+    allows_one_more_reading(checks, trail + [failed], longer + [failed], on_fail.value, extra)
   }
 }

@@ -47,6 +47,23 @@ pub proof fn Tree.asks_for_each_reading(self, trail: [Reading], depth: Int) {
   }
 }
 
+pub spec fn Tree.has(self, id: CheckId) -> Bool {
+  :step(check, on_pass, on_fail) = self else return false
+  check == id or on_pass.has(id) or on_fail.has(id)
+}
+
+// Whether the check is at the end of the trail, or anywhere under that.
+pub fn Tree.has_from(self, trail: [Reading], id: CheckId) -> Bool {
+  claim if @at(trail) is some(branch) { result == branch.has(id) }
+
+  :step(check, on_pass, on_fail) = self else return false
+  match trail.first()?.outcome {
+    some(:passed) => on_pass.has_from(trail[1..], id)
+    some(:failed) => on_fail.has_from(trail[1..], id)
+    none => check == id or on_pass.has_from([], id) or on_fail.has_from([], id)
+  }
+}
+
 pub type Edit =
   // Puts a check here. Whatever was here moves under its pass branch.
   | insert(CheckId)
@@ -69,8 +86,22 @@ spec fn Edit.turns(self, before: Tree, after: Tree) -> Bool {
   }
 }
 
+// The trees are the same but for this edit, at the end of the trail.
+pub spec fn Edit.turns_at(self, trail: [Reading], before: Tree, after: Tree) -> Bool {
+  [reading, ..] = trail else return @turns(before, after)
+  (:step(check, on_pass, on_fail), :step(new_check, new_pass, new_fail)) =
+    (before, after) else return false
+  new_check == check and match reading.outcome {
+    :passed =>
+      new_fail.value == on_fail.value and @turns_at(trail[1..], on_pass.value, new_pass.value)
+    :failed =>
+      new_pass.value == on_pass.value and @turns_at(trail[1..], on_fail.value, new_fail.value)
+  }
+}
+
 // Returns the tree with an edit made at the end of the trail.
 pub fn Tree.edited(self, trail: [Reading], change: Edit) -> Tree {
+  claim change.turns_at(trail, self, result)
   claim @at(trail) is some(before)
     and result.at(trail) is some(after)
     and change.turns(before, after)

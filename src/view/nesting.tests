@@ -52,3 +52,13 @@ test "r adds the recommended check, until none helps" {
   expect editor.app.plan.value == samples.nested()
   expect editor.app.warning.starts_with("No check that's left tells these apart.")
 }
+
+test "a check that's already further down isn't recommended" {
+  var plan = samples.nested()
+  plan.edit_tree([], :insert(samples.look))
+  var editor = Driver.new(plan, "4")
+  expect editor.shows(`"Ohms" would be best here`) and not editor.shows("Ohms (1 min)")
+  editor.press("r")
+  expect editor.app.warning.ends_with("it's already further down.")
+    and editor.app.plan.value == plan
+}

@@ -16,8 +16,8 @@
 5. The average time is what following the guide takes, with common faults counting for more.
 6. A recommended check is one that I may place there, and that helps to tell the suspects apart, or
    is required before one that does. At the end of a branch, one is recommended if any would help.
-7. My work is never silently lost or overwritten. An edit at one place in the tree leaves every other
-   branch as it was.
+7. My work is never silently lost or overwritten. An edit at one place in the tree leaves every
+   other branch as it was.
 
 ## Other rules
 - A dead board is taken to have exactly one of the listed faults. An end with no suspects says to
@@ -32,16 +32,17 @@
   required check that's thought of late goes into the tree first, and is marked as required after.
 - Adding a check where there's already a step moves that step under the new check's pass branch.
 - The recommended check gives the most information about the fault per minute, and the first listed
-  wins a tie. Rates within a billionth of each other tie. A check that needs power is judged together
-  with the required checks still to do, ranked by the same rule, and if it wins, the first of those
-  is recommended.
-- If the best check is already the step here, or is further down this branch, the advice says so, and
-  `r` changes nothing.
+  wins a tie. Rates within a billionth of each other tie. A check that needs power is judged
+  together with the required checks still to do, ranked by the same rule, and if it wins, the first
+  of those is recommended.
+- If the best check is already the step here, or is further down this branch, the advice says so,
+  and `r` changes nothing.
 - Steps that come before any power are numbered first, so the power rule holds down the page too.
 - `n` passes over confused ends where no check would help, unless only those are left.
 - A file that isn't a valid plan is refused and left alone. A new file is made at the first change.
 - A file that another program has changed isn't overwritten. While a save fails, the screen says so
   and the save is tried again. If it still fails at the end, the plan goes to standard output and
   the exit code is 1.
-- `p` asks before it replaces a file, and won't write over the plan, even one that's yet to be saved.
+- `p` asks before it replaces a file, and won't write over the plan, even one that's yet to be
+  saved.
 - Undo reaches back to the start of the session.

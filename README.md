@@ -27,19 +27,55 @@ Results start as unknown, so mark the passes as well as the fails. A fault is on
 result that's known.
 
 ## What's proved
+Each of these holds for every plan. They're about the answers that the code gives, and don't rule
+out a crash in place of an answer.
+
+**The plan** (src/plan.stet, src/tree.stet)
 - No plan tells anyone to power a board until every check required for powering up has passed on it.
-  That's checked whenever the checks or the tree change or are loaded. It's proved that the check is
-  right, and that no plan can be made without it.
-- The suspects worked out for a point of the tree are exactly the faults that fit its readings, so
-  a fault whose result is unknown stays in both branches.
-- The verdict on those suspects names a single cause exactly when one fault fits.
-- A recommended check keeps the power rule, and hasn't been done on the way to that point.
+  That's checked at run time, whenever the checks or the tree change or are loaded. It's proved that
+  the check is right, and that no plan can be made without it.
+- An edit of the tree does what it says at its own place, and leaves every other branch as it was.
+  It's refused only if a board would be powered too soon, or a check would be repeated or unlisted.
+- A refused change leaves the plan as it was. A new check replaces no other, and entering a result
+  changes no other result.
+
+**The suspects** (src/outline.stet, src/suspects.stet)
+- Every place in the tree is listed once, with the tree's check, and with exactly the faults that
+  fit its readings. So a fault whose result is unknown stays in both branches.
+
+**The guide's words,** before they're wrapped and joined into a page (src/guide.stet,
+src/numbering.stet, src/ending.stet)
+- Each step has its own number, and step 1 is the top of the tree. A step names the tree's check,
+  and is marked POWER ON exactly when that needs power.
+- "Go to step N" after PASS or FAIL leads to the step on that branch.
+- The end of a branch names a cause exactly when one fault fits. Otherwise it says that none does,
+  or lists all that do and no other.
+- Every required check's steps are numbered before any step that needs power, and the way to such a
+  step goes through a pass of each required check.
+- The guide that the editor holds is that of the current plan.
+
+**The advice** (src/advice.stet, src/helping.stet). A check *helps* if it hasn't been done, and two
+suspects that could get as far as doing it have different results, counting unknown as a result.
+- A check is recommended exactly when one helps, unless the best is already further down the branch.
+  It helps, or it's required before one that does. Any reason for recommending none is true.
+- Placing the recommended check is never refused, unless it's already the step there.
+- Every check that helps is given a rate, and none beats the winner's, provided that the rates are
+  numbers and not NaN. Working out the rates, and which of them tie, is only tested.
+
+**Files** (src/app.stet, src/workspace.stet, src/main.stet)
+- Every change to the plan makes a new revision, and a failed save doesn't count it as saved. That a
+  save is then started is only tested.
+- Only saving and `p` write to files. `p` replaces one only on a request to replace, and after
+  finding that it isn't the plan's. That only `y` makes that request is tested.
 
 ## What's only tested
-- That the screens and the printed guide show the tree's points, verdicts and step numbers
-  faithfully. Tests follow every route through the printed text of random plans.
-- The average time, against timing every possible board of random plans, and the percentages.
-- That a recommendation helps. It looks one check ahead, or as far as the first that needs power, so
-  it needn't lead to the quickest possible tree.
-- Editing, undo, reading damaged files, and saving, including on a failing disk and from two editors
-  at once.
+- Wrapping the guide and joining its steps, and that each fix is printed under its fault. Tests
+  follow every route through the printed text of random plans, and diagnose each of 1,024 faults
+  from the built program's guide.
+- The average time, the percentages and their order, each check's information per minute, and that
+  the first listed wins a tie. Tests compare them with weighing every possible board of random plans.
+  Advice looks one check ahead, or as far as the first that needs power, so it needn't lead to the
+  quickest possible tree.
+- What the screens show, what each key does, and undo.
+- Reading a plan back, refusing damaged files, and the saving itself, including on a failing disk,
+  in a power cut and from two editors at once.

@@ -1,4 +1,5 @@
 // These tests run the real main on a fake terminal. Time is simulated, so waiting takes no time.
+import file_details
 import sockets { FakeSignals }
 import system { FakeDisk, FakeEnv, FakeLog, FakeStdin, FakeStdout }
 import tasks
@@ -153,4 +154,17 @@ test "the guide doesn't take the file of a plan that's yet to be saved" {
   Env.arguments = ["plan.json", "--guide", each("plan.json", "./plan.json")]
   Stdin.after(1s, each("6p1aShort\t3\rq", "aShort\t3\r6pq"))
   expect main() == 0 and saved_faults() == ["Short"]
+}
+
+test "the guide doesn't take a new plan's file under another name" {
+  run_as_written()
+  Env.arguments = ["plan.json", "--guide", "PLAN.json"]
+  match each("link to the plan", "link to the guide", "case") {
+    "link to the plan" => file_details.make_symlink("plan.json", "PLAN.json")
+    "link to the guide" => file_details.make_symlink("PLAN.json", "plan.json")
+    else => Fs.ignores_case = true
+  }
+
+  Stdin.after(1s, each("6py1aShort\t3\rq", "aShort\t3\r6pyq"))
+  expect main() == 0 and plan_json.decode(io.read("plan.json")).faults.size == 1
 }

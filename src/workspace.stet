@@ -41,10 +41,17 @@ pub fn Workspace.save_changes(edit self) {
 }
 
 fn Workspace.print_guide(edit self, request: PrintRequest) {
-  // A file is only replaced when that was asked for, and never if it's the plan's.
+  // A file is only replaced when that was asked for, and the plan's is never written.
   claim never uses files except [files.read, io.save, io.save_new]
   claim before io.save(path, _, _) {
     request is :replacing and last io.is_same_file(path, old @file.path) returned false
+  }
+
+  claim before io.save_new(path, _, _) { last io.is_same_file(path, old @file.path) returned false }
+
+  // A missing file is the same as no other, so the plan must have one before they're compared.
+  claim before io.is_same_file(_, path) {
+    io.stat(path) returned some(_) or PlanFile.save returned _
   }
 
   // A new plan has no file yet, and only `is_within` can compare paths that lead to nothing.

@@ -39,10 +39,11 @@
   and `r` changes nothing.
 - Steps that come before any power are numbered first, so the power rule holds down the page too.
 - `n` passes over confused ends where no check would help, unless only those are left.
-- A file that isn't a valid plan is refused and left alone. A new file is made at the first change.
+- A file that isn't a valid plan is refused and left alone. A new file is made at the first change,
+  or by `p`.
 - A file that another program has changed isn't overwritten. While a save fails, the screen says so
   and the save is tried again. If it still fails at the end, the plan goes to standard output and
   the exit code is 1.
-- `p` asks before it replaces a file, and won't write over the plan, even one that's yet to be
-  saved.
+- `p` asks before it replaces a file, and won't write over the plan. If the plan has no file yet,
+  `p` saves it first, and writes no guide unless that works.
 - Undo reaches back to the start of the session.

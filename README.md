@@ -65,8 +65,9 @@ suspects that could get as far as doing it have different results, counting unkn
 **Files** (src/app.stet, src/workspace.stet, src/main.stet)
 - Every change to the plan makes a new revision, and a failed save doesn't count it as saved. That a
   save is then started is only tested.
-- Only saving and `p` write to files. `p` replaces one only on a request to replace, and after
-  finding that it isn't the plan's. That only `y` makes that request is tested.
+- Only saving and `p` write to files. `p` writes the guide only after finding that the plan has a
+  file, and that the guide's is another. It replaces a file only on a request to replace. That only
+  `y` makes that request is tested.
 
 ## What's only tested
 - Wrapping the guide and joining its steps, and that each fix is printed under its fault. Tests

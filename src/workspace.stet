@@ -41,8 +41,8 @@ pub fn Workspace.save_changes(edit self) {
 }
 
 fn Workspace.print_guide(edit self, request: PrintRequest) {
-  // A file is only replaced when that was asked for, and the plan's is never written.
-  claim never uses files except [files.read, io.save, io.save_new]
+  // A file is only replaced when that was asked for, and the guide never goes in the plan's.
+  claim never uses files except [files.read, io.save, io.save_new, PlanFile.save]
   claim before io.save(path, _, _) {
     request is :replacing and last io.is_same_file(path, old @file.path) returned false
   }
@@ -54,8 +54,8 @@ fn Workspace.print_guide(edit self, request: PrintRequest) {
     io.stat(path) returned some(_) or PlanFile.save returned _
   }
 
-  // A new plan has no file yet, and only `is_within` can compare paths that lead to nothing.
-  if io.is_same_file(@guide_path, @file.path) or io.is_within(@guide_path, @file.path) {
+  if io.stat(@file.path) is none { @file.save(@app.plan.value) }
+  if io.is_same_file(@guide_path, @file.path) {
     @app.warning = "The guide can't be written over the plan. Choose another file with --guide."
     return
   }

@@ -1,3 +1,4 @@
+import /src/bench { Check }
 import /src/driver { Driver, down, escape }
 import /src/samples
 
@@ -61,4 +62,14 @@ test "a check that's already further down isn't recommended" {
   editor.press("r")
   expect editor.app.warning.ends_with("it's already further down.")
     and editor.app.plan.value == plan
+}
+
+test "the likeliest suspect is shown at a new point, after scrolling those of the last" {
+  var plan = Plan.new()
+  plan.add_check(Check { name: "Look", minutes: 1 })
+  for number in 0..20 {
+    plan.add_fault(samples.fault("F{number}", 1, ["f", "p"][number % 2]))
+  }
+
+  expect Driver.new(plan, "4\t{down.repeat(20)}\tr").shows("10% F0 ")
 }

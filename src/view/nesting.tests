@@ -1,3 +1,4 @@
+import random
 import /src/bench { Check }
 import /src/driver { Driver, down, escape }
 import /src/samples
@@ -72,4 +73,23 @@ test "the likeliest suspect is shown at a new point, after scrolling those of th
   }
 
   expect Driver.new(plan, "4\t{down.repeat(20)}\tr").shows("10% F0 ")
+}
+
+test "whenever the suspects change, their list starts with the likeliest" (seed: u64) {
+  var rng = random.new(seed), plan = samples.nested()
+  for number in 0..30 {
+    results = List.filled_by(4, _ => ["p", "f", "?"][rng.below(3)]).join("")
+    plan.add_fault(samples.fault("F{number}", 1, results))
+  }
+
+  var editor = Driver.new(plan, "4")
+  for _ in 0..6 {
+    before = forecast.chances(editor.app.plan.value, editor.app.point())
+    editor.press("\t{down}\t" + [down, "r", "n", "s", "dd", "u", "U"][rng.below(7)])
+    now = forecast.chances(editor.app.plan.value, editor.app.point())
+    if now == before or now.is_empty() { continue }
+    lines = editor.screen.lines()
+    title = lines.find_where(line => line.starts_with("╭")) else panic("there's no panel")
+    expect lines[title + 1].contains("% {plan.faults[now[0].0].name} ")
+  }
 }

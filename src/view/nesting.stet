@@ -89,6 +89,7 @@ fn point_runs(plan: Plan, point: Point) -> List<Run> {
 fn suspect_panel(app: App) {
   left = forecast.chances(app.plan.value, app.point())
   ui.panel("{left.size.with_noun("suspect", "suspects")} here", width: :fill, () => {
+    if ui.has_changed("point", "{app.revision} {app.tree_row}") { ui.scroll_to("suspects", 0) }
     ui.scroll_list("suspects", left.size, row => {
       (suspect, chance) = left[row]
       ui.label("{wording.percent(chance).pad_start(4)} {app.plan.faults[suspect].name}")

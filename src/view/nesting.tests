@@ -93,3 +93,14 @@ test "whenever the suspects change, their list starts with the likeliest" (seed:
     expect lines[title + 1].contains("% {plan.faults[now[0].0].name} ")
   }
 }
+
+test "long names that differ only at the end can be told apart" {
+  var plan = Plan.new()
+  for place in ["TP1", "TP2"] {
+    plan.add_check(Check { name: "Resistance from the rail to ground at {place}", minutes: 1 })
+    plan.add_fault(samples.fault("Cold solder joint on the connector near {place}", 1, ""))
+  }
+
+  expect Driver.new(plan, "4").shows("near TP2")
+  expect Driver.new(plan, "4a").shows("at TP2")
+}

@@ -1,4 +1,5 @@
 import random
+import ./bench { Check, Name }
 import ./driver { Driver }
 import ./plan { Plan }
 import ./samples
@@ -41,4 +42,39 @@ test "every screen and dialog can be drawn at any size" (columns: u8, rows: u8) 
 
 test "each screen's keys fit on a line of 80 columns" {
   expect Driver.new(samples.nested(), "{each(Screen.all).key}").shows("q quit")
+}
+
+// Up to 60 characters, in words that no other name has.
+type WordCount = Int where 1 <= it <= 12
+
+fn name_words(initial: Str, count: WordCount) -> List<Text> {
+  List.filled_by(count, at => "{initial}{at.zero_pad(3)}")
+}
+
+fn name_of(words: [Text]) -> Name { Name.of(words.join(" ")) else panic("these make a name") }
+
+test "each screen shows the whole of the names that it's about" (
+  fault_size: WordCount,
+  check_size: WordCount,
+) {
+  (fault, check) = (name_words("f", fault_size), name_words("c", check_size))
+  var plan = Plan.new()
+  plan.add_check(Check { name: name_of(check), minutes: 1 })
+  plan.add_fault(samples.fault(name_of(fault), 1, "f"))
+
+  // These aren't recommended, or first in a row of the tree.
+  (other_fault, other_check) = (name_words("g", fault_size), name_words("d", check_size))
+  plan.add_check(Check { name: name_of(other_check), minutes: 1 })
+  plan.add_fault(samples.fault(name_of(other_fault), 1, "p"))
+
+  for (keys, words) in [
+    ("3", fault + check),
+    ("4", fault + other_fault + check),
+    ("4a", check + other_check),
+    ("5", fault + other_fault + check),
+    ("4r6", fault + other_fault + check),
+  ] {
+    editor = Driver.new(plan, keys)
+    expect words.filter(word => not editor.shows(word)) == []
+  }
 }

@@ -92,7 +92,10 @@ fn suspect_panel(app: App) {
     if ui.has_changed("point", "{app.revision} {app.tree_row}") { ui.scroll_to("suspects", 0) }
     ui.scroll_list("suspects", left.size, row => {
       (suspect, chance) = left[row]
-      ui.label("{wording.percent(chance).pad_start(4)} {app.plan.faults[suspect].name}")
+      ui.row(gap: 1, () => {
+        ui.label(wording.percent(chance), align: :right, width: :fixed(4))
+        ui.text(app.plan.faults[suspect].name, width: :fill)
+      })
     })
   })
 }
@@ -122,12 +125,12 @@ fn split(app: App, check: CheckId) -> Text {
 
 pub fn pick_dialog(edit app: App, selected: Size) {
   ids = app.allowed_checks()
-  height: ui.Length = :fixed(min(ids.size, 10))
   var chosen = selected, is_submitted = false
   is_canceled = widgets.dialog("Add a check", "↑↓ choose  Enter add", app.warning, () => {
     if app.point().check is not none { ui.text("The step here will move under its pass branch.") }
     ui.label("suspects left", style: widgets.muted, align: :right)
-    chosen = ui.list("choices", ids.size, selected, height: height, row => offer(app, ids[row]))
+    chosen =
+      ui.list("choices", ids.size, selected, height: :at_most(10), row => offer(app, ids[row]))
     if app.is_power_withheld() {
       ui.text(
         "\nChecks that need power come after every required check has passed.",
@@ -145,7 +148,7 @@ pub fn pick_dialog(edit app: App, selected: Size) {
 fn offer(app: App, id: CheckId) {
   check = app.plan.checks[id]
   ui.row(gap: 2, () => {
-    ui.label(check.name, width: :fill)
+    ui.text(check.name, width: :fill)
     ui.label(wording.minutes(check.minutes))
     ui.label(split(app, id), align: :right, width: :fixed(24))
   })

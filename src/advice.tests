@@ -138,3 +138,10 @@ test "the advice at every point is what weighing every possible board gives" (
     }
   }
 }
+
+test "1,100 required checks with unknown results don't beat one quick check" {
+  gates = List.filled_by(1100, _ => (Amount(1), Power.required))
+  plan =
+    plan_of([(1, :powered), (1, :unpowered)] + gates, [(1, "pp" + "p".repeat(1100)), (1, "ff")])
+  expect first_check(plan) == CheckId(1)
+}

@@ -90,3 +90,23 @@ test "every route through the printed text is safe, and ends with the right susp
     [],
   )
 }
+
+// A row of checks, each under the pass branch of the last, and a fault for each row of results.
+fn chain(length: Size, results: [Str]) -> Plan {
+  var plan = Plan.new(), tree: Tree = :end
+  for number in 0..length {
+    tree = Tree.fork(plan.add_check(Check { name: "C{number}", minutes: 1 }), tree)
+  }
+
+  for number, row in results { plan.add_fault(samples.fault("F{number}", 1, row)) }
+  plan.set_tree(tree)
+  plan
+}
+
+test "two faults are still equally likely after 1,100 unknown results" {
+  expect printed(chain(1100, ["", ""])).ends_with("- F1 (50%)\n")
+}
+
+test "one of several suspects isn't called certain after 41 unknown results" {
+  expect printed(chain(41, ["p".repeat(41), ""])).count("(100%)") == 0
+}

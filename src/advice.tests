@@ -1,3 +1,4 @@
+import random
 import ./advice_model
 import ./bench { Amount, Check, Power }
 import ./samples { failed, fault, look, ohms, rail }
@@ -144,4 +145,12 @@ test "1,100 required checks with unknown results don't beat one quick check" {
   plan =
     plan_of([(1, :powered), (1, :unpowered)] + gates, [(1, "pp" + "p".repeat(1100)), (1, "ff")])
   expect first_check(plan) == CheckId(1)
+}
+
+test "a check tells between nothing and one bit, however rare an outcome is" (seed: u64) {
+  var rng = random.new(seed)
+  halvings = List.filled_by(3, _ => [2, 500, 1020][rng.below(3)] + rng.below(80))
+  shares = halvings.map(count => F64(0.5).powi(count))
+  bits = Split { passed: shares[0], failed: shares[1], unknown: shares[2] }.bits()
+  expect 0.0 <= bits <= shares.sum()
 }

@@ -1,5 +1,5 @@
 import random
-import ./bench { Check, Name }
+import ./bench { Amount, Check, Name }
 import ./driver { Driver }
 import ./plan { Plan }
 import ./samples
@@ -76,5 +76,17 @@ test "each screen shows the whole of the names that it's about" (
   ] {
     editor = Driver.new(plan, keys)
     expect words.filter(word => not editor.shows(word)) == []
+  }
+}
+
+test "no screen shows a part of the boards as all or none" (a: Amount, b: Amount, c: Amount) {
+  var plan = Plan.new()
+  plan.edit_tree([], :insert(plan.add_check(Check { name: "Look", minutes: 1 })))
+  plan.add_fault(samples.fault("A", a, "p"))
+  plan.add_fault(samples.fault("B", b, "f"))
+  plan.add_fault(samples.fault("C", c, "f"))
+  for screen in Screen.all {
+    editor = Driver.new(plan, "{screen.key}")
+    expect ["100%", " 0%", "(0%"].filter(figure => editor.shows(figure)) == []
   }
 }

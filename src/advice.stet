@@ -294,7 +294,9 @@ data Split { passed: F64 = 0.0, failed: F64 = 0.0, unknown: F64 = 0.0 }
 fn Split.bits(self) -> F64 {
   passing = @passed + @unknown / 2.0
   failing = @failed + @unknown / 2.0
-  if passing == 0.0 or failing == 0.0 { return 0.0 }
+
+  // An outcome this rare tells next to nothing, and dividing by it could overflow.
+  if min(passing, failing) < 1e-300 { return 0.0 }
   lean = (@passed - @failed) / 2.0
   nats = @passed * (failing / passing).log1p()
     + @failed * (passing / failing).log1p()

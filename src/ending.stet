@@ -105,6 +105,6 @@ fn list_item(indent: Size, fault: Fault, chance: F64) -> List<Paragraph> {
     is_item(result[0], fault),
     every note in result[1..] { is_fix(note, fault) }
 
-  text = "{fault.name} ({wording.percent(chance)})"
+  text = "{fault.name} ({wording.percent(chance, is_partial: true)})"
   Paragraph { indent, label: "- ", text }.with_note("Fix: ", fault.fix)
 }

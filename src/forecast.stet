@@ -3,15 +3,26 @@ import ./bench
 import ./outline { Point }
 import ./plan { Plan }
 
-// Returns how many boards reach this point with each of its suspects, in the units of a fault's
-// frequency. A fault whose result is unknown sends half of its boards down each branch.
-fn weights(plan: Plan, point: Point) -> List<F64> {
-  point.suspects.map(suspect => {
-    fault = plan.faults[suspect]
-    unknowns = point.trail.count(reading => not fault.results.has(reading.check))
-    bench.amount_value(fault.frequency) * F64(0.5).powi(unknowns)
+// How many boards reach a point with each of its suspects, in the units of a fault's frequency.
+// That's each of `scaled` times `scale`. They're kept apart, since after enough unknown results the
+// products all round to 0, and can't be compared.
+data Weights { scaled: List<F64>, scale: F64 }
+
+// A fault whose result is unknown sends half of its boards down each branch.
+fn Weights.new(plan: Plan, point: Point) -> Weights {
+  unknowns = point.suspects.map(
+    suspect => point.trail.count(reading => not plan.faults[suspect].results.has(reading.check))
+  )
+  fewest = unknowns.min() else 0
+  scaled = List.filled_by(point.suspects.size, at => {
+    frequency = plan.faults[point.suspects[at]].frequency
+    bench.amount_value(frequency) * F64(0.5).powi(unknowns[at] - fewest)
   })
+
+  Weights { scaled, scale: F64(0.5).powi(fewest) }
 }
+
+fn Weights.total(self) -> F64 { @scaled.sum() * @scale }
 
 // Returns each suspect with the chance that a board at this point has it, the likeliest first.
 pub fn chances(plan: Plan, point: Point) -> List<(Size, F64)> {
@@ -21,7 +32,7 @@ pub fn chances(plan: Plan, point: Point) -> List<(Size, F64)> {
     any pair in result { pair.0 == suspect }
   }
 
-  each_weight = weights(plan, point)
+  each_weight = Weights.new(plan, point).scaled
   total = each_weight.sum()
   List
     .filled_by(point.suspects.size, at => (point.suspects[at], each_weight[at] / total))
@@ -35,6 +46,8 @@ pub data Forecast {
   average_minutes: F64 = 0.0,
   // The fraction of boards for which the guide names a single cause.
   share_solved: F64 = 0.0,
+  // How many ends of the tree name one.
+  solved_ends: Int = 0,
   // Those that affect the most boards come first.
   confusions: List<Confusion> = [],
 }
@@ -44,13 +57,14 @@ pub fn Forecast.new(plan: Plan, points: [Point]) -> Forecast {
   total = plan.total_frequency()
   for row, point in points {
     if point.check is not none or point.suspects.is_empty() { continue }
-    share = weights(plan, point).sum() / total
+    share = Weights.new(plan, point).total() / total
     minutes = point.trail.sum(reading => bench.amount_value(plan.checks[reading.check].minutes))
     made.average_minutes += share * minutes
     if point.is_confused() {
       made.confusions.push(Confusion { row, share_of_boards: share })
     } else {
       made.share_solved += share
+      made.solved_ends += 1
     }
   }
 

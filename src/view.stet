@@ -60,12 +60,13 @@ fn screen_tabs(edit app: App) {
 
 fn summary(app: App) {
   if app.plan.faults.is_empty() { return ui.label("No faults are listed yet") }
-  Forecast { average_minutes, share_solved, confusions } = app.guide.forecast
+  Forecast { average_minutes, share_solved, solved_ends, confusions } = app.guide.forecast
+  is_partial = solved_ends > 0 and not confusions.is_empty()
   runs: List<Run> = [
     Run { text: "Average diagnosis " },
     Run { text: wording.average(average_minutes), style: widgets.strong },
     Run { text: " · one cause for " },
-    Run { text: wording.percent(share_solved), style: widgets.strong },
+    Run { text: wording.percent(share_solved, is_partial), style: widgets.strong },
     Run { text: " of boards · " },
     Run {
       text: confusions.size.with_noun("confused end", "confused ends"),

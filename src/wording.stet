@@ -13,12 +13,15 @@ pub table outcome(found: Outcome?) -> Str {
   none          => "?"
 }
 
-// Rounding never makes something look impossible or certain when it isn't.
-pub fn percent(fraction: F64) -> Text {
-  rounding_error = 1e-12
-  if 0.0 < fraction <= 0.005 { return "<1%" }
-  if 0.995 <= fraction < 1.0 - rounding_error { return ">99%" }
+// Rounding never makes something look impossible or certain when it isn't. The fraction may itself
+// have been rounded to 0 or 1, so `is_partial` says whether it's really between them.
+pub fn percent(fraction: F64, is_partial: Bool) -> Text {
+  if is_partial and fraction <= 0.005 { return "<1%" }
+  if is_partial and fraction >= 0.995 { return ">99%" }
   "{(fraction * 100.0).round()}%"
 }
 
-expect [0.0, 0.001, 0.125, 0.999, 1.0].map(percent) == ["0%", "<1%", "13%", ">99%", "100%"]
+expect [0.0, 1.0].map(fraction => percent(fraction, is_partial: false)) == ["0%", "100%"]
+
+expect [0.0, 0.001, 0.125, 0.999, 1.0].map(fraction => percent(fraction, is_partial: true))
+  == ["<1%", "<1%", "13%", ">99%", ">99%"]

@@ -2,7 +2,7 @@
 import extra/term_ui as ui
 import /src/advice
 import /src/app { App }
-import /src/forecast { Confusion }
+import /src/forecast { Confusion, Forecast }
 import /src/suspects
 import /src/wording
 import ./widgets
@@ -28,9 +28,11 @@ fn entry(app: App, confusion: Confusion) {
   point = app.guide.points[confusion.row]
   readings = point.trail.map(reading => "{plan.checks[reading.check].name} {reading.outcome.name}")
   place = if readings.is_empty() { "before any check" } else { "after {readings.join(", ")}" }
+  Forecast { solved_ends, confusions, .. } = app.guide.forecast
+  share = wording.percent(confusion.share_of_boards, is_partial: solved_ends + confusions.size > 1)
   ui.text(suspects.names(plan, point.suspects), style: widgets.strong)
   ui.column(padding: (2, 0), () => {
-    ui.text("{wording.percent(confusion.share_of_boards)} of boards, {place}.")
+    ui.text("{share} of boards, {place}.")
     ui.text(advice.recommend(plan, point).sentence(plan))
   })
 }

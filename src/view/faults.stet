@@ -38,7 +38,7 @@ fn fault_table(edit app: App) {
     match column {
       0 => ui.label(fault.name)
       1 => ui.label(bench.amount_text(fault.frequency), align: :right)
-      2 => ui.label(wording.percent(shares[row]), align: :right)
+      2 => ui.label(wording.percent(shares[row], is_partial: faults.size > 1), align: :right)
       else => ui.label(fault.fix)
     }
   })

@@ -93,7 +93,11 @@ fn suspect_panel(app: App) {
     ui.scroll_list("suspects", left.size, row => {
       (suspect, chance) = left[row]
       ui.row(gap: 1, () => {
-        ui.label(wording.percent(chance), align: :right, width: :fixed(4))
+        ui.label(
+          wording.percent(chance, is_partial: left.size > 1),
+          align: :right,
+          width: :fixed(4),
+        )
         ui.text(app.plan.faults[suspect].name, width: :fill)
       })
     })

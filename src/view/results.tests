@@ -29,3 +29,9 @@ test "columns that don't fit are on a later page" {
   editor.press(right.repeat(9))
   expect editor.shows("checks 5-5 of 5 Last")
 }
+
+test "a result that's undone and typed again goes in the same cell" {
+  var editor = two_by_two()
+  editor.press("puf")
+  expect editor.shows("Short fail ? Crystal [?] ?")
+}

@@ -90,3 +90,19 @@ test "no screen shows a part of the boards as all or none" (a: Amount, b: Amount
     expect ["100%", " 0%", "(0%"].filter(figure => editor.shows(figure)) == []
   }
 }
+
+test "undo goes back to what was selected when the change was made" (seed: u64) {
+  (screen, change) = each(("1", "d"), ("2", "\rs\r"), ("3", "p"), ("4", "dd"))
+  var editor = Driver.new(samples.nested(), screen), rng = random.new(seed)
+  editor.press(random_arrows(edit rng))
+  before = copy editor.highlighted
+  editor.press(change)
+  if editor.app.plan.value == samples.nested() { return }
+  editor.press("{random_arrows(edit rng)}{Screen.all[rng.below(6)].key}u")
+  expect editor.highlighted == before
+}
+
+fn random_arrows(edit rng: random.Rng) -> Text {
+  arrows = [driver.down, driver.left, driver.right]
+  List.filled_by(6, _ => arrows[rng.below(3)]).join("")
+}

@@ -46,4 +46,4 @@
   the exit code is 1.
 - `p` asks before it replaces a file, and won't write over the plan. If the plan has no file yet,
   `p` saves it first, and writes no guide unless that works.
-- Undo reaches back to the start of the session.
+- Undo reaches back to the start of the session, and selects what was selected for that change.

@@ -27,7 +27,15 @@ pub type Dialog =
 pub type PrintRequest = if_new | replacing
 
 // An earlier or later plan, and where to look to see how it differs.
-data Version { plan: Frozen<Plan>, screen: Screen, tree_row: Size }
+data Version {
+  plan: Frozen<Plan>,
+  screen: Screen,
+  fault_row: Size,
+  check_row: Size,
+  result_row: Size,
+  result_column: Size,
+  tree_row: Size,
+}
 
 pub type App {
   pub readonly plan: Frozen<Plan>,
@@ -79,7 +87,7 @@ fn App.change(edit self, apply: fn(edit Plan) fails Refusal | Invalid) -> ignora
 
   @dialog = none
   if changed != @plan.value {
-    @earlier.push(Version { plan: @plan, screen: @screen, tree_row: @tree_row })
+    @earlier.push(@version())
     @later.clear()
     @show_plan(Frozen.of(changed))
   }
@@ -99,8 +107,24 @@ pub fn App.redo(edit self) {
   @restore(version)
 }
 
+fn App.version(self) -> Version {
+  Version {
+    plan: @plan,
+    screen: @screen,
+    fault_row: @fault_row,
+    check_row: @check_row,
+    result_row: @result_row,
+    result_column: @result_column,
+    tree_row: @tree_row,
+  }
+}
+
 fn App.restore(edit self, version: Version) {
   @screen = version.screen
+  @fault_row = version.fault_row
+  @check_row = version.check_row
+  @result_row = version.result_row
+  @result_column = version.result_column
   @tree_row = version.tree_row
   @show_plan(version.plan)
 }

@@ -106,3 +106,9 @@ fn random_arrows(edit rng: random.Rng) -> Text {
   arrows = [driver.down, driver.left, driver.right]
   List.filled_by(6, _ => arrows[rng.below(3)]).join("")
 }
+
+test "a name can't be used twice by spacing it differently" {
+  gap = each("  ", "\u{a0}", " \u{2009}")
+  editor = Driver.new(Plan.new(), "{each(1, 2)}aMain rail\t1\raMain{gap}rail\t1\r")
+  expect editor.shows("already taken")
+}

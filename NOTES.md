@@ -24,7 +24,8 @@
   set the board aside, and one with several lists them all, the likeliest first.
 - "How common" is a relative weight. It and a check's minutes are above 0, with up to 3 decimals.
 - The average counts every check up to the end of the board's branch, even if that end is confused.
-- No two faults, and no two checks, have the same name, ignoring case.
+- No two faults, and no two checks, have the same name, ignoring case. A name that's typed gets one
+  space between its words. Those in a file are taken as they are.
 - A check can't both need power and be required for powering up.
 - The guide says "power off" for every check that doesn't need power.
 - A check is done at most once on any route, and can't be deleted while it's in the tree.

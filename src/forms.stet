@@ -9,8 +9,10 @@ fn read_line(typed: Str) -> Line {
   Line.of(unicode.trim(typed)) else fail Invalid { message: "Control characters can't be used." }
 }
 
+// The guide prints any run of spaces as one, so spacing can't tell two names apart.
 fn read_name(typed: Str) -> Name {
-  Name.of(read_line(typed)) else fail Invalid { message: "It needs a name." }
+  name = unicode.words(read_line(typed)).join(" ")
+  Name.of(name) else fail Invalid { message: "It needs a name." }
 }
 
 fn read_amount(typed: Str, label: Str) -> Amount {

@@ -1,5 +1,6 @@
 import random
-import ./bench { Amount, Check, Name }
+import unicode
+import ./bench { Amount, Check, Fault, Line, Name, Power }
 import ./driver { Driver }
 import ./plan { Plan }
 import ./samples
@@ -111,4 +112,20 @@ test "a name can't be used twice by spacing it differently" {
   gap = each("  ", "\u{a0}", " \u{2009}")
   editor = Driver.new(Plan.new(), "{each(1, 2)}aMain rail\t1\raMain{gap}rail\t1\r")
   expect editor.shows("already taken")
+}
+
+test "saving a form without typing in it changes nothing" (
+  power: Power,
+  amount: Amount,
+  note: Line,
+) {
+  trimmed = Line.of(unicode.trim(note)) else panic("trimming adds nothing")
+  var plan = samples.listed()
+  plan.add_check(Check { name: "Last", minutes: amount, power, passes_if: trimmed })
+  plan.add_fault(Fault { ..samples.fault("Last", amount, "pf?pf"), fix: trimmed })
+
+  // A check's row is now different from its id.
+  plan.remove_check(samples.look)
+  editor = Driver.new(plan, "{each(1, 2)}{driver.down.repeat(4)}\r\r")
+  expect editor.app.plan.value == plan and editor.app.dialog is none
 }

@@ -32,3 +32,8 @@ test "a required check that's thought of late can be added as the refusal says" 
   editor.press("{driver.left}\r4a{driver.down}{driver.down}\r2\r\t\t\t{right}\r")
   expect editor.shows("Fuse 1 required to power up")
 }
+
+test "the selected check is the one that's edited, after another is deleted" {
+  editor = Driver.new(samples.listed(), "2d{driver.down}\r volts\r")
+  expect editor.app.plan.checks.map((_, check) => "{check.name}") == ["Look", "Rail volts", "Clock"]
+}

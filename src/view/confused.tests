@@ -37,3 +37,9 @@ test "n passes over an end where no check would help" {
   editor.press("n")
   expect editor.highlighted.contains("pass → 3 confused")
 }
+
+test "it says when the check that would help can't have power" {
+  var plan = samples.nested()
+  plan.add_fault(samples.fault("Bridge", 1, "f?f?"))
+  expect Driver.new(plan, "5").shows(`"Rail" would help, but these boards can't be powered.`)
+}

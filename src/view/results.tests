@@ -35,3 +35,12 @@ test "a result that's undone and typed again goes in the same cell" {
   editor.press("puf")
   expect editor.shows("Short fail ? Crystal [?] ?")
 }
+
+test "a result goes to the selected check on any page, after another is deleted" {
+  var editor = Driver.new(Plan.new(), "aShort\t3\r2aGone\t1\r")
+  for number in 0..6 { editor.press("aC{number}\t1\r") }
+  editor.app.check_row = 0
+  column = each(0..6)
+  editor.press("d3{right.repeat(column)}f{driver.left.repeat(6)}{right.repeat(column)}")
+  expect editor.shows("[fail]") and editor.shows("\"Short\" fails \"C{column}\"")
+}

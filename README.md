@@ -36,8 +36,10 @@ out a crash in place of an answer.
   the check is right, and that no plan can be made without it.
 - An edit of the tree does what it says at its own place, and leaves every other branch as it was.
   It's refused only if a board would be powered too soon, or a check would be repeated or unlisted.
-- A refused change leaves the plan as it was. A new check replaces no other, and entering a result
-  changes no other result.
+- A refused change leaves the plan as it was. Adding, editing or deleting a check leaves the other
+  checks as they were, and entering a result changes no other result.
+- A check's form opens with the check's power setting, and saves the one that it then holds
+  (src/forms.stet). Choosing that with the keys is only tested.
 
 **The suspects** (src/outline.stet, src/suspects.stet)
 - Every place in the tree is listed once, with the tree's check, and with exactly the faults that
@@ -78,5 +80,6 @@ suspects that could get as far as doing it have different results, counting unkn
   Advice looks one check ahead, or as far as the first that needs power, so it needn't lead to the
   quickest possible tree.
 - What the screens show, what each key does, and undo.
+- Adding, editing and deleting faults, and that a change to a check keeps the other results.
 - Reading a plan back, refusing damaged files, and the saving itself, including on a failing disk,
   in a power cut and from two editors at once.

@@ -67,11 +67,22 @@ pub data CheckForm {
 }
 
 pub fn CheckForm.for_check(plan: Plan, id: CheckId) -> CheckForm {
+  claim result.id == id, result.power == plan.checks[id].power
+
   Check { name, minutes, passes_if, power } = plan.checks[id]
   CheckForm { id, name, minutes: bench.amount_text(minutes), passes_if, power }
 }
 
 pub fn CheckForm.enter(self, edit plan: Plan) {
+  // The power rule goes by the checks' marks, so it's only as good as they are.
+  claim if succeeds {
+    any id, check in plan.checks {
+      check.power == @power
+        and plan.has_changed_only(old plan, id, check)
+        and if @id is none { not (old plan).checks.has(id) } else { @id == id }
+    }
+  }
+
   check = Check {
     name: read_name(@name),
     minutes: read_amount(@minutes, "Minutes"),

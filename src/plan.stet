@@ -94,9 +94,16 @@ fn Plan.find_check(self, name: Str) -> CheckId? {
   none
 }
 
+// The checks are as they were, except that this id now has this check, or none.
+pub spec fn Plan.has_changed_only(self, before: Plan, id: CheckId, check: Check?) -> Bool {
+  every other: CheckId {
+    @checks.get(other) == if other == id { check } else { before.checks.get(other) }
+  }
+}
+
 pub fn Plan.add_check(edit self, take check: Check) -> ignorable CheckId {
   claim if succeeds {
-    not (old @checks).has(result) and @checks.get(result) == old check
+    not (old @checks).has(result) and @has_changed_only(old self, result, old check)
   }
 
   if @find_check(check.name) is not none { fail Refusal.name_taken(check.name) }
@@ -109,6 +116,7 @@ pub fn Plan.add_check(edit self, take check: Check) -> ignorable CheckId {
 
 pub fn Plan.replace_check(edit self, id: CheckId, take check: Check) {
   require @checks.has(id)
+  claim if succeeds { @has_changed_only(old self, id, old check) }
 
   if @find_check(check.name) is some(other) and other != id { fail Refusal.name_taken(check.name) }
   @put_check(id, check)
@@ -124,6 +132,8 @@ fn Plan.put_check(edit self, id: CheckId, take check: Check) {
 }
 
 pub fn Plan.remove_check(edit self, id: CheckId) {
+  claim if succeeds { @has_changed_only(old self, id, none) }
+
   @rearrange(@checks.filter((other, _) => other != id), @tree)
   for fault in 0..@faults.size { @set_result(fault, id, none) }
 }

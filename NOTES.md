@@ -6,6 +6,12 @@
   check that needs power can go anywhere under the fail branch of a required check.
 - **How likely is an unknown result?** SPEC.md doesn't say. Averages, percentages and
   recommendations count it as passing half of the time. Who is a suspect never depends on that.
+- **Should work that can't be saved go to a second file?** It's printed at the end, so it's lost if
+  the terminal is closed while the screen says NOT SAVED. A rescue file would usually keep it, but
+  the program would have to write a file that nobody named.
+- **What should be offered above existing steps?** The advice names the best check even if it's
+  further down, and `a` lists such checks, and then refuses them as repeats. The alternative is to
+  recommend the best check that can be placed, and list only those that can.
 
 ## Rules that must always hold
 1. Nobody is told to power a board until every check required for powering up has passed on it.

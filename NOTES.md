@@ -1,17 +1,7 @@
 # Notes
 
 ## Open questions about the spec
-- **May a board be powered after a required check has failed?** SPEC.md only says that the required
-  checks come first. The program takes the safer reading: each of them must have *passed*. So no
-  check that needs power can go anywhere under the fail branch of a required check.
-- **How likely is an unknown result?** SPEC.md doesn't say. Averages, percentages and
-  recommendations count it as passing half of the time. Who is a suspect never depends on that.
-- **Should work that can't be saved go to a second file?** It's printed at the end, so it's lost if
-  the terminal is closed while the screen says NOT SAVED. A rescue file would usually keep it, but
-  the program would have to write a file that nobody named.
-- **What should be offered above existing steps?** The advice names the best check even if it's
-  further down, and `a` lists such checks, and then refuses them as repeats. The alternative is to
-  recommend the best check that can be placed, and list only those that can.
+None.
 
 ## Rules that must always hold
 1. Nobody is told to power a board until every check required for powering up has passed on it.
@@ -24,14 +14,21 @@
    is required before one that does. At the end of a branch, one is recommended if any would help.
 7. My work is never silently lost or overwritten. An edit at one place in the tree leaves every
    other branch as it was.
+8. A board's confirmed fault is always among its suspects, whatever is edited afterward.
+9. An open board is never asked for a check that it has a reading for, nor for one that needs power
+   until every required check has passed on it.
+10. Editing faults, checks, results or the tree never loses or alters a board's readings or
+    confirmation.
 
 ## Other rules
 - A dead board is taken to have exactly one of the listed faults. An end with no suspects says to
   set the board aside, and one with several lists them all, the likeliest first.
 - "How common" is a relative weight. It and a check's minutes are above 0, with up to 3 decimals.
+- Averages, percentages and recommendations count an unknown result as passing half of the time.
 - The average counts every check up to the end of the board's branch, even if that end is confused.
 - No two faults, and no two checks, have the same name, ignoring case. A name that's typed gets one
   space between its words. Those in a file are taken as they are.
+- A required check must have passed, so no check that needs power goes under its fail branch.
 - A check can't both need power and be required for powering up.
 - The guide says "power off" for every check that doesn't need power.
 - A check is done at most once on any route, and can't be deleted while it's in the tree.
@@ -43,7 +40,7 @@
   together with the required checks still to do, ranked by the same rule, and if it wins, the first
   of those is recommended.
 - If the best check is already the step here, or is further down this branch, the advice says so,
-  and `r` changes nothing.
+  and `r` changes nothing. `a` lists the checks that are further down too, and refuses them.
 - Steps that come before any power are numbered first, so the power rule holds down the page too.
 - `n` passes over confused ends where no check would help, unless only those are left.
 - A file that isn't a valid plan is refused and left alone. A new file is made at the first change,
@@ -54,3 +51,24 @@
 - `p` asks before it replaces a file, and won't write over the plan. If the plan has no file yet,
   `p` saves it first, and writes no guide unless that works.
 - Undo reaches back to the start of the session, and selects what was selected for that change.
+
+### Boards
+- Serials follow the rules for names. Boards are listed in the order that they were added.
+- A board has at most one reading for each check. It follows today's tree from the top, and stands
+  at the first check for which it has no reading, or at an end.
+- Its suspects and its minutes go by all its readings, even those off today's route, and by today's
+  results and minutes. Backspace takes back the reading that was made last, wherever that now is.
+- An open board shows its step without the guide's PASS and FAIL lines, since those could send it to
+  a check that it has had, or blame a fault that it has ruled out.
+- `c` offers the suspects, the likeliest first, then the other faults, then "not known". It starts
+  at the confirmed fault, if there is one.
+- A confirmed board asks for no check, and its readings can't change.
+- Confirming a fault that the readings rule out takes a `y`, which makes just the results that
+  disagree unknown, in the same change.
+- A pass or fail that contradicts a confirmed board is refused, and the cursor stays on its cell.
+- A fault that's confirmed on a board, or a check with a reading, can't be deleted. Such a refusal
+  names the first board in the list that's in the way, even if the check is in the tree too.
+- Only confirmed boards count in Faults and Results. A result is never filled in from them.
+- A file is invalid if a board contradicts its confirmed fault, has two readings for one check, or
+  names a check or a fault that isn't listed.
+- A board stays open while another screen is shown, and while a change made there is undone.

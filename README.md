@@ -9,7 +9,9 @@ a numbered guide that anyone can follow.
     tmp/main example/sensor-board.json           # look around a finished one
     tmp/main example/sensor-board.json --print   # print its guide
 
-Every change is saved by itself, as JSON.
+Every change is saved by itself, as JSON. If that fails, the screen says NOT SAVED, and quitting
+prints the plan instead. There's no rescue file, so closing the terminal during NOT SAVED loses that
+work.
 
 ## Keys
 The digits choose a screen, and the arrows move in it. `u` undoes, `U` redoes and `q` quits.

@@ -1,15 +1,17 @@
 // The document that's being edited. Every change to it goes through a method here, which either
 // makes the whole change or refuses it.
 import unicode
-import ./bench { Check, CheckId, Fault, Outcome }
+import ./bench { Check, CheckId, Fault, Name, Outcome }
+import ./board { Board }
 import ./order
 import ./tree { Edit, Reading, Tree }
 
-// Faults are frozen so that copies of a plan can share them.
+// Faults and boards are frozen so that copies of a plan can share them.
 pub type Plan {
   pub readonly faults: List<Frozen<Fault>> = [],
   pub readonly checks: Map<CheckId, Check> = Map(),
   pub readonly tree: Tree = :end,
+  pub readonly boards: List<Frozen<Board>> = [],
   checks_added: Int = 0,
 }
   claim order.is_in_order(@checks, [], @tree)
@@ -35,6 +37,8 @@ pub type Refusal =
   | check_in_use(Text)
   | check_repeated(Text)
   | powered_too_soon(powered: Text, required: Text)
+  | check_has_reading(check: Text, serial: Text)
+  | no_readings(serial: Text)
 
 pub fn Refusal.message(self) -> Text {
   match self {
@@ -43,6 +47,9 @@ pub fn Refusal.message(self) -> Text {
     :check_repeated(name) => "\"{name}\" would be done twice on one board."
     :powered_too_soon(powered, required) =>
       "\"{powered}\" needs power, so it must be under the pass branch of \"{required}\"."
+    :check_has_reading(check, serial) =>
+      "Board {serial} has a reading for \"{check}\", so that can't be deleted."
+    :no_readings(serial) => "Board {serial} has no reading to take back."
   }
 }
 
@@ -134,6 +141,10 @@ fn Plan.put_check(edit self, id: CheckId, take check: Check) {
 pub fn Plan.remove_check(edit self, id: CheckId) {
   claim if succeeds { @has_changed_only(old self, id, none) }
 
+  if @boards.first_where(board => board.outcome(id) is not none) is some(board) {
+    fail Refusal.check_has_reading(@checks[id].name, board.serial)
+  }
+
   @rearrange(@checks.filter((other, _) => other != id), @tree)
   for fault in 0..@faults.size { @set_result(fault, id, none) }
 }
@@ -187,4 +198,32 @@ fn Plan.rearrange(edit self, take checks: Map<CheckId, Check>, take tree: Tree) 
   }
 
   self = Plan { ..self, checks, tree }
+}
+
+pub fn Plan.add_board(edit self, take serial: Name) {
+  if @boards.any(board => is_same_name(board.serial, serial)) { fail Refusal.name_taken(serial) }
+  @boards.push(Frozen.of(Board { serial }))
+}
+
+pub fn Plan.remove_board(edit self, index: Size) {
+  require index < @boards.size
+
+  @boards.remove(index)
+}
+
+pub fn Plan.add_reading(edit self, index: Size, reading: Reading) {
+  require index < @boards.size, @checks.has(reading.check)
+
+  if @boards[index].outcome(reading.check) is not none {
+    fail Refusal.check_repeated(@checks[reading.check].name)
+  }
+
+  @boards[index].edit_value(board => board.readings.push(reading))
+}
+
+pub fn Plan.take_back_reading(edit self, index: Size) {
+  require index < @boards.size
+
+  if @boards[index].readings.is_empty() { fail Refusal.no_readings(@boards[index].serial) }
+  @boards[index].edit_value(board => { _ = board.readings.pop() })
 }

@@ -59,3 +59,27 @@ test "a fault can't be renamed to another's name" {
   renamed = samples.fault("CRYSTAL", 4, "f???")
   expect refusal((edit plan) => plan.replace_fault(0, renamed)) == :name_taken("CRYSTAL")
 }
+
+test "a serial can't be used twice" {
+  var plan = samples.with_board()
+  expect plan.add_board("sn-1") fails :name_taken("sn-1")
+}
+
+test "a board has one reading for each check, and the latest is taken back first" {
+  var plan = samples.with_board()
+  expect plan.add_reading(0, failed(ohms)) fails :check_repeated("Ohms")
+  plan.take_back_reading(0)
+  expect plan.boards[0].readings == [passed(ohms)]
+  plan.take_back_reading(0)
+  expect plan.take_back_reading(0) fails :no_readings("SN-1")
+}
+
+test "a check with a reading can't be deleted, whether or not it's in the tree" {
+  var plan = samples.with_board()
+  plan.add_board("SN-2")
+  plan.add_reading(1, passed(look))
+  expect plan.remove_check(rail) fails :check_has_reading("Rail", "SN-1")
+  expect plan.remove_check(look) fails :check_has_reading("Look", "SN-2")
+  plan.remove_board(1)
+  plan.remove_check(look)
+}

@@ -4,7 +4,7 @@ import json { Json }
 import ./bench { Amount, Check, CheckId, Fault, Line, Name, Outcome }
 import ./outline
 import ./plan { Plan, Refusal }
-import ./tree { Tree }
+import ./tree { Reading, Tree }
 
 data SavedPlan {
   checks: List<Check>,
@@ -12,6 +12,7 @@ data SavedPlan {
   // The rows of the tree as the editor shows them: a check's name, then its fail branch, then its
   // pass branch, with null for the end of a branch. A flat list puts no limit on the depth.
   tree: List<Name?>,
+  boards: List<SavedBoard> = [],
 }
 
 SavedPlan is Json { is_saved = true }
@@ -23,6 +24,9 @@ data SavedFault {
   passing: List<Name> = [],
   failing: List<Name> = [],
 }
+
+data SavedBoard { serial: Name, readings: List<SavedReading> = [] }
+data SavedReading { check: Name, outcome: Outcome }
 
 pub data Damaged { reason: Text }
 
@@ -37,6 +41,13 @@ pub fn encode(plan: Plan) -> Text {
       failing: checks_showing(plan, fault.value, :failed),
     }),
     tree: outline.points(plan).map(point => point.check.map(id => plan.checks[id].name)),
+    boards: plan.boards.map(board => SavedBoard {
+      serial: board.serial,
+      readings: board.readings.map(reading => SavedReading {
+        check: plan.checks[reading.check].name,
+        outcome: reading.outcome,
+      }),
+    }),
   }
 
   json.pretty(json.encode(saved)) + "\n"
@@ -71,6 +82,7 @@ fn rebuild(saved: SavedPlan) -> Plan {
     fail Damaged { reason: "The tree goes on after its last branch." }
   }
 
+  for board in saved.boards { enter_board(edit plan, board, ids) }
   plan
 }
 
@@ -88,6 +100,17 @@ fn read_fault(saved: SavedFault, ids: Map<Text, CheckId>) -> Fault {
   }
 
   fault
+}
+
+fn enter_board(edit plan: Plan, saved: SavedBoard, ids: Map<Text, CheckId>) {
+  index = plan.boards.size
+  plan.add_board(saved.serial)
+  for reading in saved.readings {
+    plan.add_reading(index, Reading {
+      check: look_up(ids, reading.check),
+      outcome: reading.outcome,
+    })
+  }
 }
 
 // Takes one branch from `unread`, whose next row is its last item.

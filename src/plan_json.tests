@@ -5,6 +5,11 @@ test "a plan reads back as it was saved" (seed: u64) {
   expect decode(encode(plan)) == plan
 }
 
+test "boards read back as they were saved" (seed: u64) {
+  plan = samples.with_random_boards(samples.random_plan(seed), seed)
+  expect decode(encode(plan)) == plan
+}
+
 test "any names and numbers read back" (check: Check, name: Name, frequency: Amount, fix: Line) {
   var plan = Plan.new()
   plan.add_check(check)
@@ -43,4 +48,21 @@ test "a file that breaks a rule is refused, with the reason" {
   expect complaint(":3", ":0").contains("frequency")
   expect complaint(`"F"`, `"F\n"`).contains("control characters")
   expect complaint("passing", "pasing").contains("isn't known to this version")
+}
+
+const two_boards = `
+  "boards":[{"serial":"S1"},
+  {"serial":"S2","readings":[{"check":"A","outcome":"passed"},{"check":"B","outcome":"failed"}]}],
+  `
+
+fn board_complaint(original: Str, replacement: Str) -> Text {
+  complaint(`"tree"`, two_boards.replace(original, replacement) + `"tree"`)
+}
+
+test "a file whose boards break a rule is refused, with the reason" {
+  expect board_complaint("S2", "S3") == "accepted"
+  expect board_complaint("S2", "s1").contains("already taken")
+  expect board_complaint("S2", " ").contains("can't be blank")
+  expect board_complaint(`"B"`, `"A"`).contains("done twice")
+  expect board_complaint(`"B"`, `"C"`).contains(`no check named "C"`)
 }

@@ -1,6 +1,6 @@
 // Plans for other tests to start from.
 import random
-import ./bench { Amount, Check, CheckId, Fault, Name, Number, Power }
+import ./bench { Amount, Check, CheckId, Fault, Name, Number, Outcome, Power }
 import ./outline
 import ./plan { Plan }
 import ./tree { Edit, Reading }
@@ -48,6 +48,14 @@ pub fn nested() -> Plan {
   plan
 }
 
+// The same, with a board that passed Ohms and failed Rail.
+pub fn with_board() -> Plan {
+  var plan = nested()
+  plan.add_board("SN-1")
+  for reading in [passed(ohms), failed(rail)] { plan.add_reading(0, reading) }
+  plan
+}
+
 // Round amounts make ties common.
 fn random_amount(edit rng: random.Rng, is_round: Bool) -> Amount {
   Number.units(if is_round { 100 * (1 + rng.below(3)) } else { 1 + rng.below(9000) })
@@ -79,6 +87,21 @@ pub fn random_plan(seed: u64, has_round_amounts: Bool = false) -> Plan {
 
     // Many of these are refused, as a user's would be.
     plan.edit_tree(points[rng.below(points.size)].trail, change) catch _ {}
+  }
+
+  plan
+}
+
+// Adds up to eight boards, whose readings have nothing to do with the tree.
+pub fn with_random_boards(take plan: Plan, seed: u64) -> Plan {
+  var rng = random.new(~seed)
+  for index in 0..=rng.below(8) {
+    plan.add_board("SN-{index}")
+    var checks = plan.checks.keys()
+    rng.shuffle(edit checks)
+    for check in checks.first_items(rng.below(checks.size + 1)) {
+      plan.add_reading(index, Reading { check, outcome: Outcome.all[rng.below(3) / 2] })
+    }
   }
 
   plan

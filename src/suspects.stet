@@ -36,6 +36,13 @@ pub fn narrow(plan: Plan, suspects: [Size], reading: Reading) -> List<Size> {
   suspects.filter(suspect => not is_ruled_out(plan.faults[suspect].value, reading))
 }
 
+// Returns the suspects that none of these readings rules out.
+pub fn narrow_by_all(plan: Plan, suspects: [Size], readings: [Reading]) -> List<Size> {
+  suspects.filter(
+    suspect => not readings.any(reading => is_ruled_out(plan.faults[suspect].value, reading))
+  )
+}
+
 fn is_ruled_out(fault: Fault, reading: Reading) -> Bool {
   fault.results.get(reading.check) is some(expected) and expected != reading.outcome
 }

@@ -1,7 +1,7 @@
 // The state of the editor, and what the user can do to it. This module draws nothing.
 import ./advice { Advice }
 import ./bench { CheckId, Outcome }
-import ./forms { CheckForm, FaultForm, Invalid }
+import ./forms { BoardForm, CheckForm, FaultForm, Invalid }
 import ./guide { Guide }
 import ./order
 import ./outline { Point }
@@ -15,6 +15,7 @@ pub table Screen | key: Char | title: Str {
   tree           | '4'       | "Tree"
   confused       | '5'       | "Confused"
   guide          | '6'       | "Guide"
+  boards         | '7'       | "Boards"
 }
 
 pub type Dialog =
@@ -23,6 +24,7 @@ pub type Dialog =
   | pick_check(row: Size)
   | delete_step
   | replace_guide(path: Text)
+  | board(BoardForm)
 
 pub type PrintRequest = if_new | replacing
 
@@ -35,6 +37,7 @@ data Version {
   result_row: Size,
   result_column: Size,
   tree_row: Size,
+  board_row: Size,
 }
 
 pub type App {
@@ -59,6 +62,7 @@ pub type App {
   pub result_column: Size = 0,
   pub tree_row: Size = 0,
   pub confusion_row: Size = 0,
+  pub board_row: Size = 0,
 }
   // What's shown and printed is never that of an earlier plan.
   claim identical(@guide.plan.value, @plan.value)
@@ -116,6 +120,7 @@ fn App.version(self) -> Version {
     result_row: @result_row,
     result_column: @result_column,
     tree_row: @tree_row,
+    board_row: @board_row,
   }
 }
 
@@ -126,6 +131,7 @@ fn App.restore(edit self, version: Version) {
   @result_row = version.result_row
   @result_column = version.result_column
   @tree_row = version.tree_row
+  @board_row = version.board_row
   @show_plan(version.plan)
 }
 
@@ -139,6 +145,7 @@ fn App.show_plan(edit self, take plan: Frozen<Plan>) {
   @check_row = nearest_row(@check_row, @plan.checks.size)
   @result_row = nearest_row(@result_row, @plan.faults.size)
   @result_column = nearest_row(@result_column, @plan.checks.size)
+  @board_row = nearest_row(@board_row, @plan.boards.size)
 }
 
 // Keeps a cursor on a list that may have become shorter.
@@ -239,4 +246,13 @@ pub fn App.take_advice(edit self) {
     :next(choice) => @place_check(choice.check)
     other => @warning = other.sentence(@plan.value)
   }
+}
+
+pub fn App.submit_board(edit self, form: BoardForm) {
+  if @change((edit plan) => form.enter(edit plan)) { @board_row = @plan.boards.size - 1 }
+}
+
+pub fn App.delete_board(edit self) {
+  index = @board_row
+  @change((edit plan) => plan.remove_board(index))
 }

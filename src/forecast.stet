@@ -58,8 +58,7 @@ pub fn Forecast.new(plan: Plan, points: [Point]) -> Forecast {
   for row, point in points {
     if point.check is not none or point.suspects.is_empty() { continue }
     share = Weights.new(plan, point).total() / total
-    minutes = point.trail.sum(reading => bench.amount_value(plan.checks[reading.check].minutes))
-    made.average_minutes += share * minutes
+    made.average_minutes += share * plan.minutes_for(point.trail)
     if point.is_confused() {
       made.confusions.push(Confusion { row, share_of_boards: share })
     } else {

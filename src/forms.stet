@@ -10,9 +10,9 @@ fn read_line(typed: Str) -> Line {
 }
 
 // The guide prints any run of spaces as one, so spacing can't tell two names apart.
-fn read_name(typed: Str) -> Name {
+fn read_name(typed: Str, noun: Str = "name") -> Name {
   name = unicode.words(read_line(typed)).join(" ")
-  Name.of(name) else fail Invalid { message: "It needs a name." }
+  Name.of(name) else fail Invalid { message: "It needs a {noun}." }
 }
 
 fn read_amount(typed: Str, label: Str) -> Amount {
@@ -98,6 +98,10 @@ pub fn CheckForm.enter(self, edit plan: Plan) {
     }
   }
 }
+
+pub data BoardForm { serial: Text = "" }
+
+pub fn BoardForm.enter(self, edit plan: Plan) { plan.add_board(read_name(@serial, "serial")) }
 
 expect read_amount(" 0.5 ", "Minutes") == 0.5
 expect read_name(" Dead MCU ") == "Dead MCU"

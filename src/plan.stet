@@ -93,6 +93,10 @@ pub fn Plan.fault_shares(self) -> List<F64> {
   @faults.map(fault => bench.amount_value(fault.frequency) / total)
 }
 
+pub fn Plan.minutes_for(self, readings: [Reading]) -> F64 {
+  readings.sum(reading => bench.amount_value(@checks[reading.check].minutes))
+}
+
 fn Plan.find_check(self, name: Str) -> CheckId? {
   for id, check in @checks {
     if is_same_name(check.name, name) { return id }

@@ -1,5 +1,4 @@
 // How far a board has got through today's guide.
-import ./bench
 import ./board { Board }
 import ./guide { Guide }
 import ./outline { Point }
@@ -10,7 +9,6 @@ pub data Progress {
   point: Point,
   // The number of the step at which the board stands, or none at an end.
   step: Size?,
-  minutes: F64,
 }
 
 pub fn Progress.new(guide: Guide, board: Board) -> Progress {
@@ -20,7 +18,6 @@ pub fn Progress.new(guide: Guide, board: Board) -> Progress {
   Progress {
     point: Point { trail: board.readings, suspects: left, check: guide.points[row].check },
     step: guide.numbers.get(row),
-    minutes: board.readings.sum(reading => bench.amount_value(plan.checks[reading.check].minutes)),
   }
 }
 

@@ -11,13 +11,13 @@ test "a board stops at a new check above it, and then goes past those that it ha
   var plan = samples.with_board()
   plan.edit_tree([], :insert(look))
   waiting = of_first_board(plan)
-  expect waiting.step == 1 and waiting.point.suspects == [1] and waiting.minutes == 3.0
+  expect waiting.step == 1 and waiting.point.suspects == [1]
 
   // The only suspect is known to pass Look.
   (reading, left) = each((passed(look), 1), (failed(look), 0))
   plan.add_reading(0, reading)
   ended = of_first_board(plan)
-  expect ended.step is none and ended.point.suspects.size == left and ended.minutes == 6.0
+  expect ended.step is none and ended.point.suspects.size == left
 }
 
 fn first_unread(tree: Tree, readings: [Reading]) -> CheckId? {

@@ -3,6 +3,7 @@ import extra/term_ui as ui
 import extra/tui { Run }
 import ./app { App, Screen }
 import ./forecast { Forecast }
+import ./view/boards
 import ./view/checks
 import ./view/confused
 import ./view/faults
@@ -30,6 +31,7 @@ pub fn show(edit app: App) {
     :tree => nesting.show(edit app)
     :confused => confused.show(edit app)
     :guide => preview.show(edit app)
+    :boards => boards.show(edit app)
   }
 
   if app.save_failure is some(reason) {
@@ -85,5 +87,6 @@ fn open_dialog(edit app: App) {
     :pick_check(row) => nesting.pick_dialog(edit app, row)
     :delete_step => nesting.delete_dialog(edit app)
     :replace_guide(path) => preview.replace_dialog(edit app, path)
+    :board(form) => boards.form_dialog(edit app, form)
   }
 }

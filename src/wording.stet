@@ -7,6 +7,11 @@ pub fn average(time_in_minutes: F64) -> Text {
   "{time_in_minutes.to_fixed(2).without_trailing_zeros()} min"
 }
 
+// A total of checks' minutes has as many decimals as they do.
+pub fn time_spent(time_in_minutes: F64) -> Text {
+  "{time_in_minutes.to_fixed(3).without_trailing_zeros()} min"
+}
+
 pub table outcome(found: Outcome?) -> Str {
   some(:passed) => "pass"
   some(:failed) => "fail"

@@ -1,0 +1,66 @@
+// The list of real boards, and the form for a new one.
+import extra/term_ui as ui
+import /src/app { App }
+import /src/board { Board }
+import /src/forms { BoardForm }
+import /src/guide { Guide }
+import /src/progress { Progress }
+import /src/suspects
+import /src/wording
+import ./widgets
+
+const columns = [
+  ui.TableColumn { title: "Serial", width: :weighted(1) },
+  ui.TableColumn { title: "So far", width: :fixed(11), align: :right },
+  ui.TableColumn { title: "Status", width: :weighted(2) },
+]
+
+pub fn show(edit app: App) {
+  if app.plan.boards.is_empty() {
+    ui.text("Press a to take a dead board through the guide, and record what it really had.")
+    ui.spacer()
+  } else {
+    board_table(edit app)
+  }
+
+  if ui.is_pressed(:char('a'), help: "add") { app.dialog = :board(BoardForm {}) }
+  if app.plan.boards.is_empty() { return }
+  if ui.is_pressed(:char('d'), help: "delete") { app.delete_board() }
+}
+
+fn board_table(edit app: App) {
+  guide = app.guide
+  boards = guide.plan.boards
+  app.board_row = ui.table_list("boards", columns, boards.size, app.board_row, (row, column) => {
+    board = boards[row].value
+    match column {
+      0 => ui.text(board.serial)
+      1 => ui.label(wording.time_spent(guide.plan.minutes_for(board.readings)), align: :right)
+      else => ui.text(status(guide.value, board))
+    }
+  })
+}
+
+fn status(guide: Guide, board: Board) -> Text {
+  plan = guide.plan.value
+  Progress { point, step } = Progress.new(guide, board)
+  if step is some(number) and point.check is some(id) {
+    return "Step {number}: {plan.checks[id].name}"
+  }
+
+  match suspects.verdict(point.suspects) {
+    :cause(suspect) => "Cause: {plan.faults[suspect].name}"
+    :confused => "No single cause: {point.suspects.size} suspects"
+    :unexplained => "No listed fault fits"
+  }
+}
+
+pub fn form_dialog(edit app: App, take form: BoardForm) {
+  var is_submitted = false
+  is_canceled = widgets.dialog("New board", "Enter add", app.warning, () => {
+    is_submitted = widgets.field("Serial", edit form.serial, "what's on the board's label")
+  })
+
+  app.dialog = if is_canceled { none } else { :board(form) }
+  if is_submitted { app.submit_board(form) }
+}

@@ -1,0 +1,54 @@
+import /src/driver { Driver, clear_field, down, escape }
+import /src/plan { Plan }
+import /src/samples { clock, failed, look, ohms, passed, rail }
+import /src/tree { Reading }
+
+fn five_boards() -> Plan {
+  var plan = samples.nested()
+  all: List<List<Reading>> = [
+    [],
+    [passed(ohms)],
+    [failed(ohms)],
+    [passed(ohms), passed(rail), failed(clock)],
+    [passed(ohms), failed(rail), failed(look)],
+  ]
+
+  for index, readings in all {
+    plan.add_board("SN-{index}")
+    for reading in readings { plan.add_reading(index, reading) }
+  }
+
+  plan
+}
+
+test "each board is listed with its minutes, and its next step or how it ended" {
+  editor = Driver.new(five_boards(), "7")
+  expect editor.shows("SN-0 0 min Step 1: Ohms")
+  expect editor.shows("SN-1 1 min Step 2: Rail")
+  expect editor.shows("SN-2 1 min Cause: Short")
+  expect editor.shows("SN-3 8 min No single cause: 2 suspects")
+  expect editor.shows("SN-4 6 min No listed fault fits")
+}
+
+test "a serial follows the rules for names" {
+  var editor = Driver.new(Plan.new(), "7a Rev  B \r{escape}arev b\r")
+  expect editor.shows("The name \"rev b\" is already taken.")
+  editor.press("{clear_field} \r")
+  expect editor.shows("It needs a serial.")
+  expect editor.app.plan.boards.map(board => "{board.serial}") == ["Rev B"]
+}
+
+test "a board that's deleted comes back selected, with its readings" {
+  var editor = Driver.new(five_boards(), "7{down.repeat(4)}d")
+  expect not editor.shows("SN-4") and editor.highlighted.contains("SN-3")
+  editor.press("1u")
+  expect editor.app.plan.value == five_boards() and editor.highlighted.contains("SN-4")
+  editor.press("Uddddd")
+  expect editor.shows("Press a to take a dead board")
+}
+
+test "long serials that differ only at the end can be told apart" {
+  batch = "SENSOR-REV-B-2027-WEEK-01-LOT-0042-"
+  editor = Driver.new(Plan.new(), "7a{batch}X\r{escape}a{batch}Y\r{escape}")
+  expect editor.shows("X") and editor.shows("Y")
+}

@@ -1,12 +1,14 @@
 // The state of the editor, and what the user can do to it. This module draws nothing.
 import ./advice { Advice }
 import ./bench { CheckId, Outcome }
+import ./board { Board }
 import ./forms { BoardForm, CheckForm, FaultForm, Invalid }
 import ./guide { Guide }
 import ./order
 import ./outline { Point }
 import ./plan { Plan, Refusal }
-import ./tree { Edit }
+import ./progress { Progress }
+import ./tree { Edit, Reading }
 
 pub table Screen | key: Char | title: Str {
   faults         | '1'       | "Faults"
@@ -38,6 +40,7 @@ data Version {
   result_column: Size,
   tree_row: Size,
   board_row: Size,
+  is_board_open: Bool,
 }
 
 pub type App {
@@ -63,6 +66,7 @@ pub type App {
   pub tree_row: Size = 0,
   pub confusion_row: Size = 0,
   pub board_row: Size = 0,
+  pub is_board_open: Bool = false,
 }
   // What's shown and printed is never that of an earlier plan.
   claim identical(@guide.plan.value, @plan.value)
@@ -121,6 +125,7 @@ fn App.version(self) -> Version {
     result_column: @result_column,
     tree_row: @tree_row,
     board_row: @board_row,
+    is_board_open: @is_board_open,
   }
 }
 
@@ -131,7 +136,13 @@ fn App.restore(edit self, version: Version) {
   @result_row = version.result_row
   @result_column = version.result_column
   @tree_row = version.tree_row
-  @board_row = version.board_row
+
+  // If the open board were switched out of sight, its next reading could go to another.
+  if version.screen is :boards {
+    @board_row = version.board_row
+    @is_board_open = version.is_board_open
+  }
+
   @show_plan(version.plan)
 }
 
@@ -249,10 +260,29 @@ pub fn App.take_advice(edit self) {
 }
 
 pub fn App.submit_board(edit self, form: BoardForm) {
-  if @change((edit plan) => form.enter(edit plan)) { @board_row = @plan.boards.size - 1 }
+  if @change((edit plan) => form.enter(edit plan)) {
+    @board_row = @plan.boards.size - 1
+    @is_board_open = true
+  }
 }
 
 pub fn App.delete_board(edit self) {
   index = @board_row
   @change((edit plan) => plan.remove_board(index))
+}
+
+// The board that's selected, or open.
+pub fn App.board(self) -> read Board { @plan.boards[@board_row].value }
+
+pub fn App.progress(self) -> Progress { Progress.new(@guide.value, @board()) }
+
+pub fn App.record_reading(edit self, outcome: Outcome) {
+  check = @progress().point.check else return @warning.add("This board has no check to do.")
+  index = @board_row
+  @change((edit plan) => plan.add_reading(index, Reading { check, outcome }))
+}
+
+pub fn App.take_back_reading(edit self) {
+  index = @board_row
+  @change((edit plan) => plan.take_back_reading(index))
 }

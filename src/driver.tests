@@ -2,11 +2,15 @@
 import extra/term_ui as ui
 import ./app { App }
 import ./plan { Plan }
+import ./plan_json
 import ./view
 
 pub const down = "\x1b[B"
 pub const left = "\x1b[D"
 pub const right = "\x1b[C"
+pub const home = "\x1b[H"
+pub const end = "\x1b[F"
+pub const backspace = "\x7f"
 pub const escape = "\x1b"
 pub const clear_field = "\x15"
 
@@ -16,6 +20,11 @@ pub fn Driver.new(plan: Plan, keys: Str = "") -> Driver {
   var driver = Driver { app: App.new(plan), session: ui.Session.new((80, 24)) }
   driver.press(keys)
   driver
+}
+
+// Starts again from the plan as it would be saved.
+pub fn Driver.reopened(self, keys: Str) -> Driver {
+  Driver.new(plan_json.decode(plan_json.encode(@app.plan.value)), keys)
 }
 
 pub fn Driver.press(edit self, keys: Str) {

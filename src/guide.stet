@@ -144,7 +144,7 @@ fn Guide.step(self, number: Size) -> List<Paragraph> {
   top + on_pass + on_fail
 }
 
-fn heading(number: Size, check: Check) -> List<Paragraph> {
+pub fn heading(number: Size, check: Check) -> List<Paragraph> {
   claim is_heading(number, check, result)
 
   power = if check.power is :powered { "POWER ON" } else { "power off" }

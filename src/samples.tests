@@ -3,6 +3,7 @@ import random
 import ./bench { Amount, Check, CheckId, Fault, Name, Number, Outcome, Power }
 import ./outline
 import ./plan { Plan }
+import ./plan_json
 import ./tree { Edit, Reading }
 
 pub const ohms = CheckId(0)
@@ -24,6 +25,10 @@ pub fn fault(name: Name, frequency: Amount, results: Str) -> Fault {
 
   made
 }
+
+const example_file: [u8] = embed "../example/sensor-board.json"
+
+pub fn example() -> Plan { plan_json.decode(example_file) }
 
 // Four checks and four faults, with no tree yet.
 pub fn listed() -> Plan {

@@ -6,6 +6,7 @@ import ./forecast { Forecast }
 import ./view/boards
 import ./view/checks
 import ./view/confused
+import ./view/diagnosis
 import ./view/faults
 import ./view/nesting
 import ./view/preview
@@ -31,6 +32,7 @@ pub fn show(edit app: App) {
     :tree => nesting.show(edit app)
     :confused => confused.show(edit app)
     :guide => preview.show(edit app)
+    :boards if app.is_board_open => diagnosis.show(edit app)
     :boards => boards.show(edit app)
   }
 

@@ -25,6 +25,7 @@ pub fn show(edit app: App) {
 
   if ui.is_pressed(:char('a'), help: "add") { app.dialog = :board(BoardForm {}) }
   if app.plan.boards.is_empty() { return }
+  if ui.is_pressed(:enter, help: "open") { app.is_board_open = true }
   if ui.is_pressed(:char('d'), help: "delete") { app.delete_board() }
 }
 

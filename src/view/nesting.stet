@@ -3,7 +3,6 @@ import extra/term_ui as ui
 import extra/tui { Run, Style }
 import /src/app { App }
 import /src/bench { CheckId, Outcome }
-import /src/forecast
 import /src/outline { Point }
 import /src/plan { Plan }
 import /src/suspects
@@ -87,20 +86,10 @@ fn point_runs(plan: Plan, point: Point) -> List<Run> {
 }
 
 fn suspect_panel(app: App) {
-  left = forecast.chances(app.plan.value, app.point())
+  left = app.point().suspects
   ui.panel("{left.size.with_noun("suspect", "suspects")} here", width: :fill, () => {
     if ui.has_changed("point", "{app.revision} {app.tree_row}") { ui.scroll_to("suspects", 0) }
-    ui.scroll_list("suspects", left.size, row => {
-      (suspect, chance) = left[row]
-      ui.row(gap: 1, () => {
-        ui.label(
-          wording.percent(chance, is_partial: left.size > 1),
-          align: :right,
-          width: :fixed(4),
-        )
-        ui.text(app.plan.faults[suspect].name, width: :fill)
-      })
-    })
+    widgets.suspect_list("suspects", app.plan.value, app.point())
   })
 }
 

@@ -1,6 +1,7 @@
 import random
 import /src/bench { Check }
 import /src/driver { Driver, down, escape }
+import /src/forecast
 import /src/samples
 
 test "every point of the tree shows its suspects" {

@@ -2,6 +2,10 @@
 import extra/term_ui as ui
 import extra/tui { Style }
 import /src/bench { Outcome, Power }
+import /src/forecast
+import /src/outline { Point }
+import /src/plan { Plan }
+import /src/wording
 
 pub const muted = Style { dim: true }
 pub const strong = Style { bold: true }
@@ -51,4 +55,16 @@ pub fn dialog(title: Str, hint: Str, warning: Str, children: fn()) -> Bool {
   })
 
   is_canceled
+}
+
+// The suspects at a point with their percentages, the likeliest first.
+pub fn suspect_list(name: Str, plan: Plan, point: Point) {
+  left = forecast.chances(plan, point)
+  ui.scroll_list(name, left.size, row => {
+    (suspect, chance) = left[row]
+    ui.row(gap: 1, () => {
+      ui.label(wording.percent(chance, is_partial: left.size > 1), align: :right, width: :fixed(4))
+      ui.text(plan.faults[suspect].name, width: :fill)
+    })
+  })
 }

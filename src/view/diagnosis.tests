@@ -1,0 +1,93 @@
+import /src/driver { Driver, backspace, down, end, escape, home, right }
+import /src/plan { Plan }
+import /src/samples { example }
+
+test "a board is taken through the guide to its cause" {
+  var editor = Driver.new(example(), "7aSN-1\r")
+  for (step, answer) in [
+    ("1. Battery polarity (0.5 min, power off) Passes if: The red wire goes to pin 1 of J2", "p"),
+    ("2. 3V3 to ground ohms (1 min, power off)", "p"),
+    ("4. 3V3 rail voltage (1.5 min, POWER ON)", "f"),
+    ("5. Fuse continuity (1 min, power off)", "p"),
+  ] {
+    expect editor.shows(step) and editor.shows("POWER ON") == step.starts_with("4")
+    editor.press(answer)
+  }
+
+  expect editor.shows("SN-1 · 4 min") and editor.shows("fail 3V3 rail voltage")
+  expect editor.shows("Cause: Dead regulator") and editor.shows("Fix: Replace U2")
+  editor.press("p")
+  expect editor.shows("4 readings") and editor.shows("has no check to do")
+  expect editor.shows("Average diagnosis 8.52 min")
+}
+
+test "a board goes on from where it was left, and a reading can be taken back" {
+  var editor = Driver.new(example(), "7aSN-2\rpp").reopened("7\r")
+  expect editor.shows("SN-2 · 1.5 min so far 4. 3V3 rail voltage") and editor.shows("6 suspects")
+  expect editor.shows("╮ │ 35% Blank flash")
+  editor.press(backspace)
+  expect editor.shows("2. 3V3 to ground ohms") and editor.shows("8 suspects")
+  editor.press("u")
+  expect editor.shows("4. 3V3 rail voltage")
+  editor.press("{escape}a{each("sn-2", "")}\r")
+  expect not editor.app.warning.is_empty() and editor.app.plan.boards.size == 1
+}
+
+fn with_late_required_check() -> Driver {
+  var editor = Driver.new(example(), "7aSN-6\rpp")
+  editor.press("2aConnector seated\t1\r4{home}a{end}\r2\r\t\t\t{right}\r")
+  expect editor.shows("Connector seated 1 required to power up")
+  editor.press("7")
+  expect editor.shows("1. Connector seated (1 min, power off)")
+  editor
+}
+
+test "a board does a required check that was added late, and then skips those that it has had" {
+  var editor = with_late_required_check()
+  editor.press("p")
+  expect editor.shows("5. 3V3 rail voltage")
+  editor.press(backspace)
+  expect editor.shows("1. Connector seated") and editor.shows("2 readings")
+}
+
+test "readings that are off the route still rule faults out" {
+  var editor = with_late_required_check()
+  editor.press("f")
+  expect editor.shows("6 suspects") and editor.shows("No single cause.")
+  expect editor.shows("- Blank flash (35%)") and editor.shows("Fix: Load the firmware again")
+  expect editor.shows("2.5 min so far") and not editor.shows("Solder bridge")
+  expect editor.app.guide.section(1).count("%)") == 9
+}
+
+test "a board in an empty plan is at an end at once" {
+  var editor = Driver.new(Plan.new(), "7aSN-8\r")
+  expect editor.shows("SN-8 · 0 min") and editor.shows("No listed fault fits.")
+  editor.press("1aA\t1\raB\t3\r7")
+  expect editor.shows("No single cause.") and editor.shows("B (75%)") and editor.shows("A (25%)")
+}
+
+test "an end that's too long for the screen scrolls" {
+  var editor = Driver.new(example(), "4dd7aSN-1\r")
+  expect not editor.shows("Fix: Replace U1")
+  editor.press(down.repeat(9))
+  expect editor.shows("Fix: Replace U1")
+}
+
+test "undo opens the board that it changes, and closes one that it removes" {
+  var editor = Driver.new(example(), "7aSN-1\r{escape}aSN-2\rp{escape}{home}\r1u")
+  expect editor.shows("Board SN-2") and editor.shows("0 readings")
+  editor.press("uu")
+  expect editor.shows("Press a to take a dead board")
+  editor.press("UUU")
+  expect editor.shows("Board SN-2") and editor.shows("1 reading")
+}
+
+test "undoing a change on another screen doesn't switch the open board" {
+  editor = Driver.new(example(), "7aSN-1\r{escape}aSN-2\r1d7{escape}{home}\ru7")
+  expect editor.shows("Board SN-1")
+}
+
+test "an open board's keys all fit in 80 columns" {
+  editor = Driver.new(example(), "7aSN-1\rp")
+  expect editor.shows("p pass f fail") and editor.shows("q quit") and editor.shows("Backspace")
+}

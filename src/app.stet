@@ -190,7 +190,7 @@ pub fn App.delete_check(edit self) {
 // whole table can be typed without the arrow keys.
 pub fn App.enter_result(edit self, outcome: Outcome?) {
   (fault, check) = (@result_row, @plan.checks.key_at(@result_column))
-  @change((edit plan) => plan.set_result(fault, check, outcome))
+  if not @change((edit plan) => plan.set_result(fault, check, outcome)) { return }
   if @result_row + 1 < @plan.faults.size {
     @result_row += 1
   } else if @result_column + 1 < @plan.checks.size {

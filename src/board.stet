@@ -1,14 +1,32 @@
 // The record of one real board.
-import ./bench { CheckId, Name, Outcome }
+import ./bench { CheckId, Fault, Name, Outcome }
 import ./tree { Reading }
 
 pub data Board {
   serial: Name,
   // In the order that they were made, which needn't be a route through today's tree.
   readings: List<Reading> = [],
+  // What it really had, once that's confirmed, as a position in the plan's list of faults.
+  fault: Size? = none,
 }
 
 // Returns what the check showed on this board, if it has been done.
 pub fn Board.outcome(self, check: CheckId) -> Outcome? {
   @readings.first_where(reading => reading.check == check)?.outcome
+}
+
+// A board with this fault could give these readings: each is as expected, or its result is unknown.
+pub spec fn could_show(fault: Fault, trail: [Reading]) -> Bool {
+  every reading in trail {
+    not fault.results.has(reading.check) or fault.results[reading.check] == reading.outcome
+  }
+}
+
+pub fn is_ruled_out(fault: Fault, reading: Reading) -> Bool {
+  fault.results.get(reading.check) is some(expected) and expected != reading.outcome
+}
+
+// Returns the readings that rule the fault out.
+pub fn Board.readings_against(self, fault: Fault) -> List<Reading> {
+  @readings.filter(reading => is_ruled_out(fault, reading))
 }

@@ -1,10 +1,11 @@
 // What the guide says at the end of a branch.
 import ./bench { Fault }
+import ./board { could_show }
 import ./forecast
 import ./outline { Point }
 import ./page { Paragraph }
 import ./plan { Plan }
-import ./suspects { could_show }
+import ./suspects
 import ./tree { Reading }
 import ./wording
 

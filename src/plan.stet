@@ -38,7 +38,10 @@ pub type Refusal =
   | check_repeated(Text)
   | powered_too_soon(powered: Text, required: Text)
   | check_has_reading(check: Text, serial: Text)
+  | fault_confirmed(fault: Text, serial: Text)
   | no_readings(serial: Text)
+  | board_confirmed(serial: Text)
+  | contradicts_board(serial: Text, fault: Text, check: Text, outcome: Outcome)
 
 pub fn Refusal.message(self) -> Text {
   match self {
@@ -49,7 +52,13 @@ pub fn Refusal.message(self) -> Text {
       "\"{powered}\" needs power, so it must be under the pass branch of \"{required}\"."
     :check_has_reading(check, serial) =>
       "Board {serial} has a reading for \"{check}\", so that can't be deleted."
+    :fault_confirmed(fault, serial) =>
+      "Board {serial} is confirmed with \"{fault}\", so that can't be deleted."
     :no_readings(serial) => "Board {serial} has no reading to take back."
+    :board_confirmed(serial) => "Board {serial} is confirmed, so its readings can't change."
+    :contradicts_board(serial, fault, check, outcome) =>
+      "A result can't contradict board {serial}, which has \"{fault}\" and "
+        + "{outcome.name} \"{check}\"."
   }
 }
 
@@ -74,13 +83,37 @@ pub fn Plan.replace_fault(edit self, index: Size, take fault: Fault) {
     fail Refusal.name_taken(fault.name)
   }
 
+  @put_fault(index, fault)
+}
+
+fn Plan.put_fault(edit self, index: Size, take fault: Fault) {
+  for board in @boards {
+    if board.fault == index { @refuse_contradiction(board.value, fault) }
+  }
+
   @faults[index] = Frozen.of(fault)
+}
+
+fn Plan.refuse_contradiction(self, board: Board, fault: Fault) {
+  [reading, ..] = board.readings_against(fault) else return
+  check = @checks[reading.check]
+  fail Refusal.contradicts_board(board.serial, fault.name, check.name, reading.outcome)
 }
 
 pub fn Plan.remove_fault(edit self, index: Size) {
   require index < @faults.size
 
+  if @boards.first_where(board => board.fault == index) is some(board) {
+    fail Refusal.fault_confirmed(@faults[index].name, board.serial)
+  }
+
+  // The faults after it move up, and their boards follow them.
   @faults.remove(index)
+  for edit board in @boards {
+    if board.fault is some(fault) and fault > index {
+      board.edit_value(moved => { moved.fault = fault - 1 })
+    }
+  }
 }
 
 pub fn Plan.total_frequency(self) -> F64 {
@@ -150,29 +183,38 @@ pub fn Plan.remove_check(edit self, id: CheckId) {
   }
 
   @rearrange(@checks.filter((other, _) => other != id), @tree)
-  for fault in 0..@faults.size { @set_result(fault, id, none) }
+  for fault in 0..@faults.size { @forget_result(fault, id) }
 }
 
 // Records what a check shows on a board with this fault, or with none, that nobody knows.
 pub fn Plan.set_result(edit self, index: Size, check: CheckId, outcome: Outcome?) {
   require index < @faults.size and (outcome is none or @checks.has(check))
 
+  // It's refused only if a board that's confirmed with this fault showed the opposite.
+  claim fails == any board in old @boards {
+    board.fault == index and any reading in board.readings {
+      reading.check == check and outcome is not none and outcome != reading.outcome
+    }
+  }
+
   // Every other cell of the table is left alone.
   claim @faults.size == old @faults.size
-  claim every row, fault in @faults {
+  claim fails or every row, fault in @faults {
     every id: CheckId {
       fault.results.get(id)
         == if row == index and id == check { outcome } else { (old @faults)[row].results.get(id) }
     }
   }
 
-  @faults[index].edit_value(fault => {
-    if outcome is some(known) {
-      fault.results[check] = known
-    } else {
-      _ = fault.results.swap_remove(check)
-    }
-  })
+  known = outcome else return @forget_result(index, check)
+  var fault = copy @faults[index].value
+  fault.results[check] = known
+  @put_fault(index, fault)
+}
+
+// This is never refused, since an unknown result contradicts no board.
+fn Plan.forget_result(edit self, index: Size, check: CheckId) {
+  @faults[index].edit_value(fault => { _ = fault.results.swap_remove(check) })
 }
 
 pub fn Plan.edit_tree(edit self, trail: [Reading], change: Edit) {
@@ -218,6 +260,7 @@ pub fn Plan.remove_board(edit self, index: Size) {
 pub fn Plan.add_reading(edit self, index: Size, reading: Reading) {
   require index < @boards.size, @checks.has(reading.check)
 
+  @refuse_if_confirmed(index)
   if @boards[index].outcome(reading.check) is not none {
     fail Refusal.check_repeated(@checks[reading.check].name)
   }
@@ -228,6 +271,31 @@ pub fn Plan.add_reading(edit self, index: Size, reading: Reading) {
 pub fn Plan.take_back_reading(edit self, index: Size) {
   require index < @boards.size
 
+  @refuse_if_confirmed(index)
   if @boards[index].readings.is_empty() { fail Refusal.no_readings(@boards[index].serial) }
   @boards[index].edit_value(board => { _ = board.readings.pop() })
+}
+
+fn Plan.refuse_if_confirmed(self, index: Size) {
+  if @boards[index].fault is not none { fail Refusal.board_confirmed(@boards[index].serial) }
+}
+
+// Records what a board really had, or with none, that nobody knows.
+pub fn Plan.confirm(edit self, index: Size, fault: Size?) {
+  require index < @boards.size
+
+  if fault is some(found) {
+    @refuse_contradiction(@boards[index].value, @faults[found].value)
+  }
+
+  @boards[index].edit_value(board => { board.fault = fault })
+}
+
+// Confirms a fault, and makes each of its results that the board disagrees with unknown.
+pub fn Plan.confirm_despite_results(edit self, index: Size, fault: Size) {
+  require index < @boards.size, fault < @faults.size
+
+  disproved = @boards[index].readings_against(@faults[fault].value)
+  for reading in disproved { @forget_result(fault, reading.check) }
+  @confirm(index, fault)
 }

@@ -83,3 +83,52 @@ test "a check with a reading can't be deleted, whether or not it's in the tree" 
   plan.remove_board(1)
   plan.remove_check(look)
 }
+
+const short = 0
+const regulator = 1
+const crystal = 2
+
+fn with_confirmed_board() -> Plan {
+  var plan = samples.with_board()
+  plan.confirm(0, regulator)
+  plan
+}
+
+test "a confirmed board's readings can't change until the confirmation is withdrawn" {
+  var plan = with_confirmed_board()
+  expect plan.add_reading(0, passed(look)) fails :board_confirmed("SN-1")
+  expect plan.take_back_reading(0) fails :board_confirmed("SN-1")
+  plan.confirm(0, none)
+  expect plan == samples.with_board()
+}
+
+test "nothing can contradict a confirmed board" {
+  var plan = with_confirmed_board()
+  expect plan.confirm(0, crystal) fails :contradicts_board("SN-1", "Crystal", "Rail", :failed)
+  expect plan.set_result(regulator, rail, :passed) fails :contradicts_board("SN-1", _, "Rail", _)
+  changed = samples.fault("Regulator", 3, "f")
+  expect plan.replace_fault(regulator, changed) fails :contradicts_board("SN-1", _, "Ohms", _)
+  expect plan == with_confirmed_board()
+
+  // The board says nothing against these.
+  plan.set_result(regulator, rail, none)
+  plan.set_result(regulator, rail, :failed)
+  plan.set_result(regulator, look, :failed)
+  plan.set_result(short, rail, :passed)
+}
+
+test "confirming a fault that's ruled out makes just the results that disagree unknown" {
+  var plan = samples.with_board()
+  plan.add_reading(0, failed(look))
+  var expected = copy plan.faults
+  expected[crystal] = Frozen.of(samples.fault("Crystal", 2, "p??f"))
+  plan.confirm_despite_results(0, crystal)
+  expect plan.faults == expected and plan.boards[0].fault == crystal
+}
+
+test "a confirmed fault can't be deleted, and stays confirmed when another is" {
+  var plan = with_confirmed_board()
+  expect plan.remove_fault(regulator) fails :fault_confirmed("Regulator", "SN-1")
+  plan.remove_fault(each(short, crystal))
+  expect plan.boards[0].fault is some(fault) and plan.faults[fault].name == "Regulator"
+}

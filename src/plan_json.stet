@@ -25,7 +25,7 @@ data SavedFault {
   failing: List<Name> = [],
 }
 
-data SavedBoard { serial: Name, readings: List<SavedReading> = [] }
+data SavedBoard { serial: Name, readings: List<SavedReading> = [], fault: Name? = none }
 data SavedReading { check: Name, outcome: Outcome }
 
 pub data Damaged { reason: Text }
@@ -43,6 +43,7 @@ pub fn encode(plan: Plan) -> Text {
     tree: outline.points(plan).map(point => point.check.map(id => plan.checks[id].name)),
     boards: plan.boards.map(board => SavedBoard {
       serial: board.serial,
+      fault: board.fault.map(index => plan.faults[index].name),
       readings: board.readings.map(reading => SavedReading {
         check: plan.checks[reading.check].name,
         outcome: reading.outcome,
@@ -106,11 +107,14 @@ fn enter_board(edit plan: Plan, saved: SavedBoard, ids: Map<Text, CheckId>) {
   index = plan.boards.size
   plan.add_board(saved.serial)
   for reading in saved.readings {
-    plan.add_reading(index, Reading {
-      check: look_up(ids, reading.check),
-      outcome: reading.outcome,
-    })
+    check = look_up(ids, reading.check)
+    plan.add_reading(index, Reading { check, outcome: reading.outcome })
   }
+
+  name = saved.fault else return
+  fault = plan.faults.find_where(listed => listed.name == name)
+    else fail Damaged { reason: "There's no fault named \"{name}\"." }
+  plan.confirm(index, fault)
 }
 
 // Takes one branch from `unread`, whose next row is its last item.

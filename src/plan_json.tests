@@ -52,7 +52,8 @@ test "a file that breaks a rule is refused, with the reason" {
 
 const two_boards = `
   "boards":[{"serial":"S1"},
-  {"serial":"S2","readings":[{"check":"A","outcome":"passed"},{"check":"B","outcome":"failed"}]}],
+  {"serial":"S2","fault":"F",
+  "readings":[{"check":"A","outcome":"passed"},{"check":"B","outcome":"failed"}]}],
   `
 
 fn board_complaint(original: Str, replacement: Str) -> Text {
@@ -62,6 +63,8 @@ fn board_complaint(original: Str, replacement: Str) -> Text {
 test "a file whose boards break a rule is refused, with the reason" {
   expect board_complaint("S2", "S3") == "accepted"
   expect board_complaint("S2", "s1").contains("already taken")
+  expect board_complaint("failed", "passed").contains(`board S2, which has "F" and passed "B"`)
+  expect board_complaint(`"F"`, `"G"`).contains(`no fault named "G"`)
   expect board_complaint("S2", " ").contains("can't be blank")
   expect board_complaint(`"B"`, `"A"`).contains("done twice")
   expect board_complaint(`"B"`, `"C"`).contains(`no check named "C"`)

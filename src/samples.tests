@@ -97,7 +97,7 @@ pub fn random_plan(seed: u64, has_round_amounts: Bool = false) -> Plan {
   plan
 }
 
-// Adds up to eight boards, whose readings have nothing to do with the tree.
+// Adds up to eight boards, whose readings have nothing to do with the tree. Half are confirmed.
 pub fn with_random_boards(take plan: Plan, seed: u64) -> Plan {
   var rng = random.new(~seed)
   for index in 0..=rng.below(8) {
@@ -106,6 +106,10 @@ pub fn with_random_boards(take plan: Plan, seed: u64) -> Plan {
     rng.shuffle(edit checks)
     for check in checks.first_items(rng.below(checks.size + 1)) {
       plan.add_reading(index, Reading { check, outcome: Outcome.all[rng.below(3) / 2] })
+    }
+
+    if rng.below(2) == 0 {
+      plan.confirm_despite_results(index, rng.below(plan.faults.size))
     }
   }
 

@@ -1,14 +1,7 @@
 // Which faults a board could still have. A suspect is a position in the plan's list of faults.
-import ./bench { Fault }
+import ./board { could_show, is_ruled_out }
 import ./plan { Plan }
 import ./tree { Reading }
-
-// A board with this fault could give these readings: each is as expected, or its result is unknown.
-pub spec fn could_show(fault: Fault, trail: [Reading]) -> Bool {
-  every reading in trail {
-    not fault.results.has(reading.check) or fault.results[reading.check] == reading.outcome
-  }
-}
 
 // The list has each fault that could give these readings, once, and no other.
 pub spec fn are_exact(plan: Plan, trail: [Reading], suspects: [Size]) -> Bool {
@@ -41,10 +34,6 @@ pub fn narrow_by_all(plan: Plan, suspects: [Size], readings: [Reading]) -> List<
   suspects.filter(
     suspect => not readings.any(reading => is_ruled_out(plan.faults[suspect].value, reading))
   )
-}
-
-fn is_ruled_out(fault: Fault, reading: Reading) -> Bool {
-  fault.results.get(reading.check) is some(expected) and expected != reading.outcome
 }
 
 // What can be said of a board at the end of a branch.

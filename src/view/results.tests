@@ -1,5 +1,6 @@
 import /src/driver { Driver, right }
 import /src/plan { Plan }
+import /src/samples
 
 fn two_by_two() -> Driver {
   Driver.new(Plan.new(), "aShort\t3\raCrystal\t1\r2aOhms\t1\raClock\t4\r3")
@@ -43,4 +44,11 @@ test "a result goes to the selected check on any page, after another is deleted"
   column = each(0..6)
   editor.press("d3{right.repeat(column)}f{driver.left.repeat(6)}{right.repeat(column)}")
   expect editor.shows("[fail]") and editor.shows("\"Short\" fails \"C{column}\"")
+}
+
+test "a result that contradicts a board is refused, and the cursor stays on it" {
+  var plan = samples.with_board()
+  plan.confirm(0, 1)
+  editor = Driver.new(plan, "3{driver.down}f")
+  expect editor.shows("can't contradict board SN-1") and editor.shows("Regulator [pass]")
 }

@@ -125,7 +125,7 @@ test "the advice at every point is what weighing every possible board gives" (
   seed: u64,
   has_round_amounts: Bool,
 ) {
-  plan = samples.random_plan(seed, has_round_amounts)
+  plan = samples.with_and_without_boards(samples.random_plan(seed, has_round_amounts), seed)
   for point in outline.points(plan) {
     given = recommend(plan, point)
     match advice_model.expected(plan, point.trail) {

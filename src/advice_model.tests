@@ -10,7 +10,8 @@ data Board { fault: Size, weight: F64, shows: Map<CheckId, Outcome> }
 fn boards_after(plan: Plan, trail: [Reading]) -> List<Board> {
   var boards = List<Board>()
   for index, fault in plan.faults {
-    boards.push(Board { fault: index, weight: F64(fault.frequency.units), shows: fault.results })
+    thousandths = fault.frequency.units + 1000 * plan.boards.count(real => real.fault == index)
+    boards.push(Board { fault: index, weight: F64(thousandths), shows: fault.results })
   }
 
   for id, _ in plan.checks { boards = boards.flat_map(board => settled(board, id)) }

@@ -13,11 +13,16 @@ pub fn amount_text(amount: Amount) -> Text { amount.text().without_trailing_zero
 
 pub fn amount_value(amount: Amount) -> F64 { F64(amount.units) / 1000.0 }
 
+// This divides last, so that sums that are equal aren't rounded apart.
+pub fn amount_plus(amount: Amount, count: Int) -> F64 {
+  (F64(amount.units) + 1000.0 * F64(count)) / 1000.0
+}
+
 pub type Outcome = passed | failed
 
 pub data Fault {
   name: Name,
-  // How common it is compared with the other faults, so a count or a percentage will do.
+  // How common it is compared with the other faults, as typed. Confirmed boards add to this.
   frequency: Amount,
   fix: Line = "",
   // What each check shows on a board with this fault. A check that's missing has an unknown result.

@@ -1,5 +1,4 @@
 // How well the tree will do on a pile of dead boards, each of which has one of the listed faults.
-import ./bench
 import ./outline { Point }
 import ./plan { Plan }
 
@@ -9,14 +8,13 @@ import ./plan { Plan }
 data Weights { scaled: List<F64>, scale: F64 }
 
 // A fault whose result is unknown sends half of its boards down each branch.
-fn Weights.new(plan: Plan, point: Point) -> Weights {
+fn Weights.new(plan: Plan, frequencies: [F64], point: Point) -> Weights {
   unknowns = point.suspects.map(
     suspect => point.trail.count(reading => not plan.faults[suspect].results.has(reading.check))
   )
   fewest = unknowns.min() else 0
   scaled = List.filled_by(point.suspects.size, at => {
-    frequency = plan.faults[point.suspects[at]].frequency
-    bench.amount_value(frequency) * F64(0.5).powi(unknowns[at] - fewest)
+    frequencies[point.suspects[at]] * F64(0.5).powi(unknowns[at] - fewest)
   })
 
   Weights { scaled, scale: F64(0.5).powi(fewest) }
@@ -32,7 +30,7 @@ pub fn chances(plan: Plan, point: Point) -> List<(Size, F64)> {
     any pair in result { pair.0 == suspect }
   }
 
-  each_weight = Weights.new(plan, point).scaled
+  each_weight = Weights.new(plan, plan.frequencies(), point).scaled
   total = each_weight.sum()
   List
     .filled_by(point.suspects.size, at => (point.suspects[at], each_weight[at] / total))
@@ -54,10 +52,11 @@ pub data Forecast {
 
 pub fn Forecast.new(plan: Plan, points: [Point]) -> Forecast {
   var made = Forecast {}
-  total = plan.total_frequency()
+  frequencies = plan.frequencies()
+  total = frequencies.sum()
   for row, point in points {
     if point.check is not none or point.suspects.is_empty() { continue }
-    share = Weights.new(plan, point).total() / total
+    share = Weights.new(plan, frequencies, point).total() / total
     made.average_minutes += share * plan.minutes_for(point.trail)
     if point.is_confused() {
       made.confusions.push(Confusion { row, share_of_boards: share })

@@ -1,4 +1,5 @@
 import ./advice_model
+import ./bench
 import ./samples
 import ./tree { Tree }
 
@@ -39,12 +40,13 @@ fn minutes_for_board(plan: Plan, tree: Tree, fault: bench.Fault, coins: Int) -> 
 }
 
 test "the average is that of timing every possible board" (seed: u64) {
-  plan = samples.random_plan(seed)
+  plan = samples.with_and_without_boards(samples.random_plan(seed), seed)
   var minutes = 0.0, boards = 0.0
-  for fault in plan.faults {
+  for index, fault in plan.faults {
+    weight = F64(fault.frequency.units + 1000 * plan.boards.count(board => board.fault == index))
     for coins in 0..1 << plan.checks.size {
-      boards += F64(fault.frequency.units)
-      minutes += F64(fault.frequency.units) * minutes_for_board(plan, plan.tree, fault.value, coins)
+      boards += weight
+      minutes += weight * minutes_for_board(plan, plan.tree, fault.value, coins)
     }
   }
 
@@ -54,7 +56,7 @@ test "the average is that of timing every possible board" (seed: u64) {
 }
 
 test "the percentages are those of weighing every possible board, the largest first" (seed: u64) {
-  plan = samples.random_plan(seed)
+  plan = samples.with_and_without_boards(samples.random_plan(seed), seed)
   points = outline.points(plan)
   for point in points {
     left = chances(plan, point)
@@ -70,4 +72,14 @@ test "the percentages are those of weighing every possible board, the largest fi
   for end in confusions {
     expect is_close(end.share_of_boards, advice_model.share(plan, points[end.row].trail))
   }
+}
+
+test "a confirmed board weighs exactly as much as typing 1 more" {
+  thousandths = each(1..200)
+  var plan = Plan.new()
+  plan.add_fault(samples.fault("A", bench.Number.units(thousandths), ""))
+  plan.add_fault(samples.fault("B", bench.Number.units(thousandths + 1000), ""))
+  plan.add_board("SN-1")
+  plan.confirm(0, 0)
+  expect chances(plan, outline.points(plan)[0]) == [(0, 0.5), (1, 0.5)]
 }

@@ -116,14 +116,27 @@ pub fn Plan.remove_fault(edit self, index: Size) {
   }
 }
 
-pub fn Plan.total_frequency(self) -> F64 {
-  @faults.sum(fault => bench.amount_value(fault.frequency))
+// Returns how many boards are confirmed with each fault.
+pub fn Plan.board_counts(self) -> List<Int> {
+  var counts = List.filled(@faults.size, 0)
+  for board in @boards {
+    if board.fault is some(fault) { counts[fault] += 1 }
+  }
+
+  counts
+}
+
+// Returns how common each fault is: the figure that was typed, and 1 for each confirmed board.
+pub fn Plan.frequencies(self) -> List<F64> {
+  counts = @board_counts()
+  List.filled_by(@faults.size, index => bench.amount_plus(@faults[index].frequency, counts[index]))
 }
 
 // Returns the fraction of dead boards that have each fault.
 pub fn Plan.fault_shares(self) -> List<F64> {
-  total = @total_frequency()
-  @faults.map(fault => bench.amount_value(fault.frequency) / total)
+  frequencies = @frequencies()
+  total = frequencies.sum()
+  frequencies.map(frequency => frequency / total)
 }
 
 pub fn Plan.minutes_for(self, readings: [Reading]) -> F64 {

@@ -115,3 +115,8 @@ pub fn with_random_boards(take plan: Plan, seed: u64) -> Plan {
 
   plan
 }
+
+// A test that calls this runs twice.
+pub fn with_and_without_boards(take plan: Plan, seed: u64) -> Plan {
+  if each(false, true) { with_random_boards(plan, seed) } else { plan }
+}

@@ -9,6 +9,7 @@ import ./widgets
 const columns = [
   ui.TableColumn { title: "Fault" },
   ui.TableColumn { title: "How common", width: :fixed(10), align: :right },
+  ui.TableColumn { title: "Boards", width: :fixed(6), align: :right },
   ui.TableColumn { title: "Share", width: :fixed(5), align: :right },
   ui.TableColumn { title: "Fix" },
 ]
@@ -32,13 +33,15 @@ pub fn show(edit app: App) {
 
 fn fault_table(edit app: App) {
   faults = app.plan.faults
+  counts = app.plan.board_counts()
   shares = app.plan.fault_shares()
   app.fault_row = ui.table_list("faults", columns, faults.size, app.fault_row, (row, column) => {
     fault = faults[row]
     match column {
       0 => ui.label(fault.name)
       1 => ui.label(bench.amount_text(fault.frequency), align: :right)
-      2 => ui.label(wording.percent(shares[row], is_partial: faults.size > 1), align: :right)
+      2 => ui.label(if counts[row] == 0 { "" } else { "+{counts[row]}" }, align: :right)
+      3 => ui.label(wording.percent(shares[row], is_partial: faults.size > 1), align: :right)
       else => ui.label(fault.fix)
     }
   })

@@ -1,5 +1,6 @@
 import /src/driver { Driver, clear_field, escape }
 import /src/plan { Plan }
+import /src/samples
 
 fn with_two_faults() -> Driver {
   Driver.new(Plan.new(), "aShort\t3\tReflow U1\raBad crystal\t1\r")
@@ -33,4 +34,13 @@ test "every fault can be deleted" {
   expect editor.shows("Short 3 100%")
   editor.press("dd")
   expect editor.shows("Press a to list the first")
+}
+
+test "confirmed boards are counted beside the typed figure, which is kept" {
+  var plan = samples.with_board()
+  plan.add_board("SN-2")
+  plan.add_board("SN-3")
+  for index in 0..2 { plan.confirm(index, 1) }
+  editor = Driver.new(plan, "{driver.down}\r\r")
+  expect editor.shows("Short 4 33%") and editor.shows("Regulator 3 +2 42%")
 }

@@ -27,6 +27,8 @@ pub type Dialog =
   | delete_step
   | replace_guide(path: Text)
   | board(BoardForm)
+  | pick_fault(row: Size)
+  | overrule_results(fault: Size)
 
 pub type PrintRequest = if_new | replacing
 
@@ -277,7 +279,7 @@ pub fn App.board(self) -> read Board { @plan.boards[@board_row].value }
 pub fn App.progress(self) -> Progress { Progress.new(@guide.value, @board()) }
 
 pub fn App.record_reading(edit self, outcome: Outcome) {
-  check = @progress().point.check else return @warning.add("This board has no check to do.")
+  check = @progress().step?.check else return @warning.add("This board has no check to do.")
   index = @board_row
   @change((edit plan) => plan.add_reading(index, Reading { check, outcome }))
 }
@@ -285,4 +287,27 @@ pub fn App.record_reading(edit self, outcome: Outcome) {
 pub fn App.take_back_reading(edit self) {
   index = @board_row
   @change((edit plan) => plan.take_back_reading(index))
+}
+
+pub fn App.offer_faults(edit self) {
+  confirmed = @board().fault
+  offered = @progress().faults_to_offer(@plan.value)
+  row = offered.find(confirmed) else panic("every fault is offered, and so is none")
+  @dialog = :pick_fault(if confirmed is none { 0 } else { row })
+}
+
+// Confirms the fault, or asks first if the open board's readings rule it out.
+pub fn App.choose_fault(edit self, choice: Size?) {
+  if choice is some(fault) and not @progress().point.suspects.has(fault) {
+    @dialog = :overrule_results(fault)
+    return
+  }
+
+  index = @board_row
+  @change((edit plan) => plan.confirm(index, choice))
+}
+
+pub fn App.overrule_results(edit self, fault: Size) {
+  index = @board_row
+  @change((edit plan) => plan.confirm_despite_results(index, fault))
 }

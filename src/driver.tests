@@ -36,3 +36,20 @@ pub fn Driver.press(edit self, keys: Str) {
 
 // Looks for the text on the screen, where any run of spaces or line breaks counts as one space.
 pub fn Driver.shows(self, text: Str) -> Bool { @screen.words().list().join(" ").contains(text) }
+
+// Moves to the first row of a list that has this text.
+pub fn Driver.select(edit self, text: Str) {
+  @press(home)
+  while not @highlighted.contains(text) {
+    before = copy @highlighted
+    @press(down)
+    if @highlighted == before { panic("no row has {text}") }
+  }
+}
+
+// Chooses this fault for the open board.
+pub fn Driver.confirm(edit self, fault: Str) {
+  @press("c")
+  @select(fault)
+  @press("\r")
+}

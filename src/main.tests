@@ -168,3 +168,14 @@ test "the guide doesn't take a new plan's file under another name" {
   Stdin.after(1s, each("6py1aShort\t3\rq", "aShort\t3\r6pyq"))
   expect main() == 0 and plan_json.decode(io.read("plan.json")).faults.size == 1
 }
+
+test "a board that's confirmed in the editor counts in --print" {
+  run_as_written()
+  Fs.files["plan.json"] = plan_json.encode(samples.example()).into_bytes()
+  Stdin.after(1s, "7aSN-1\rppq")
+  expect main() == 0
+  Stdin.after(1s, "7\rfpc\rq")
+  expect main() == 0
+  Env.arguments = ["plan.json", "--print"]
+  expect main() == 0 and Stdout.out.contains("An average diagnosis takes 8.43 min.")
+}

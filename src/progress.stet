@@ -1,23 +1,30 @@
 // How far a board has got through today's guide.
+import ./bench { CheckId }
 import ./board { Board }
+import ./forecast
 import ./guide { Guide }
 import ./outline { Point }
+import ./plan { Plan }
 import ./suspects
 
 pub data Progress {
   // Its trail is all of the board's readings, including any that are off today's route.
   point: Point,
-  // The number of the step at which the board stands, or none at an end.
-  step: Size?,
+  // What the board is asked for. That's none at an end, and once its fault is confirmed.
+  step: Step?,
 }
+
+pub data Step { number: Size, check: CheckId }
 
 pub fn Progress.new(guide: Guide, board: Board) -> Progress {
   plan = guide.plan.value
   row = row_reached(guide, board)
   left = suspects.narrow_by_all(plan, guide.points[row].suspects, board.readings)
-  Progress {
-    point: Point { trail: board.readings, suspects: left, check: guide.points[row].check },
-    step: guide.numbers.get(row),
+  point = Point { trail: board.readings, suspects: left, check: guide.points[row].check }
+  if point.check is some(check) and board.fault is none {
+    Progress { point, step: Step { number: guide.numbers[row], check } }
+  } else {
+    Progress { point, step: none }
   }
 }
 
@@ -29,4 +36,18 @@ fn row_reached(guide: Guide, board: Board) -> Size {
   }
 
   row
+}
+
+// What a board can be confirmed with: its suspects, the likeliest first, then the other faults, and
+// then none, for "not known".
+pub fn Progress.faults_to_offer(self, plan: Plan) -> List<Size?> {
+  var offered = List<Size?>()
+  for (suspect, _) in forecast.chances(plan, @point) { offered.push(suspect) }
+  suspected = Set.of(@point.suspects)
+  for fault in 0..plan.faults.size {
+    if not suspected.has(fault) { offered.push(fault) }
+  }
+
+  offered.push(none)
+  offered
 }

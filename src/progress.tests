@@ -11,7 +11,7 @@ test "a board stops at a new check above it, and then goes past those that it ha
   var plan = samples.with_board()
   plan.edit_tree([], :insert(look))
   waiting = of_first_board(plan)
-  expect waiting.step == 1 and waiting.point.suspects == [1]
+  expect waiting.step?.number == 1 and waiting.point.suspects == [1]
 
   // The only suspect is known to pass Look.
   (reading, left) = each((passed(look), 1), (failed(look), 0))
@@ -33,7 +33,12 @@ test "a board stands at its first unread check, with the faults that fit it" (se
   for board in plan.boards {
     Progress { point, step, .. } = Progress.new(guide, board.value)
     expect point.check == first_unread(plan.tree, board.readings)
-    expect point.check == step.map(number => guide.points[guide.numbers.key_at(number - 1)])?.check
+    expect step?.check == if board.fault is none { point.check } else { none }
+    if step is some(asked) {
+      name = plan.checks[asked.check].name
+      expect guide.section(asked.number).starts_with("{asked.number}. {name} (")
+    }
+
     for index, fault in plan.faults {
       fits = fault.results.all((check, outcome) => {
         not board.readings.has(if outcome is :passed { failed(check) } else { passed(check) })

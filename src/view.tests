@@ -34,7 +34,15 @@ test "any keys and clicks can be undone" (seed: u64, starts_empty: Bool) {
 }
 
 test "every screen and dialog can be drawn at any size" (columns: u8, rows: u8) {
-  for keys in ["1", "1a", "2", "2a", "3", "4", "4a", "4d", "5", "6", "7", "7a", "7\r", "7aX\r"] {
+  for keys in ["1", "1a", "2", "2a", "3", "4", "4a", "4d", "5", "6"] {
+    var editor = Driver.new(samples.nested())
+    editor.session.resize((Int(columns), Int(rows)))
+    editor.press(keys)
+  }
+}
+
+test "so can those for boards" (columns: u8, rows: u8) {
+  for keys in ["7", "7a", "7aX\r", "7\r", "7\rc", "7\rc\r", "7\rc{driver.down}\r"] {
     var editor = Driver.new(samples.with_board())
     editor.session.resize((Int(columns), Int(rows)))
     editor.press(keys)

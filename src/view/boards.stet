@@ -44,11 +44,9 @@ fn board_table(edit app: App) {
 
 fn status(guide: Guide, board: Board) -> Text {
   plan = guide.plan.value
+  if board.fault is some(fault) { return "Confirmed: {plan.faults[fault].name}" }
   Progress { point, step } = Progress.new(guide, board)
-  if step is some(number) and point.check is some(id) {
-    return "Step {number}: {plan.checks[id].name}"
-  }
-
+  if step is some(next) { return "Step {next.number}: {plan.checks[next.check].name}" }
   match suspects.verdict(point.suspects) {
     :cause(suspect) => "Cause: {plan.faults[suspect].name}"
     :confused => "No single cause: {point.suspects.size} suspects"

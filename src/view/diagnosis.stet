@@ -1,4 +1,4 @@
-// An open board: its step, its suspects and its readings.
+// An open board: its step, its suspects and its readings, and the dialogs that confirm its fault.
 import extra/term_ui as ui
 import extra/tui { Style }
 import /src/app { App }
@@ -10,14 +10,20 @@ import /src/progress { Progress }
 import /src/wording
 import ./widgets
 
+// With the same name as the tree screen's list of suspects, this would hand that the focus.
+const suspect_list = "board's suspects"
+
 pub fn show(edit app: App) {
   Progress { point, step } = app.progress()
   spent = wording.time_spent(app.plan.minutes_for(point.trail))
   ui.text("Board {app.board().serial} · {spent} so far")
-  if step is some(number) and point.check is some(id) {
-    paragraphs(guide.heading(number, app.plan.checks[id]))
+  if step is some(next) {
+    paragraphs(guide.heading(next.number, app.plan.checks[next.check]))
+  } else if app.board().fault is some(index) {
+    fault = app.plan.faults[index]
+    paragraphs(Paragraph { text: "Confirmed: {fault.name}" }.with_note("Fix: ", fault.fix))
   } else {
-    ui.text("The guide ends here.")
+    ui.text("The guide ends here. Once you know what the board really had, press c.")
   }
 
   ui.row(height: :fill, () => {
@@ -30,6 +36,7 @@ pub fn show(edit app: App) {
   if ui.is_pressed(:char('p'), help: pass_help) { app.record_reading(:passed) }
   if ui.is_pressed(:char('f'), help: fail_help) { app.record_reading(:failed) }
   if ui.is_pressed(:backspace) { app.take_back_reading() }
+  if ui.is_pressed(:char('c'), help: "confirm") { app.offer_faults() }
   if ui.is_pressed(:escape, help: "list") { app.is_board_open = false }
 }
 
@@ -49,12 +56,12 @@ fn paragraph(said: Paragraph, is_first: Bool) {
 fn suspect_panel(app: App, point: Point) {
   plan = app.plan.value
   ui.panel(point.suspects.size.with_noun("suspect", "suspects"), width: :weighted(3), () => {
-    if ui.has_changed("suspects", "{app.revision}") { ui.scroll_to("suspects", 0) }
+    if ui.has_changed("plan", "{app.revision}") { ui.scroll_to(suspect_list, 0) }
     if point.check is none {
       said = ending.paragraphs(plan, 0, "", point)
-      ui.scroll_list("suspects", said.size, row => paragraph(said[row], is_first: row == 0))
+      ui.scroll_list(suspect_list, said.size, row => paragraph(said[row], is_first: row == 0))
     } else {
-      widgets.suspect_list("suspects", plan, point)
+      widgets.suspect_list(suspect_list, plan, point)
     }
   })
 }
@@ -75,4 +82,48 @@ fn reading_panel(app: App) {
       ui.label("Backspace takes back the last", style: widgets.muted)
     }
   })
+}
+
+pub fn pick_dialog(edit app: App, selected: Size) {
+  progress = app.progress()
+  offered = progress.faults_to_offer(app.plan.value)
+  var chosen = selected, is_submitted = false
+  is_canceled = widgets.dialog("What did it have?", "↑↓ choose  Enter confirm", app.warning, () => {
+    chosen = ui.list("choices", offered.size, selected, height: :at_most(12), row => {
+      offer(app, progress.point, offered[row])
+    })
+
+    is_submitted = ui.is_pressed(:enter)
+  })
+
+  app.dialog = if is_canceled { none } else { :pick_fault(chosen) }
+  if is_submitted { app.choose_fault(offered[chosen]) }
+}
+
+fn offer(app: App, point: Point, choice: Size?) {
+  fault = choice else return ui.label("not known")
+  ui.row(gap: 2, () => {
+    ui.text(app.plan.faults[fault].name, width: :fill)
+    ui.label(if point.suspects.has(fault) { "suspect" } else { "ruled out" })
+  })
+}
+
+pub fn overrule_dialog(edit app: App, index: Size) {
+  fault = app.plan.faults[index]
+  against = app.board().readings_against(fault.value)
+  var is_accepted = false, is_declined = false
+  is_canceled = widgets.dialog("Is the table wrong?", "y yes  n no", app.warning, () => {
+    ui.text("These readings rule out \"{fault.name}\":")
+    ui.scroll_list("against", against.size, height: :at_most(10), row => {
+      reading = against[row]
+      ui.text("- {app.plan.checks[reading.check].name} {reading.outcome.name}")
+    })
+
+    ui.text("Confirm it anyway, and make its results for these checks unknown?")
+    is_accepted = ui.is_pressed(:char('y'))
+    is_declined = ui.is_pressed(:char('n'))
+  })
+
+  if is_canceled or is_declined { app.dialog = none }
+  if is_accepted { app.overrule_results(index) }
 }

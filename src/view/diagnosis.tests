@@ -1,4 +1,4 @@
-import /src/driver { Driver, backspace, down, end, escape, home, right }
+import /src/driver { Driver, backspace, clear_field, down, end, escape, home, right }
 import /src/plan { Plan }
 import /src/samples { example }
 
@@ -64,6 +64,8 @@ test "a board in an empty plan is at an end at once" {
   expect editor.shows("SN-8 · 0 min") and editor.shows("No listed fault fits.")
   editor.press("1aA\t1\raB\t3\r7")
   expect editor.shows("No single cause.") and editor.shows("B (75%)") and editor.shows("A (25%)")
+  editor.confirm("A")
+  expect editor.shows("B (60%)") and editor.shows("A (40%)")
 }
 
 test "an end that's too long for the screen scrolls" {
@@ -90,4 +92,88 @@ test "undoing a change on another screen doesn't switch the open board" {
 test "an open board's keys all fit in 80 columns" {
   editor = Driver.new(example(), "7aSN-1\rp")
   expect editor.shows("p pass f fail") and editor.shows("q quit") and editor.shows("Backspace")
+}
+
+fn with_dead_regulator() -> Driver {
+  var editor = Driver.new(example(), "7aSN-1\rppfp")
+  editor.confirm("Dead regulator")
+  editor
+}
+
+test "a confirmed board counts until it's withdrawn or deleted" {
+  var editor = with_dead_regulator()
+  editor.press(backspace)
+  expect editor.shows("4 readings") and editor.shows("its readings can't change")
+  editor.press(escape)
+  expect editor.shows("SN-1 4 min Confirmed: Dead regulator")
+  editor.press("1")
+  expect editor.shows("Dead regulator 6 +1 14%") and editor.shows("Average diagnosis 8.43 min")
+  expect editor.reopened("6").shows("An average diagnosis takes 8.43 min.")
+  editor.press(each("7\rc{end}\r", "7d"))
+  expect editor.shows("Average diagnosis 8.52 min")
+}
+
+test "a board that's confirmed partway is asked for no check" {
+  var editor = Driver.new(example(), "7aSN-1\rpp")
+  editor.confirm("Dead MCU")
+  editor.press(each("p", "f"))
+  expect editor.shows("Confirmed: Dead MCU Fix: Replace U1") and editor.shows("2 readings")
+  expect not editor.shows("3V3 rail voltage") and not editor.shows("p pass")
+  editor.confirm("not known")
+  expect editor.shows("4. 3V3 rail voltage")
+}
+
+test "c offers the suspects first, then every other fault, and starts at the confirmed one" {
+  var editor = Driver.new(example(), "7aSN-3\rpppppf")
+  expect editor.app.progress().faults_to_offer(example()) == [6, 7, 0, 1, 2, 3, 4, 5, 8, none]
+  editor.confirm("Blank flash")
+  editor.press("c")
+  expect editor.highlighted.contains("Blank flash")
+  expect Driver.new(Plan.new(), "7aSN-8\rc").highlighted.contains("not known")
+}
+
+test "a fault that's ruled out is confirmed only after y, as one change" {
+  var editor = Driver.new(example(), "7aSN-5\rppfp")
+  before = copy editor.app.plan.value
+  editor.confirm("Blown fuse")
+  expect editor.shows("- Fuse continuity passed") and editor.screen.count("- ") == 1
+  editor.press(each("n", escape))
+  expect editor.app.plan.value == before and editor.app.dialog is none
+
+  editor.confirm("Blown fuse")
+  editor.press("y")
+  expect editor.app.plan.faults[3].results.size == before.faults[3].results.size - 1
+  for suspect in ["Dead regulator (75%)", "Blown fuse (25%)"] {
+    expect editor.shows(suspect) and editor.app.guide.section(5).contains(suspect)
+  }
+
+  editor.press("u")
+  expect editor.app.plan.value == before
+}
+
+test "the question lists every check that disagrees, even off today's route" {
+  var editor = Driver.new(example(), "7aSN-1\rpppp4dd7")
+  editor.confirm("Dead regulator")
+  expect editor.shows("- 3V3 rail voltage passed") and editor.shows("- Reset line passed")
+}
+
+test "a board's records outlast its step, and follow a renaming" {
+  var editor = with_dead_regulator()
+  editor.press("4")
+  editor.select("5. Fuse continuity")
+  editor.press("dd7")
+  expect editor.shows("4 readings") and editor.shows("Cause: Dead regulator")
+  for (screen, name, new_name) in [
+    ("2", "Fuse continuity", "F1 beeps"),
+    ("1", "Dead regulator", "U2 dead"),
+  ] {
+    editor.press(screen)
+    editor.select(name)
+    editor.press("d")
+    expect editor.shows("Board SN-1") and editor.shows("\"{name}\", so that can't be deleted")
+    editor.press("\r{clear_field}{new_name}\r")
+  }
+
+  again = editor.reopened("7\r")
+  expect again.shows("pass F1 beeps") and again.shows("Confirmed: U2 dead")
 }

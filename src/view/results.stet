@@ -2,6 +2,9 @@
 import extra/term_ui as ui
 import extra/tui { Style }
 import /src/app { App }
+import /src/bench { CheckId }
+import /src/evidence { Evidence }
+import /src/plan { Plan }
 import /src/wording
 import ./widgets
 
@@ -20,6 +23,7 @@ pub fn show(edit app: App) {
   ui.with_size((width, _) => result_table(edit app, width))
   ui.separator()
   ui.column(height: :fixed(2), () => ui.text(selected_cell_meaning(app)))
+  ui.text(selected_cell_evidence(app))
 
   if ui.is_pressed(:left) and app.result_column > 0 { app.result_column -= 1 }
   if ui.is_pressed(:right) and app.result_column + 1 < app.plan.checks.size {
@@ -58,14 +62,20 @@ fn result_table(edit app: App, width: Size) {
       fault = plan.faults[row]
       if column == 0 { return ui.label(fault.name) }
       at = first + column - 1
-      outcome = fault.results.get(plan.checks.key_at(at))
-      word = wording.outcome(outcome)
+      id = plan.checks.key_at(at)
+      outcome = fault.results.get(id)
+      word = wording.outcome(outcome) + if is_marked(plan.value, row, id) { "*" } else { "" }
 
       // Colors would break up the bar that marks the selected row.
       style = if row == selected.0 { Style {} } else { widgets.outcome_style(outcome) }
       ui.label(if (row, at) == selected { "[{word}]" } else { " {word}" }, style: style)
     },
   )
+}
+
+// An unknown result is marked, and not filled in, since one board may be a fluke.
+fn is_marked(plan: Plan, fault: Size, check: CheckId) -> Bool {
+  not plan.faults[fault].results.has(check) and Evidence.new(plan, fault, check).is_unanimous()
 }
 
 fn selected_cell_meaning(app: App) -> Text {
@@ -77,4 +87,11 @@ fn selected_cell_meaning(app: App) -> Text {
     some(:failed) => "A board with \"{fault.name}\" fails \"{check.name}\"."
     none => "\"{fault.name}\" may pass or fail \"{check.name}\", so it stays in both branches."
   }
+}
+
+fn selected_cell_evidence(app: App) -> Text {
+  id = app.plan.checks.key_at(app.result_column)
+  seen = Evidence.new(app.plan.value, app.result_row, id)
+  legend = if is_marked(app.plan.value, app.result_row, id) { " * They all agree." } else { "" }
+  "Boards confirmed with this fault: {seen.passed} passed and {seen.failed} failed.{legend}"
 }

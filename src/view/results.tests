@@ -1,4 +1,4 @@
-import /src/driver { Driver, right }
+import /src/driver { Driver, escape, right }
 import /src/plan { Plan }
 import /src/samples
 
@@ -51,4 +51,49 @@ test "a result that contradicts a board is refused, and the cursor stays on it" 
   plan.confirm(0, 1)
   editor = Driver.new(plan, "3{driver.down}f")
   expect editor.shows("can't contradict board SN-1") and editor.shows("Regulator [pass]")
+}
+
+// Confirms a board with Blank flash for each run of answers, from SN-3 on, and selects that fault's
+// result for Crystal on the scope.
+fn after_blank_flash(runs: [Str]) -> Driver {
+  var editor = Driver.new(samples.example(), "7")
+  for index, answers in runs {
+    editor.press("aSN-{index + 3}\r{answers}")
+    editor.confirm("Blank flash")
+    editor.press(escape)
+  }
+
+  editor.press("3{right.repeat(6)}")
+  editor.select("Blank flash")
+  editor
+}
+
+test "an unknown result on which the boards agree is marked, and left for me to fill in" {
+  var editor = after_blank_flash(["pppppf"])
+  expect editor.shows("[?*]") and editor.screen.count("?*") == 1
+  expect editor.shows("0 passed and 1 failed. * They all agree.")
+  before = editor.app.guide.section(9)
+  expect before.contains("Crystal not starting (52%)") and before.contains("Blank flash (48%)")
+
+  editor.press("p")
+  expect editor.shows("board SN-3")
+  editor.press("f")
+  after = editor.app.guide.section(9)
+  expect after.contains("Blank flash (65%)") and after.contains("Crystal not starting (35%)")
+  expect after.contains("PASS: No listed fault fits.") and not editor.shows("*")
+}
+
+test "a result on which the boards differ has to stay unknown" {
+  var editor = after_blank_flash(["pppppf", "pppppp"])
+  expect editor.shows("1 passed and 1 failed.") and not editor.shows("*")
+  editor.press("p")
+  expect editor.shows("board SN-3")
+  editor.press("f")
+  expect editor.shows("board SN-4") and editor.shows("[?]")
+}
+
+test "a board only counts for the fault that it's confirmed with" {
+  var editor = after_blank_flash(["pppppp", "pppppp"])
+  editor.press("7aUnconfirmed\rpppppf{escape}aCrystal\rpppppfc\r3")
+  expect editor.shows("[?*]") and editor.shows("2 passed and 0 failed.")
 }

@@ -78,7 +78,7 @@ fn reading_panel(app: App) {
     })
 
     // The line of keys has no room for this one.
-    if not readings.is_empty() {
+    if not readings.is_empty() and app.board().fault is none {
       ui.label("Backspace takes back the last", style: widgets.muted)
     }
   })

@@ -119,6 +119,7 @@ test "a board that's confirmed partway is asked for no check" {
   editor.press(each("p", "f"))
   expect editor.shows("Confirmed: Dead MCU Fix: Replace U1") and editor.shows("2 readings")
   expect not editor.shows("3V3 rail voltage") and not editor.shows("p pass")
+  expect not editor.shows("Backspace")
   editor.confirm("not known")
   expect editor.shows("4. 3V3 rail voltage")
 }

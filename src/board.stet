@@ -1,5 +1,5 @@
 // The record of one real board.
-import ./bench { CheckId, Fault, Name, Outcome }
+import ./bench { Check, CheckId, Fault, Name, Outcome }
 import ./tree { Reading }
 
 pub data Board {
@@ -24,6 +24,20 @@ pub spec fn could_show(fault: Fault, trail: [Reading]) -> Bool {
 
 pub fn is_ruled_out(fault: Fault, reading: Reading) -> Bool {
   fault.results.get(reading.check) is some(expected) and expected != reading.outcome
+}
+
+// The board has one reading at most for each listed check, and none for any other.
+pub spec fn Board.has_readings_for(self, checks: Map<CheckId, Check>) -> Bool {
+  every index, reading in @readings {
+    checks.has(reading.check)
+      and every earlier in 0..index { @readings[earlier].check != reading.check }
+  }
+}
+
+// If the board is confirmed, that's with a listed fault that none of its readings rules out.
+pub spec fn Board.fits_its_fault(self, faults: [Frozen<Fault>]) -> Bool {
+  fault = @fault else return true
+  fault < faults.size and could_show(faults[fault].value, @readings)
 }
 
 // Returns the readings that rule the fault out.

@@ -17,6 +17,9 @@ pub type Plan {
   claim order.is_in_order(@checks, [], @tree)
   // So a new check never takes the place of another.
   claim every id, _ in @checks { Int(id) < @checks_added }
+  claim every board in @boards { board.has_readings_for(@checks) }
+  // **No result ever contradicts a confirmed board.**
+  claim every board in @boards { board.fits_its_fault(@faults) }
   // A change that's refused leaves no trace.
   claim every method { succeeds or identical(self, old self) }
 
@@ -244,6 +247,7 @@ pub fn Plan.set_tree(edit self, take tree: Tree) { @rearrange(@checks, tree) }
 
 fn Plan.rearrange(edit self, take checks: Map<CheckId, Check>, take tree: Tree) {
   proved require every id, _ in checks { Int(id) < @checks_added }
+  proved require every board in @boards { board.has_readings_for(checks) }
   claim succeeds == order.is_in_order(checks, [], tree)
   claim if fails { identical(self, old self) }
 
@@ -308,7 +312,7 @@ pub fn Plan.confirm(edit self, index: Size, fault: Size?) {
 pub fn Plan.confirm_despite_results(edit self, index: Size, fault: Size) {
   require index < @boards.size, fault < @faults.size
 
-  disproved = @boards[index].readings_against(@faults[fault].value)
-  for reading in disproved { @forget_result(fault, reading.check) }
-  @confirm(index, fault)
+  disproved = @boards[index].readings_against(@faults[fault].value).map(reading => reading.check)
+  @faults[fault].edit_value(found => found.results.retain((check, _) => not disproved.has(check)))
+  @boards[index].edit_value(board => { board.fault = fault })
 }

@@ -3,6 +3,7 @@ import ./bench { CheckId }
 import ./board { Board }
 import ./forecast
 import ./guide { Guide }
+import ./order
 import ./outline { Point }
 import ./plan { Plan }
 import ./suspects
@@ -17,6 +18,26 @@ pub data Progress {
 pub data Step { number: Size, check: CheckId }
 
 pub fn Progress.new(guide: Guide, board: Board) -> Progress {
+  // Its suspects are the faults that fit all its readings.
+  claim result.point.trail == board.readings
+  claim suspects.are_exact(guide.plan.value, board.readings, result.point.suspects)
+
+  // It stands where its readings lead, and unless it's confirmed, is asked for the step there.
+  claim any row, point in guide.points {
+    stands_at(board, point)
+      and result.point.check == point.check
+      and if result.step is some(step) {
+        board.fault is none and point.check == step.check and guide.numbers.get(row) == step.number
+      } else {
+        board.fault is not none or point.check is none
+      }
+  }
+
+  // **No check is done twice, and no board is powered before that's safe.**
+  claim if result.step is some(step) {
+    order.may_follow(guide.plan.checks, board.readings, step.check)
+  }
+
   plan = guide.plan.value
   row = row_reached(guide, board)
   left = suspects.narrow_by_all(plan, guide.points[row].suspects, board.readings)
@@ -28,10 +49,29 @@ pub fn Progress.new(guide: Guide, board: Board) -> Progress {
   }
 }
 
+// **A board's confirmed fault is always among its suspects.**
+pub proof fn suspects_the_confirmed_fault(guide: Guide, index: Size) {
+  require index < guide.plan.boards.size
+
+  spec board = guide.plan.boards[index].value
+  claim if board.fault is some(fault) { Progress.new(guide, board).point.suspects.has(fault) }
+}
+
+// The board has every reading on the way to this point, and none for the check here.
+spec fn stands_at(board: Board, point: Point) -> Bool {
+  (every reading in point.trail { board.readings.has(reading) })
+    and every reading in board.readings { reading.check != point.check }
+}
+
 // Follows the tree from the top, for as long as the board has a reading for the check.
 fn row_reached(guide: Guide, board: Board) -> Size {
+  claim result < guide.points.size, stands_at(board, guide.points[result])
+
   var row: Size = 0
   while guide.points[row].check is some(check) and board.outcome(check) is some(outcome) {
+    invariant row < guide.points.size
+    invariant every reading in guide.points[row].trail { board.readings.has(reading) }
+
     row = outline.branch_row(guide.points, row, outcome)
   }
 

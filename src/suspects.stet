@@ -31,6 +31,12 @@ pub fn narrow(plan: Plan, suspects: [Size], reading: Reading) -> List<Size> {
 
 // Returns the suspects that none of these readings rules out.
 pub fn narrow_by_all(plan: Plan, suspects: [Size], readings: [Reading]) -> List<Size> {
+  claim every trail: List<Reading> {
+    if are_exact(plan, trail, suspects) and (every reading in trail { readings.has(reading) }) {
+      are_exact(plan, readings, result)
+    }
+  }
+
   suspects.filter(
     suspect => not readings.any(reading => is_ruled_out(plan.faults[suspect].value, reading))
   )

@@ -7,6 +7,7 @@ import /src/guide
 import /src/outline { Point }
 import /src/page { Paragraph }
 import /src/progress { Progress }
+import /src/suspects
 import /src/wording
 import ./widgets
 
@@ -54,6 +55,8 @@ fn paragraph(said: Paragraph, is_first: Bool) {
 }
 
 fn suspect_panel(app: App, point: Point) {
+  proved require suspects.are_exact(app.plan.value, point.trail, point.suspects)
+
   plan = app.plan.value
   ui.panel(point.suspects.size.with_noun("suspect", "suspects"), width: :weighted(3), () => {
     if ui.has_changed("plan", "{app.revision}") { ui.scroll_to(suspect_list, 0) }

@@ -2,7 +2,7 @@
 // makes the whole change or refuses it.
 import unicode
 import ./bench { Check, CheckId, Fault, Name, Outcome }
-import ./board { Board }
+import ./board { Board, could_show }
 import ./order
 import ./tree { Edit, Reading, Tree }
 
@@ -74,13 +74,26 @@ fn Plan.find_fault(self, name: Str) -> Size? {
   @faults.find_where(fault => is_same_name(fault.name, name))
 }
 
+// **No edit loses or alters a board's record.** Boards refer to faults by position, so an edit also
+// has to leave each fault in its place, and under its name unless it's the one being replaced.
+spec fn Plan.keeps_boards(self, before: Plan, replaced: Size?) -> Bool {
+  identical(@boards, before.boards)
+    and @faults.size >= before.faults.size
+    and every index, fault in before.faults {
+      index == replaced or @faults[index].name == fault.name
+    }
+}
+
 pub fn Plan.add_fault(edit self, take fault: Fault) {
+  claim @keeps_boards(old self, replaced: none)
+
   if @find_fault(fault.name) is not none { fail Refusal.name_taken(fault.name) }
   @faults.push(Frozen.of(fault))
 }
 
 pub fn Plan.replace_fault(edit self, index: Size, take fault: Fault) {
   require index < @faults.size
+  claim @keeps_boards(old self, replaced: index)
 
   if @find_fault(fault.name) is some(other) and other != index {
     fail Refusal.name_taken(fault.name)
@@ -105,6 +118,15 @@ fn Plan.refuse_contradiction(self, board: Board, fault: Fault) {
 
 pub fn Plan.remove_fault(edit self, index: Size) {
   require index < @faults.size
+  claim fails == any board in old @boards { board.fault == index }
+
+  // Every board keeps its readings, and the fault that it was confirmed with.
+  claim @boards.size == old @boards.size
+  claim every row, before in old @boards {
+    @boards[row].serial == before.serial
+      and @boards[row].readings == before.readings
+      and identical(@fault_of(@boards[row].value), (old self).fault_of(before.value))
+  }
 
   if @boards.first_where(board => board.fault == index) is some(board) {
     fail Refusal.fault_confirmed(@faults[index].name, board.serial)
@@ -119,8 +141,13 @@ pub fn Plan.remove_fault(edit self, index: Size) {
   }
 }
 
+spec fn Plan.fault_of(self, board: Board) -> Fault? { (try @faults.get(try board.fault)).value }
+
 // Returns how many boards are confirmed with each fault.
 pub fn Plan.board_counts(self) -> List<Int> {
+  claim result.size == @faults.size
+  claim every fault, count in result { count == @boards.count(board => board.fault == fault) }
+
   var counts = List.filled(@faults.size, 0)
   for board in @boards {
     if board.fault is some(fault) { counts[fault] += 1 }
@@ -162,6 +189,7 @@ pub spec fn Plan.has_changed_only(self, before: Plan, id: CheckId, check: Check?
 }
 
 pub fn Plan.add_check(edit self, take check: Check) -> ignorable CheckId {
+  claim @keeps_boards(old self, replaced: none)
   claim if succeeds {
     not (old @checks).has(result) and @has_changed_only(old self, result, old check)
   }
@@ -176,6 +204,7 @@ pub fn Plan.add_check(edit self, take check: Check) -> ignorable CheckId {
 
 pub fn Plan.replace_check(edit self, id: CheckId, take check: Check) {
   require @checks.has(id)
+  claim @keeps_boards(old self, replaced: none)
   claim if succeeds { @has_changed_only(old self, id, old check) }
 
   if @find_check(check.name) is some(other) and other != id { fail Refusal.name_taken(check.name) }
@@ -192,6 +221,7 @@ fn Plan.put_check(edit self, id: CheckId, take check: Check) {
 }
 
 pub fn Plan.remove_check(edit self, id: CheckId) {
+  claim @keeps_boards(old self, replaced: none)
   claim if succeeds { @has_changed_only(old self, id, none) }
 
   if @boards.first_where(board => board.outcome(id) is not none) is some(board) {
@@ -205,6 +235,7 @@ pub fn Plan.remove_check(edit self, id: CheckId) {
 // Records what a check shows on a board with this fault, or with none, that nobody knows.
 pub fn Plan.set_result(edit self, index: Size, check: CheckId, outcome: Outcome?) {
   require index < @faults.size and (outcome is none or @checks.has(check))
+  claim @keeps_boards(old self, replaced: none)
 
   // It's refused only if a board that's confirmed with this fault showed the opposite.
   claim fails == any board in old @boards {
@@ -238,12 +269,18 @@ pub fn Plan.edit_tree(edit self, trail: [Reading], change: Edit) {
   spec edited = (old @tree).edited(trail, change)
   claim succeeds == order.is_in_order(old @checks, [], edited)
   claim @tree == if succeeds { edited } else { old @tree }
-  claim identical(@faults, old @faults), identical(@checks, old @checks)
+  claim identical(@faults, old @faults),
+    identical(@checks, old @checks),
+    @keeps_boards(old self, replaced: none)
 
   @set_tree(@tree.edited(trail, change))
 }
 
-pub fn Plan.set_tree(edit self, take tree: Tree) { @rearrange(@checks, tree) }
+pub fn Plan.set_tree(edit self, take tree: Tree) {
+  claim @keeps_boards(old self, replaced: none)
+
+  @rearrange(@checks, tree)
+}
 
 fn Plan.rearrange(edit self, take checks: Map<CheckId, Check>, take tree: Tree) {
   proved require every id, _ in checks { Int(id) < @checks_added }
@@ -274,8 +311,33 @@ pub fn Plan.remove_board(edit self, index: Size) {
   @boards.remove(index)
 }
 
+// The boards are as they were, except that this one now has these readings and this fault.
+spec fn Plan.has_changed_board(
+  self,
+  before: Plan,
+  index: Size,
+  readings: [Reading],
+  fault: Size?,
+) -> Bool {
+  @boards.size == before.boards.size and every row, board in @boards {
+    if row == index {
+      board.serial == before.boards[row].serial
+        and board.readings == readings
+        and board.fault == fault
+    } else {
+      board.value == before.boards[row].value
+    }
+  }
+}
+
 pub fn Plan.add_reading(edit self, index: Size, reading: Reading) {
   require index < @boards.size, @checks.has(reading.check)
+  spec before = (old @boards)[index].value
+  claim succeeds
+    == (before.fault is none and every done in before.readings { done.check != reading.check })
+  claim if succeeds {
+    @has_changed_board(old self, index, before.readings + [reading], none)
+  }
 
   @refuse_if_confirmed(index)
   if @boards[index].outcome(reading.check) is not none {
@@ -287,6 +349,11 @@ pub fn Plan.add_reading(edit self, index: Size, reading: Reading) {
 
 pub fn Plan.take_back_reading(edit self, index: Size) {
   require index < @boards.size
+  spec before = (old @boards)[index].value
+  claim succeeds == (before.fault is none and before.readings.size > 0)
+  claim if succeeds {
+    @has_changed_board(old self, index, before.readings[..before.readings.size - 1], none)
+  }
 
   @refuse_if_confirmed(index)
   if @boards[index].readings.is_empty() { fail Refusal.no_readings(@boards[index].serial) }
@@ -300,6 +367,10 @@ fn Plan.refuse_if_confirmed(self, index: Size) {
 // Records what a board really had, or with none, that nobody knows.
 pub fn Plan.confirm(edit self, index: Size, fault: Size?) {
   require index < @boards.size
+  spec readings = (old @boards)[index].readings
+  claim fails == (fault is some(chosen) and not could_show(@faults[chosen].value, readings))
+  claim if succeeds { @has_changed_board(old self, index, readings, fault) }
+  claim identical(@faults, old @faults)
 
   if fault is some(found) {
     @refuse_contradiction(@boards[index].value, @faults[found].value)
@@ -311,6 +382,17 @@ pub fn Plan.confirm(edit self, index: Size, fault: Size?) {
 // Confirms a fault, and makes each of its results that the board disagrees with unknown.
 pub fn Plan.confirm_despite_results(edit self, index: Size, fault: Size) {
   require index < @boards.size, fault < @faults.size
+  spec readings = (old @boards)[index].readings
+  claim @has_changed_board(old self, index, readings, fault), @faults.size == old @faults.size
+  claim every row, before in old @faults {
+    every id: CheckId {
+      is_disproved = row == fault and any reading in readings {
+        reading.check == id and before.results.get(id) != reading.outcome
+      }
+
+      @faults[row].results.get(id) == if is_disproved { none } else { before.results.get(id) }
+    }
+  }
 
   disproved = @boards[index].readings_against(@faults[fault].value).map(reading => reading.check)
   @faults[fault].edit_value(found => found.results.retain((check, _) => not disproved.has(check)))

@@ -3,7 +3,9 @@ import unicode
 import ./bench { Amount, Check, Fault, Line, Name, Power }
 import ./driver { Driver }
 import ./plan { Plan }
+import ./plan_json
 import ./samples
+import ./tree { Reading }
 
 test "undo brings back a deleted fault with its results, on the screen where it was deleted" {
   var editor = Driver.new(samples.nested(), "d4dd6uu")
@@ -31,6 +33,36 @@ test "any keys and clicks can be undone" (seed: u64, starts_empty: Bool) {
   editor.press(driver.escape)
   editor.press("u".repeat(60))
   expect editor.app.plan.value == start
+}
+
+test "with boards, any keys leave a plan that opens again, and only screen 7 changes them" (
+  seed: u64,
+) {
+  start = samples.with_random_boards(samples.random_plan(seed), seed)
+  var editor = Driver.new(start, each("3", "7\r")), rng = random.new(seed)
+  for _ in 0..40 {
+    before = records(editor.app.plan.value)
+    may_leave = rng.below(4) == 0
+    events = editor.session.active_events().filter(event => match event {
+      :key(:char('q'), _) => false
+      :key(:char('1'..='7'), _) => may_leave
+      else => true
+    })
+
+    editor.session.send_event(events[rng.below(events.size)])
+    editor.press("")
+    expect editor.app.screen is :boards or records(editor.app.plan.value) == before
+  }
+
+  saved = plan_json.encode(editor.app.plan.value)
+  expect plan_json.encode(plan_json.decode(saved)) == saved
+  editor.press(driver.escape + "u".repeat(40))
+  expect editor.app.plan.value == start
+}
+
+// Each board's readings, and whether it's confirmed.
+fn records(plan: Plan) -> List<(List<Reading>, Bool)> {
+  plan.boards.map(board => (board.readings, board.fault is not none))
 }
 
 test "every screen and dialog can be drawn at any size" (columns: u8, rows: u8) {
@@ -82,6 +114,12 @@ test "each screen shows the whole of the names that it's about" (
     ("4a", check + other_check),
     ("5", fault + other_fault + check),
     ("4r6", fault + other_fault + check),
+    ("4r7aX\r", fault + other_fault + check),
+    ("4r7aX\r{driver.escape}", check),
+    ("4r7aX\rf", fault + check),
+    ("4r7aX\rfc", fault + other_fault),
+    ("4r7aX\rfc{driver.down}\r", other_fault + check),
+    ("4r7aX\rfc\r{driver.escape}", fault),
   ] {
     editor = Driver.new(plan, keys)
     expect words.filter(word => not editor.shows(word)) == []

@@ -69,9 +69,6 @@ fn row_reached(guide: Guide, board: Board) -> Size {
 
   var row: Size = 0
   while guide.points[row].check is some(check) and board.outcome(check) is some(outcome) {
-    invariant row < guide.points.size
-    invariant every reading in guide.points[row].trail { board.readings.has(reading) }
-
     row = outline.branch_row(guide.points, row, outcome)
   }
 

@@ -2,7 +2,8 @@
 
 A full-screen terminal editor for nesting bench checks into a diagnosis guide. It shows the suspects
 left at every point, recommends the next check, says how long an average diagnosis takes, and prints
-a numbered guide that anyone can follow.
+a numbered guide that anyone can follow. It also takes real boards through that guide, and learns
+from what they had.
 
     stet build
     tmp/main boards.json                         # start a plan, or go on with one
@@ -18,15 +19,30 @@ The digits choose a screen, and the arrows move in it. `u` undoes, `U` redoes an
 
 | Screen | What it's for | Keys |
 |-|-|-|
-| 1 Faults | The likely faults, how common each is, and its fix | `a` add, Enter edit, `d` delete |
+| 1 Faults | The likely faults, how common each is, its confirmed boards, and its fix | `a` add, Enter edit, `d` delete |
 | 2 Checks | Each check's minutes, and whether it needs power or is required to power up | the same |
 | 3 Results | What each check shows for each fault | `p` pass, `f` fail, `?` unknown |
 | 4 Tree | Nesting checks under pass and fail branches | `r` add the recommended check, `a` add any check, `n` go to the next confused end, `d` delete a step, `s` swap its branches, Tab scroll the suspects |
 | 5 Confused | The faults that aren't yet told apart, and what would help | Enter show in the tree |
 | 6 Guide | The guide as it will be printed | `p` write it to guide.txt, or to the file given by `--guide` |
+| 7 Boards | Each real board, and how far it has got | `a` add, Enter open, `d` delete |
+| An open board | Its step, its suspects and its readings | `p` pass, `f` fail, Backspace take back the latest reading, `c` confirm its fault, Tab choose which list scrolls, Esc back to the list |
 
 Results start as unknown, so mark the passes as well as the fails. A fault is only ruled out by a
 result that's known.
+
+## Learning from boards
+Each confirmed board adds 1 to how common its fault is, in every percentage, average and
+recommendation. **So a typed figure weighs as that many boards.** Figures that add up to 50 count as
+much as fifty real boards, and fractions that add up to 1 are soon outweighed. Faults keeps the typed
+figure, and shows the boards beside it, as in `+2`.
+
+Results says how many boards with the selected fault passed the selected check, and how many failed.
+`?*` marks an unknown result on which they all agree. Filling it in is left to you, since one board
+may be a fluke.
+
+If a board's readings rule out the fault that it really had, `c` offers to make the results that
+disagree unknown. To withdraw a confirmation, choose "not known".
 
 ## What's proved
 Each of these holds for every plan. They're about the answers that the code gives, and don't rule
@@ -66,6 +82,18 @@ suspects that could get as far as doing it have different results, counting unkn
 - Every check that helps is given a rate, and none beats the winner's, provided that the rates are
   numbers and not NaN. Working out the rates, and which of them tie, is only tested.
 
+**Boards** (src/board.stet, src/plan.stet, src/progress.stet)
+- A board stands where its readings lead in today's tree, and its suspects are exactly the faults
+  that fit all its readings. Its confirmed fault is always among them.
+- It's asked for the step where it stands, unless it's confirmed. That's never a check that it has a
+  reading for, nor one that needs power until every required check has passed on it.
+- Editing faults, checks, results or the tree leaves every board its readings and its confirmation.
+- Adding a reading, taking one back and confirming change nothing else in any board's record, and a
+  confirmed board's readings can't change.
+- A result is refused exactly when a board that's confirmed with its fault showed the opposite.
+  Confirming against the table makes the results that disagree unknown, and changes no other.
+- Each fault's count of confirmed boards is right. Adding it to the typed figure is only tested.
+
 **Files** (src/app.stet, src/workspace.stet, src/main.stet)
 - Every change to the plan makes a new revision, and a failed save doesn't count it as saved. That a
   save is then started is only tested.
@@ -78,10 +106,12 @@ suspects that could get as far as doing it have different results, counting unkn
   follow every route through the printed text of random plans, and diagnose each of 1,024 faults
   from the built program's guide.
 - The average time, the percentages and their order, each check's information per minute, and that
-  the first listed wins a tie. Tests compare them with weighing every possible board of random plans.
-  Advice looks one check ahead, or as far as the first that needs power, so it needn't lead to the
-  quickest possible tree.
+  the first listed wins a tie. Tests compare them with weighing every possible board of random plans,
+  with and without confirmed boards. Advice looks one check ahead, or as far as the first that needs
+  power, so it needn't lead to the quickest possible tree.
 - What the screens show, what each key does, and undo.
 - Adding, editing and deleting faults, and that a change to a check keeps the other results.
+- Adding and deleting boards, a board's minutes, which board a refusal names, and the counts and
+  marks in Results.
 - Reading a plan back, refusing damaged files, and the saving itself, including on a failing disk,
   in a power cut and from two editors at once.

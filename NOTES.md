@@ -1,7 +1,9 @@
 # Notes
 
 ## Open questions about the spec
-None.
+- A board is to remember a check chosen out of turn until it's answered, but rule 9 forbids asking
+  for one that has become unsafe to power, as after Backspace takes back a required check. Should
+  the choice come back once it's safe again? For now it's dropped, and the screen says so.
 
 ## Rules that must always hold
 1. Nobody is told to power a board until every check required for powering up has passed on it.
@@ -19,6 +21,9 @@ None.
    until every required check has passed on it.
 10. Editing faults, checks, results or the tree never loses or alters a board's readings or
     confirmation.
+11. A reading goes to the board that's on the screen, for the check that the screen is asking for.
+12. Doing a check out of turn never changes the tree, the table of results, or another board's
+    record.
 
 ## Other rules
 - A dead board is taken to have exactly one of the listed faults. An end with no suspects says to
@@ -72,3 +77,14 @@ None.
 - A file is invalid if a board contradicts its confirmed fault, has two readings for one check, or
   names a check or a fault that isn't listed.
 - A board stays open while another screen is shown, and while a change made there is undone.
+
+### Checks out of turn
+- `a` lists each check that rule 9 allows. That includes the guide's own step, which is shown as out
+  of turn if it's chosen. A suspect whose result is unknown counts on both pass and fail.
+- Each board has its own choice. It keeps that through Backspace, undo and redo, even if they show
+  another board, or the list, where its status is then "Out of turn".
+- A choice is dropped as soon as any change, undo or redo gives the board that reading, confirms it,
+  removes the board or the check, or makes the check unsafe to power. Being chosen doesn't stop a
+  check from being edited or deleted.
+- Nothing brings a choice back. Undoing its reading leaves the board at the guide's step.
+- Closing the list of `a` or `c` with Esc keeps the choice, and so does choosing "not known".

@@ -209,18 +209,10 @@ pub fn App.edit_tree(edit self, change: Edit) -> ignorable Bool {
   @change((edit plan) => plan.edit_tree(trail, change))
 }
 
-pub fn App.allowed_checks(self) -> List<CheckId> {
-  @plan.checks.keys().filter(id => order.obstacle(@plan.checks, @point().trail, id) is none)
-}
-
-pub fn App.is_power_withheld(self) -> Bool {
-  @plan.checks.any((id, _) => order.obstacle(@plan.checks, @point().trail, id) is some(:awaits(_)))
-}
-
 pub fn App.offer_checks(edit self) {
-  if not @allowed_checks().is_empty() {
+  if not order.allowed_checks(@plan.checks, @point().trail).is_empty() {
     @dialog = :pick_check(0)
-  } else if @is_power_withheld() {
+  } else if order.is_power_withheld(@plan.checks, @point().trail) {
     @warning = "The checks that are left need power, and a required check hasn't passed here."
   } else {
     @warning = "There's no check left to add here. Press 2 to list another."

@@ -48,6 +48,15 @@ pub fn obstacle(checks: Map<CheckId, Check>, trail: [Reading], id: CheckId) -> O
   none
 }
 
+// Returns the checks that may follow these readings, in the order that they're listed.
+pub fn allowed_checks(checks: Map<CheckId, Check>, trail: [Reading]) -> List<CheckId> {
+  checks.keys().filter(id => obstacle(checks, trail, id) is none)
+}
+
+pub fn is_power_withheld(checks: Map<CheckId, Check>, trail: [Reading]) -> Bool {
+  checks.any((id, _) => obstacle(checks, trail, id) is some(:awaits(_)))
+}
+
 pub fn first_misplaced(checks: Map<CheckId, Check>, trail: [Reading], tree: Tree) -> Misplaced? {
   claim (result is none) == is_in_order(checks, trail, tree)
 

@@ -2,7 +2,7 @@
 import extra/term_ui as ui
 import extra/tui { Run, Style }
 import /src/app { App }
-import /src/bench { CheckId, Outcome }
+import /src/order
 import /src/outline { Point }
 import /src/plan { Plan }
 import /src/suspects
@@ -100,51 +100,23 @@ fn advice_panel(app: App) {
     :next(choice) = advice else return ui.text(advice.sentence(plan))
     check = plan.checks[choice.check]
     ui.text("{check.name} ({wording.minutes(check.minutes)})", style: widgets.strong)
-    ui.text("Suspects left: {split(app, choice.check)}")
+    ui.text("Suspects left: {widgets.split(plan, app.point(), choice.check)}")
     if choice.unlocks is some(id) { ui.text("It's required before \"{plan.checks[id].name}\".") }
     if app.point().check == choice.check { ui.text("This is the check here.", style: widgets.good) }
   })
 }
 
-// Says how many suspects each outcome of a check would leave at the selected point.
-fn split(app: App, check: CheckId) -> Text {
-  Outcome.all
-    .map(outcome => {
-      left = suspects.narrow(app.plan.value, app.point().suspects, Reading { check, outcome })
-      "{left.size} on {wording.outcome(outcome)}"
-    })
-    .join(", ")
-}
-
 pub fn pick_dialog(edit app: App, selected: Size) {
-  ids = app.allowed_checks()
+  ids = order.allowed_checks(app.plan.checks, app.point().trail)
   var chosen = selected, is_submitted = false
   is_canceled = widgets.dialog("Add a check", "↑↓ choose  Enter add", app.warning, () => {
     if app.point().check is not none { ui.text("The step here will move under its pass branch.") }
-    ui.label("suspects left", style: widgets.muted, align: :right)
-    chosen =
-      ui.list("choices", ids.size, selected, height: :at_most(10), row => offer(app, ids[row]))
-    if app.is_power_withheld() {
-      ui.text(
-        "\nChecks that need power come after every required check has passed.",
-        style: widgets.muted,
-      )
-    }
-
+    chosen = widgets.check_list(app.plan.value, app.point(), ids, selected)
     is_submitted = ui.is_pressed(:enter)
   })
 
   app.dialog = if is_canceled { none } else { :pick_check(chosen) }
   if is_submitted { app.place_check(ids[chosen]) }
-}
-
-fn offer(app: App, id: CheckId) {
-  check = app.plan.checks[id]
-  ui.row(gap: 2, () => {
-    ui.text(check.name, width: :fill)
-    ui.label(wording.minutes(check.minutes))
-    ui.label(split(app, id), align: :right, width: :fixed(24))
-  })
 }
 
 table Deletion | key: Char | change: Edit        | label: Str {

@@ -1,10 +1,13 @@
 // The styles and small pieces that the screens share.
 import extra/term_ui as ui
 import extra/tui { Style }
-import /src/bench { Outcome, Power }
+import /src/bench { CheckId, Outcome, Power }
 import /src/forecast
+import /src/order
 import /src/outline { Point }
 import /src/plan { Plan }
+import /src/suspects
+import /src/tree { Reading }
 import /src/wording
 
 pub const muted = Style { dim: true }
@@ -67,4 +70,33 @@ pub fn suspect_list(name: Str, plan: Plan, point: Point) {
       ui.text(plan.faults[suspect].name, width: :fill)
     })
   })
+}
+
+// The checks to choose from at a point, and what each would leave. Returns the selected row.
+pub fn check_list(plan: Plan, point: Point, ids: [CheckId], selected: Size) -> Size {
+  ui.label("suspects left", style: muted, align: :right)
+  chosen = ui.list("choices", ids.size, selected, height: :at_most(10), row => {
+    id = ids[row]
+    ui.row(gap: 2, () => {
+      ui.text(plan.checks[id].name, width: :fill)
+      ui.label(wording.minutes(plan.checks[id].minutes))
+      ui.label(split(plan, point, id), align: :right, width: :fixed(24))
+    })
+  })
+
+  if order.is_power_withheld(plan.checks, point.trail) {
+    ui.text("\nChecks that need power come after every required check has passed.", style: muted)
+  }
+
+  chosen
+}
+
+// Says how many suspects each outcome of a check would leave at a point.
+pub fn split(plan: Plan, point: Point, check: CheckId) -> Text {
+  Outcome.all
+    .map(outcome => {
+      left = suspects.narrow(plan, point.suspects, Reading { check, outcome })
+      "{left.size} on {wording.outcome(outcome)}"
+    })
+    .join(", ")
 }

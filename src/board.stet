@@ -1,5 +1,6 @@
 // The record of one real board.
 import ./bench { Check, CheckId, Fault, Name, Outcome }
+import ./order
 import ./tree { Reading }
 
 pub data Board {
@@ -13,6 +14,11 @@ pub data Board {
 // Returns what the check showed on this board, if it has been done.
 pub fn Board.outcome(self, check: CheckId) -> Outcome? {
   @readings.first_where(reading => reading.check == check)?.outcome
+}
+
+// Whether the board may be asked for this check next, in turn or out of it.
+pub fn Board.may_do(self, checks: Map<CheckId, Check>, check: CheckId) -> Bool {
+  @fault is none and order.obstacle(checks, @readings, check) is none
 }
 
 // A board with this fault could give these readings: each is as expected, or its result is unknown.

@@ -45,9 +45,9 @@ spec fn Guide.is_step(self, number: Int, said: [Paragraph]) -> Bool {
   }
 }
 
-spec fn is_heading(number: Int, check: Check, said: [Paragraph]) -> Bool {
+spec fn is_heading(number: Int?, check: Check, said: [Paragraph]) -> Bool {
   said.size > 0
-    and said[0].label == "{number}. "
+    and said[0].label == (if number is some(step) { "{step}. " } else { "Out of turn. " })
     and said[0].text.starts_with("{check.name} (")
     and said[0].text.ends_with(if check.power is :powered { "POWER ON)" } else { "power off)" })
     and every note in said[1..] { note.label == "Passes if: " and note.text == check.passes_if }
@@ -144,12 +144,13 @@ fn Guide.step(self, number: Size) -> List<Paragraph> {
   top + on_pass + on_fail
 }
 
-pub fn heading(number: Size, check: Check) -> List<Paragraph> {
+pub fn heading(number: Size?, check: Check) -> List<Paragraph> {
   claim is_heading(number, check, result)
 
   power = if check.power is :powered { "POWER ON" } else { "power off" }
   text = "{check.name} ({wording.minutes(check.minutes)}, {power})"
-  Paragraph { label: "{number}. ", text }.with_note("Passes if: ", check.passes_if)
+  label = if number is some(step) { "{step}. " } else { "Out of turn. " }
+  Paragraph { label, text }.with_note("Passes if: ", check.passes_if)
 }
 
 // Says what to do on reaching the point in this row.

@@ -110,3 +110,8 @@ test "two faults are still equally likely after 1,100 unknown results" {
 test "one of several suspects isn't called certain after 41 unknown results" {
   expect printed(chain(41, ["p".repeat(41), ""])).count("(100%)") == 0
 }
+
+test "a check out of turn is worded as a step is, without a number" {
+  expect page.lay_out(heading(none, samples.listed().checks[samples.ohms]))
+    == "Out of turn. Ohms (1 min, power off)\n             Passes if: over 1k\n"
+}

@@ -11,23 +11,33 @@ import ./suspects
 pub data Progress {
   // Its trail is all of the board's readings, including any that are off today's route.
   point: Point,
-  // What the board is asked for. That's none at an end, and once its fault is confirmed.
+  // What the board is asked for. That's none at an end, unless a check is chosen out of turn, and
+  // once its fault is confirmed.
   step: Step?,
 }
 
-pub data Step { number: Size, check: CheckId }
+// A check that's out of turn has no number.
+pub data Step { number: Size?, check: CheckId }
 
-pub fn Progress.new(guide: Guide, board: Board) -> Progress {
+pub fn Progress.new(guide: Guide, board: Board, out_of_turn: CheckId? = none) -> Progress {
+  proved require if out_of_turn is some(check) { board.may_do(guide.plan.checks, check) }
+
   // Its suspects are the faults that fit all its readings.
   claim result.point.trail == board.readings
   claim suspects.are_exact(guide.plan.value, board.readings, result.point.suspects)
 
-  // It stands where its readings lead, and unless it's confirmed, is asked for the step there.
+  // It stands where its readings lead, and unless it's confirmed, is asked for the step there,
+  // or for the check that's out of turn.
   claim any row, point in guide.points {
     stands_at(board, point)
       and result.point.check == point.check
-      and if result.step is some(step) {
-        board.fault is none and point.check == step.check and guide.numbers.get(row) == step.number
+      and if out_of_turn is some(check) {
+        result.step == Step { number: none, check }
+      } else if result.step is some(step) {
+        board.fault is none
+          and point.check == step.check
+          and step.number is not none
+          and guide.numbers.get(row) == step.number
       } else {
         board.fault is not none or point.check is none
       }
@@ -42,7 +52,9 @@ pub fn Progress.new(guide: Guide, board: Board) -> Progress {
   row = row_reached(guide, board)
   left = suspects.narrow_by_all(plan, guide.points[row].suspects, board.readings)
   point = Point { trail: board.readings, suspects: left, check: guide.points[row].check }
-  if point.check is some(check) and board.fault is none {
+  if out_of_turn is some(check) {
+    Progress { point, step: Step { number: none, check } }
+  } else if point.check is some(check) and board.fault is none {
     Progress { point, step: Step { number: guide.numbers[row], check } }
   } else {
     Progress { point, step: none }

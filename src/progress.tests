@@ -1,6 +1,6 @@
 import ./bench { CheckId }
 import ./plan { Plan }
-import ./samples { failed, look, passed }
+import ./samples { failed, look, ohms, passed }
 import ./tree { Reading, Tree }
 
 fn of_first_board(plan: Plan) -> Progress {
@@ -20,6 +20,14 @@ test "a board stops at a new check above it, and then goes past those that it ha
   expect ended.step is none and ended.point.suspects.size == left
 }
 
+test "a check out of turn changes what a board is asked for, and not where it stands" {
+  guide = Guide.new(Frozen.of(samples.nested()))
+  board = Board { serial: "SN-1", readings: [each(passed(ohms), failed(ohms))] }
+  asked = Progress.new(guide, board, out_of_turn: look)
+  expect asked.step == Step { number: none, check: look }
+  expect asked.point == Progress.new(guide, board).point
+}
+
 fn first_unread(tree: Tree, readings: [Reading]) -> CheckId? {
   :step(check, on_pass, on_fail) = tree else return none
   if readings.has(passed(check)) { return first_unread(on_pass.value, readings) }
@@ -36,7 +44,8 @@ test "a board stands at its first unread check, with the faults that fit it" (se
     expect step?.check == if board.fault is none { point.check } else { none }
     if step is some(asked) {
       name = plan.checks[asked.check].name
-      expect guide.section(asked.number).starts_with("{asked.number}. {name} (")
+      expect asked.number is some(number)
+        and guide.section(number).starts_with("{number}. {name} (")
     }
 
     for index, fault in plan.faults {

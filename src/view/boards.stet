@@ -46,7 +46,11 @@ fn status(guide: Guide, board: Board) -> Text {
   plan = guide.plan.value
   if board.fault is some(fault) { return "Confirmed: {plan.faults[fault].name}" }
   Progress { point, step } = Progress.new(guide, board)
-  if step is some(next) { return "Step {next.number}: {plan.checks[next.check].name}" }
+  if step is some(next) {
+    turn = if next.number is some(number) { "Step {number}" } else { "Out of turn" }
+    return "{turn}: {plan.checks[next.check].name}"
+  }
+
   match suspects.verdict(point.suspects) {
     :cause(suspect) => "Cause: {plan.faults[suspect].name}"
     :confused => "No single cause: {point.suspects.size} suspects"

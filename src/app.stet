@@ -2,6 +2,7 @@
 import ./advice { Advice }
 import ./bench { CheckId, Outcome }
 import ./board { Board }
+import ./choices { Choices }
 import ./forms { BoardForm, CheckForm, FaultForm, Invalid }
 import ./guide { Guide }
 import ./order
@@ -27,6 +28,7 @@ pub type Dialog =
   | delete_step
   | replace_guide(path: Text)
   | board(BoardForm)
+  | pick_out_of_turn(row: Size)
   | pick_fault(row: Size)
   | overrule_results(fault: Size)
 
@@ -53,6 +55,7 @@ pub type App {
   pub readonly revision: Int = 0,
   earlier: List<Version> = [],
   later: List<Version> = [],
+  choices: Choices = Choices.new(),
   pub screen: Screen = :faults,
   pub dialog: Dialog? = none,
   // What the last key did, or why it did nothing. The next key clears them.
@@ -159,6 +162,9 @@ fn App.show_plan(edit self, take plan: Frozen<Plan>) {
   @result_row = nearest_row(@result_row, @plan.faults.size)
   @result_column = nearest_row(@result_column, @plan.checks.size)
   @board_row = nearest_row(@board_row, @plan.boards.size)
+  for serial in @choices.keep_allowed(@plan.value) {
+    @warning.add("Board {serial} can no longer do its check out of turn, so that's dropped. ")
+  }
 }
 
 // Keeps a cursor on a list that may have become shorter.
@@ -268,7 +274,35 @@ pub fn App.delete_board(edit self) {
 // The board that's selected, or open.
 pub fn App.board(self) -> read Board { @plan.boards[@board_row].value }
 
-pub fn App.progress(self) -> Progress { Progress.new(@guide.value, @board()) }
+pub fn App.progress(self) -> Progress { @progress_of(@board_row) }
+
+pub fn App.progress_of(self, row: Size) -> Progress {
+  board = @plan.boards[row].value
+  Progress.new(@guide.value, board, @choices.get(board))
+}
+
+pub fn App.offer_out_of_turn(edit self) {
+  if @board().fault is not none {
+    @warning = "This board is confirmed, so it has no check to do."
+  } else if not order.allowed_checks(@plan.checks, @board().readings).is_empty() {
+    @dialog = :pick_out_of_turn(0)
+  } else if order.is_power_withheld(@plan.checks, @board().readings) {
+    @warning = "The checks that are left need power, and a required check failed on this board."
+  } else {
+    @warning = "There's no check left to do on this board."
+  }
+}
+
+pub fn App.choose_out_of_turn(edit self, check: CheckId) {
+  require @board().may_do(@plan.checks, check)
+
+  @choices.set(@board(), check)
+  @dialog = none
+}
+
+pub fn App.is_out_of_turn(self) -> Bool { @choices.get(@board()) is not none }
+
+pub fn App.drop_out_of_turn(edit self) { @choices.remove(@board()) }
 
 pub fn App.record_reading(edit self, outcome: Outcome) {
   check = @progress().step?.check else return @warning.add("This board has no check to do.")

@@ -53,3 +53,10 @@ pub fn Driver.confirm(edit self, fault: Str) {
   @select(fault)
   @press("\r")
 }
+
+// Chooses this check for the open board to do out of turn.
+pub fn Driver.choose(edit self, check: Str) {
+  @press("a")
+  @select(check)
+  @press("\r")
+}

@@ -90,6 +90,7 @@ fn open_dialog(edit app: App) {
     :delete_step => nesting.delete_dialog(edit app)
     :replace_guide(path) => preview.replace_dialog(edit app, path)
     :board(form) => boards.form_dialog(edit app, form)
+    :pick_out_of_turn(row) => diagnosis.out_of_turn_dialog(edit app, row)
     :pick_fault(row) => diagnosis.pick_dialog(edit app, row)
     :overrule_results(fault) => diagnosis.overrule_dialog(edit app, fault)
   }

@@ -74,7 +74,17 @@ test "every screen and dialog can be drawn at any size" (columns: u8, rows: u8) 
 }
 
 test "so can those for boards" (columns: u8, rows: u8) {
-  for keys in ["7", "7a", "7aX\r", "7\r", "7\rc", "7\rc\r", "7\rc{driver.down}\r"] {
+  for keys in [
+    "7",
+    "7a",
+    "7aX\r",
+    "7\r",
+    "7\ra",
+    "7\ra\r",
+    "7\rc",
+    "7\rc\r",
+    "7\rc{driver.down}\r",
+  ] {
     var editor = Driver.new(samples.with_board())
     editor.session.resize((Int(columns), Int(rows)))
     editor.press(keys)
@@ -116,6 +126,8 @@ test "each screen shows the whole of the names that it's about" (
     ("4r6", fault + other_fault + check),
     ("4r7aX\r", fault + other_fault + check),
     ("4r7aX\r{driver.escape}", check),
+    ("4r7aX\ra", check + other_check),
+    ("4r7aX\ra{driver.down}\r", other_check),
     ("4r7aX\rf", fault + check),
     ("4r7aX\rfc", fault + other_fault),
     ("4r7aX\rfc{driver.down}\r", other_fault + check),

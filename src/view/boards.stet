@@ -1,9 +1,7 @@
 // The list of real boards, and the form for a new one.
 import extra/term_ui as ui
 import /src/app { App }
-import /src/board { Board }
 import /src/forms { BoardForm }
-import /src/guide { Guide }
 import /src/progress { Progress }
 import /src/suspects
 import /src/wording
@@ -30,22 +28,22 @@ pub fn show(edit app: App) {
 }
 
 fn board_table(edit app: App) {
-  guide = app.guide
-  boards = guide.plan.boards
+  plan = app.plan
+  boards = plan.boards
   app.board_row = ui.table_list("boards", columns, boards.size, app.board_row, (row, column) => {
     board = boards[row].value
     match column {
       0 => ui.text(board.serial)
-      1 => ui.label(wording.time_spent(guide.plan.minutes_for(board.readings)), align: :right)
-      else => ui.text(status(guide.value, board))
+      1 => ui.label(wording.time_spent(plan.minutes_for(board.readings)), align: :right)
+      else => ui.text(status(app, row))
     }
   })
 }
 
-fn status(guide: Guide, board: Board) -> Text {
-  plan = guide.plan.value
-  if board.fault is some(fault) { return "Confirmed: {plan.faults[fault].name}" }
-  Progress { point, step } = Progress.new(guide, board)
+fn status(app: App, row: Size) -> Text {
+  plan = app.plan.value
+  if plan.boards[row].fault is some(fault) { return "Confirmed: {plan.faults[fault].name}" }
+  Progress { point, step } = app.progress_of(row)
   if step is some(next) {
     turn = if next.number is some(number) { "Step {number}" } else { "Out of turn" }
     return "{turn}: {plan.checks[next.check].name}"

@@ -1,9 +1,10 @@
-// An open board: its step, its suspects and its readings, and the dialogs that confirm its fault.
+// An open board: its step, suspects and readings, and the dialogs that choose a check or its fault.
 import extra/term_ui as ui
 import extra/tui { Style }
 import /src/app { App }
 import /src/ending
 import /src/guide
+import /src/order
 import /src/outline { Point }
 import /src/page { Paragraph }
 import /src/progress { Progress }
@@ -37,8 +38,14 @@ pub fn show(edit app: App) {
   if ui.is_pressed(:char('p'), help: pass_help) { app.record_reading(:passed) }
   if ui.is_pressed(:char('f'), help: fail_help) { app.record_reading(:failed) }
   if ui.is_pressed(:backspace) { app.take_back_reading() }
+  if ui.is_pressed(:char('a'), help: if app.board().fault is none { "checks" } else { "" }) {
+    app.offer_out_of_turn()
+  }
+
   if ui.is_pressed(:char('c'), help: "confirm") { app.offer_faults() }
-  if ui.is_pressed(:escape, help: "list") { app.is_board_open = false }
+  if ui.is_pressed(:escape, help: if app.is_out_of_turn() { "drop" } else { "list" }) {
+    if app.is_out_of_turn() { app.drop_out_of_turn() } else { app.is_board_open = false }
+  }
 }
 
 fn paragraphs(said: [Paragraph]) {
@@ -85,6 +92,20 @@ fn reading_panel(app: App) {
       ui.label("Backspace takes back the last", style: widgets.muted)
     }
   })
+}
+
+pub fn out_of_turn_dialog(edit app: App, selected: Size) {
+  point = app.progress().point
+  ids = order.allowed_checks(app.plan.checks, point.trail)
+  var chosen = selected, is_submitted = false
+  hint = "↑↓ choose  Enter do it next"
+  is_canceled = widgets.dialog("Do a check out of turn", hint, app.warning, () => {
+    chosen = widgets.check_list(app.plan.value, point, ids, selected)
+    is_submitted = ui.is_pressed(:enter)
+  })
+
+  app.dialog = if is_canceled { none } else { :pick_out_of_turn(chosen) }
+  if is_submitted { app.choose_out_of_turn(ids[chosen]) }
 }
 
 pub fn pick_dialog(edit app: App, selected: Size) {

@@ -92,6 +92,7 @@ test "undoing a change on another screen doesn't switch the open board" {
 test "an open board's keys all fit in 80 columns" {
   editor = Driver.new(example(), "7aSN-1\rp")
   expect editor.shows("p pass f fail") and editor.shows("q quit") and editor.shows("Backspace")
+  expect editor.shows("a checks")
 }
 
 fn with_dead_regulator() -> Driver {
@@ -177,4 +178,128 @@ test "a board's records outlast its step, and follow a renaming" {
 
   again = editor.reopened("7\r")
   expect again.shows("pass F1 beeps") and again.shows("Confirmed: U2 dead")
+}
+
+// Returns the rows that `a` lists, and closes the list again.
+fn listed_checks(edit editor: Driver) -> List<Text> {
+  var rows = List<Text>()
+  editor.press("a")
+  for _ in 0..editor.app.plan.checks.size {
+    rows.push_unique(editor.highlighted.words().list().join(" "))
+    editor.press(down)
+  }
+
+  editor.press(escape)
+  rows
+}
+
+test "a lists the checks that a board could do next, and it goes on from the one that's done" {
+  var editor = Driver.new(example(), "7aSN-1\rpp")
+  expect listed_checks(edit editor) == [
+    "Visual inspection 3 min 6 on pass, 1 on fail",
+    "Fuse continuity 1 min 5 on pass, 1 on fail",
+    "3V3 rail voltage 1.5 min 4 on pass, 2 on fail",
+    "Reset line 2 min 3 on pass, 4 on fail",
+    "Crystal on the scope 6 min 1 on pass, 6 on fail",
+    "Debugger connects 4 min 2 on pass, 4 on fail",
+  ]
+
+  editor.choose("Fuse continuity")
+  expect editor.shows("so far Out of turn. Fuse continuity (1 min, power off) Passes if: F1 beeps")
+  expect editor.shows("p pass f fail a checks c confirm escape drop") and editor.shows("q quit")
+  if each(true, false) {
+    editor.press("p")
+    expect editor.shows("2.5 min so far 4. 3V3 rail voltage") and editor.shows("5 suspects")
+    expect editor.shows("╮ │ 39% Blank flash")
+    editor.press("f")
+    expect editor.shows("4 min so far The guide ends") and editor.shows("Cause: Dead regulator")
+  } else {
+    editor.press("f")
+    expect editor.shows("2.5 min so far 4. 3V3 rail voltage") and editor.shows("100% Blown fuse")
+  }
+}
+
+test "a reading out of turn is saved, and taken back like any other" {
+  var editor = Driver.new(example(), "7aSN-2\rpppp")
+  editor.choose("Crystal on the scope")
+  expect editor.shows("Out of turn. Crystal on the scope (6 min, POWER ON)")
+  editor.press("p")
+  expect editor.shows("11 min so far 8. Debugger") and editor.shows("100% Blank flash")
+  expect editor.reopened("7\r").screen == editor.screen
+  editor.press(each(backspace, "u"))
+  expect editor.shows("· 5 min so far 8. Debugger") and editor.shows("3 suspects")
+}
+
+test "a check after the guide's end can rule out its cause" {
+  var editor = Driver.new(example(), "7aSN-3\rppfp")
+  rows = listed_checks(edit editor)
+  expect rows.size == 4 and rows[0] == "Visual inspection 3 min 1 on pass, 0 on fail"
+  editor.choose("Visual inspection")
+  expect editor.shows("Out of turn. Visual inspection") and editor.shows("p pass f fail")
+  editor.press("f")
+  expect editor.shows("7 min so far") and editor.shows("No listed fault fits.")
+  editor.confirm("Dead regulator")
+  expect editor.shows("- Visual inspection failed") and editor.screen.count("- ") == 1
+}
+
+test "a check that isn't in the tree can be done, and counts in Results" {
+  var editor = Driver.new(example(), "2aFlash reads back\t2\t\t{right}{right}\r3{right.repeat(8)}")
+  editor.select("Crystal not starting")
+  editor.press("p7aSN-4\rpppppf")
+  before = editor.app.guide.to_text()
+  expect listed_checks(edit editor) == [
+    "Visual inspection 3 min 2 on pass, 0 on fail",
+    "Fuse continuity 1 min 2 on pass, 0 on fail",
+    "Flash reads back 2 min 2 on pass, 1 on fail",
+  ]
+
+  editor.choose("Flash reads back")
+  expect editor.shows("Flash reads back (2 min, POWER ON)")
+  editor.press("f")
+  expect editor.shows("17 min so far") and editor.shows("Cause: Blank flash")
+  expect editor.app.guide.to_text() == before
+  editor.confirm("Blank flash")
+  editor.press("3")
+  editor.select("Blank flash")
+  expect editor.shows("[?*]") and editor.shows("0 passed and 1 failed")
+  editor.press("7a")
+  expect editor.app.dialog is none and editor.shows("This board is confirmed")
+  expect not editor.shows("a checks")
+}
+
+test "a choice outlasts other screens, but not Esc or quitting" {
+  var editor = Driver.new(example(), "7aSN-5\rpp")
+  editor.choose("Visual inspection")
+  editor.press("2\r{clear_field}Microscope\r7")
+  expect editor.shows("SN-5 · 1.5 min so far Out of turn. Microscope")
+  editor.press(escape)
+  expect editor.shows("so far 4. 3V3 rail voltage")
+  editor.press(escape)
+  expect editor.shows("SN-5 1.5 min Step 4")
+  editor.press("\r")
+  editor.choose("Microscope")
+  again = editor.reopened("7\r")
+  expect again.shows("so far 4. 3V3 rail voltage") and again.shows("2 readings")
+}
+
+test "a says why there's nothing to list" {
+  (plan, answers, reason) = each(
+    (Plan.new(), "", "no check left to do"),
+    (samples.nested(), "pppa\rp", "no check left to do"),
+    (samples.nested(), "fa\rp", "need power, and a required check failed"),
+  )
+
+  var editor = Driver.new(plan, "7aSN-6\r{answers}")
+  revision = editor.app.revision
+  editor.press("a")
+  expect editor.shows(reason) and editor.app.dialog is none and editor.app.revision == revision
+}
+
+test "a board with a backward battery can have its fuse checked, but can't be powered" {
+  var editor = Driver.new(example(), "7aSN-7\rf")
+  expect listed_checks(edit editor) == [
+    "Visual inspection 3 min 1 on pass, 0 on fail",
+    "3V3 to ground ohms 1 min 1 on pass, 0 on fail",
+    "Fuse continuity 1 min 1 on pass, 1 on fail",
+  ]
 }

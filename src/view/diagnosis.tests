@@ -1,6 +1,9 @@
+import random
+import /src/bench { Outcome }
 import /src/driver { Driver, backspace, clear_field, down, end, escape, home, right }
 import /src/plan { Plan }
 import /src/samples { example }
+import /src/tree { Reading }
 
 test "a board is taken through the guide to its cause" {
   var editor = Driver.new(example(), "7aSN-1\r")
@@ -302,4 +305,119 @@ test "a board with a backward battery can have its fuse checked, but can't be po
     "3V3 to ground ohms 1 min 1 on pass, 0 on fail",
     "Fuse continuity 1 min 1 on pass, 1 on fail",
   ]
+}
+
+// SN-1 has passed both required checks, and is asked for one that needs power.
+fn with_reset_line_chosen() -> Driver {
+  var editor = Driver.new(example(), "7aSN-1\rpp")
+  editor.choose("Reset line")
+  editor
+}
+
+test "choosing isn't a change, so undo passes over it and redo survives it" {
+  var editor = Driver.new(example(), "7aSN-1\rpppu")
+  revision = editor.app.revision
+  editor.choose("Fuse continuity")
+  expect editor.app.revision == revision
+  editor.press("U")
+  expect editor.shows("3 readings") and editor.shows("Out of turn. Fuse continuity")
+  editor.press("u{backspace}")
+  expect editor.shows("1 reading") and editor.shows("Out of turn. Fuse continuity")
+}
+
+test "a choice is kept when a dialog comes to nothing, and a replaces it" {
+  var editor = with_reset_line_chosen()
+  editor.press(each("a{escape}", "c{escape}", "c{end}\r", "c{down.repeat(6)}\rn"))
+  expect editor.app.dialog is none and editor.shows("Out of turn. Reset line")
+  editor.choose("Fuse continuity")
+  editor.press("p")
+  expect editor.shows("pass Fuse continuity") and not editor.shows("Reset line")
+}
+
+test "confirming a fault drops the choice for good" {
+  var editor = with_reset_line_chosen()
+  editor.press(each("c\r", "c{down.repeat(6)}\ry"))
+  expect editor.shows("so far Confirmed") and editor.app.warning.is_empty()
+  editor.press(each("u", "c{end}\r"))
+  expect editor.shows("so far 4. 3V3 rail voltage")
+}
+
+test "a choice is dropped, with a warning, once it's unsafe to power the board" {
+  var editor = with_reset_line_chosen()
+  editor.press(each(backspace, "u", "4dd2aConnector seated\t1\t\t{right}\r"))
+  expect editor.shows("Board SN-1 can no longer do its check out of turn")
+  editor.press("7")
+  expect not editor.shows("POWER ON")
+  editor.press("p")
+  expect not editor.shows("Reset line")
+}
+
+test "so is one that's edited to need power too soon" {
+  var editor = Driver.new(example(), "7aSN-1\r")
+  editor.choose("Fuse continuity")
+  editor.press("2")
+  editor.select("Fuse continuity")
+  editor.press("\r\t\t\t{right}{right}\r")
+  expect editor.shows("Board SN-1 can no longer do its check out of turn")
+  editor.press("7")
+  expect editor.shows("so far 1. Battery polarity")
+}
+
+test "a choice doesn't pass from a check that's gone to the next one that's added" {
+  var editor = Driver.new(example(), "7aSN-1\r2aSniff\t1\r7")
+  editor.choose("Sniff")
+  editor.press(each("2d", "u"))
+  expect editor.shows("Board SN-1 can no longer do its check out of turn")
+  editor.press("aTap\t1\r7")
+  expect editor.shows("so far 1. Battery polarity")
+}
+
+test "a choice ends when undo or redo brings back a reading for it" {
+  (away, back) = each((backspace, "u"), ("u", "U"))
+  var editor = with_reset_line_chosen()
+  editor.press("p{away}")
+  editor.choose("Reset line")
+  editor.press(back)
+  expect editor.shows("pass Reset line") and editor.shows("so far 4. 3V3 rail voltage")
+}
+
+test "when undo shows another board, each keeps its own choice" {
+  var editor = Driver.new(example(), "7aSN-1\r{escape}aSN-2\rp{escape}{home}\r")
+  editor.choose("Fuse continuity")
+  editor.press("u")
+  expect editor.shows("SN-2 · 0 min so far 1. Battery polarity")
+  editor.choose("Visual inspection")
+  editor.press("p{escape}")
+  expect editor.shows("SN-1 0 min Out of turn: Fuse continuity")
+  expect editor.shows("SN-2 3 min Step 1")
+}
+
+test "a choice follows its board when undo moves that down the list" {
+  var editor = Driver.new(example(), "7aSN-1\r{escape}aSN-2\r{escape}{home}d\r")
+  editor.choose("Fuse continuity")
+  editor.press("u")
+  expect editor.shows("SN-1 0 min Step 1") and editor.shows("SN-2 0 min Out of turn")
+}
+
+test "after any keys, p and f record what the screen asks for, and nothing else" (seed: u64) {
+  start = samples.with_random_boards(samples.random_plan(seed), seed)
+  var editor = Driver.new(start, "7\r"), rng = random.new(seed)
+  for _ in 0..30 {
+    moves = down.repeat(rng.below(3))
+    keys: List<Text> = ["a{moves}\r", "a\ru", backspace, escape, "u", "U", "c\r", "2{moves}d7"]
+    editor.press(if editor.app.is_board_open { keys[rng.below(keys.size)] } else { "{moves}\r" })
+    editor.press("7")
+    if rng.below(2) == 0 { continue }
+
+    var expected = copy editor.app.plan.value
+    outcome = Outcome.all[rng.below(2)]
+    shown = expected.boards.find_where(board => editor.shows("Board {board.serial} ·"))
+    asked = expected.checks.keys().filter(id => editor.shows(". {expected.checks[id].name} ("))
+    if shown is some(row) and asked is [check] {
+      expected.add_reading(row, Reading { check, outcome })
+    }
+
+    editor.press(if outcome is :passed { "p" } else { "f" })
+    expect editor.app.plan.value == expected
+  }
 }

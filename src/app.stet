@@ -8,7 +8,7 @@ import ./guide { Guide }
 import ./order
 import ./outline { Point }
 import ./plan { Plan, Refusal }
-import ./progress { Progress }
+import ./progress { Progress, Step }
 import ./tree { Edit, Reading }
 
 pub table Screen | key: Char | title: Str {
@@ -75,6 +75,8 @@ pub type App {
 }
   // What's shown and printed is never that of an earlier plan.
   claim identical(@guide.plan.value, @plan.value)
+  // **No choice outlasts a change that makes it unsafe,** or answers it, or confirms its board.
+  claim @choices.are_allowed(@plan.value)
   // Saving goes by the revision, so no change may get past it.
   claim every method {
     @revision > old @revision
@@ -295,6 +297,10 @@ pub fn App.offer_out_of_turn(edit self) {
 
 pub fn App.choose_out_of_turn(edit self, check: CheckId) {
   require @board().may_do(@plan.checks, check)
+  claim @progress().step == Step { number: none, check }
+
+  // There's nothing to save, or to undo.
+  claim identical(self, App { ..old self, choices: @choices, dialog: none })
 
   @choices.set(@board(), check)
   @dialog = none
@@ -305,6 +311,15 @@ pub fn App.is_out_of_turn(self) -> Bool { @choices.get(@board()) is not none }
 pub fn App.drop_out_of_turn(edit self) { @choices.remove(@board()) }
 
 pub fn App.record_reading(edit self, outcome: Outcome) {
+  // **A reading goes to the open board, for the check that it's asked for,** and nowhere else.
+  claim @plan.has_changed_only_boards(old @plan.value)
+  claim if (old self).progress().step is some(step) {
+    readings = (old self).board().readings + [Reading { check: step.check, outcome }]
+    @plan.has_changed_board(old @plan.value, old @board_row, readings, none)
+  } else {
+    @revision == old @revision
+  }
+
   check = @progress().step?.check else return @warning.add("This board has no check to do.")
   index = @board_row
   @change((edit plan) => plan.add_reading(index, Reading { check, outcome }))

@@ -14,17 +14,31 @@ pub fn Choices.set(edit self, board: Board, check: CheckId) { @by_serial[board.s
 
 pub fn Choices.remove(edit self, board: Board) { _ = @by_serial.swap_remove(board.serial) }
 
+pub spec fn Choices.are_allowed(self, plan: Plan) -> Bool {
+  every board in plan.boards {
+    if @get(board.value) is some(check) { board.may_do(plan.checks, check) }
+  }
+}
+
 // Drops each choice that this plan doesn't allow. Returns the serials of the boards that were still
 // waiting to do theirs, as opposed to having answered it or been confirmed.
 pub fn Choices.keep_allowed(edit self, plan: Plan) -> List<Text> {
-  @by_serial.retain((serial, _) => plan.boards.any(board => board.serial == serial))
-  var interrupted = List<Text>()
-  for board in plan.boards {
-    check = @get(board.value) else continue
-    if board.may_do(plan.checks, check) { continue }
-    @remove(board.value)
-    if board.fault is none and board.outcome(check) is none { interrupted.push(board.serial) }
+  claim every board in plan.boards {
+    chosen = (old self).get(board.value)
+    is_allowed = chosen is some(check) and board.may_do(plan.checks, check)
+    @get(board.value) == if is_allowed { chosen } else { none }
   }
 
-  interrupted
+  before = copy self
+  @by_serial.retain((serial, check) => {
+    plan.boards.any(board => board.serial == serial and board.may_do(plan.checks, check))
+  })
+
+  plan.boards
+    .filter(board => before.is_waiting(board.value) and not @is_waiting(board.value))
+    .map(board => "{board.serial}")
+}
+
+fn Choices.is_waiting(self, board: Board) -> Bool {
+  @get(board) is some(check) and board.fault is none and board.outcome(check) is none
 }

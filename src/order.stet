@@ -50,6 +50,8 @@ pub fn obstacle(checks: Map<CheckId, Check>, trail: [Reading], id: CheckId) -> O
 
 // Returns the checks that may follow these readings, in the order that they're listed.
 pub fn allowed_checks(checks: Map<CheckId, Check>, trail: [Reading]) -> List<CheckId> {
+  claim every id: CheckId { result.has(id) == may_follow(checks, trail, id) }
+
   checks.keys().filter(id => obstacle(checks, trail, id) is none)
 }
 

@@ -18,6 +18,10 @@ pub type Plan {
   // So a new check never takes the place of another.
   claim every id, _ in @checks { Int(id) < @checks_added }
   claim every board in @boards { board.has_readings_for(@checks) }
+  // So a serial can stand for its board.
+  claim every row, board in @boards {
+    every earlier in 0..row { @boards[earlier].serial != board.serial }
+  }
   // **No result ever contradicts a confirmed board.**
   claim every board in @boards { board.fits_its_fault(@faults) }
   // A change that's refused leaves no trace.
@@ -312,7 +316,7 @@ pub fn Plan.remove_board(edit self, index: Size) {
 }
 
 // The boards are as they were, except that this one now has these readings and this fault.
-spec fn Plan.has_changed_board(
+pub spec fn Plan.has_changed_board(
   self,
   before: Plan,
   index: Size,
@@ -330,6 +334,12 @@ spec fn Plan.has_changed_board(
   }
 }
 
+pub spec fn Plan.has_changed_only_boards(self, before: Plan) -> Bool {
+  identical(@faults, before.faults)
+    and identical(@checks, before.checks)
+    and identical(@tree, before.tree)
+}
+
 pub fn Plan.add_reading(edit self, index: Size, reading: Reading) {
   require index < @boards.size, @checks.has(reading.check)
   spec before = (old @boards)[index].value
@@ -338,6 +348,8 @@ pub fn Plan.add_reading(edit self, index: Size, reading: Reading) {
   claim if succeeds {
     @has_changed_board(old self, index, before.readings + [reading], none)
   }
+
+  claim @has_changed_only_boards(old self)
 
   @refuse_if_confirmed(index)
   if @boards[index].outcome(reading.check) is not none {

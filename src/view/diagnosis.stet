@@ -105,6 +105,8 @@ pub fn out_of_turn_dialog(edit app: App, selected: Size) {
   })
 
   app.dialog = if is_canceled { none } else { :pick_out_of_turn(chosen) }
+
+  // allow(slow-guard): the choice is checked just once, when it's made.
   if is_submitted { app.choose_out_of_turn(ids[chosen]) }
 }
 

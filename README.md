@@ -26,10 +26,20 @@ The digits choose a screen, and the arrows move in it. `u` undoes, `U` redoes an
 | 5 Confused | The faults that aren't yet told apart, and what would help | Enter show in the tree |
 | 6 Guide | The guide as it will be printed | `p` write it to guide.txt, or to the file given by `--guide` |
 | 7 Boards | Each real board, and how far it has got | `a` add, Enter open, `d` delete |
-| An open board | Its step, its suspects and its readings | `p` pass, `f` fail, Backspace take back the latest reading, `c` confirm its fault, Tab choose which list scrolls, Esc back to the list |
+| An open board | Its step, its suspects and its readings | `p` pass, `f` fail, `a` do a check out of turn, Backspace take back the latest reading, `c` confirm its fault, Tab choose which list scrolls, Esc drop the check out of turn, or else go back to the list |
 
 Results start as unknown, so mark the passes as well as the fails. A fault is only ruled out by a
 result that's known.
+
+## Doing a check out of turn
+On an open board, `a` lists every check that it could do next, in the tree or not, with its minutes
+and the suspects that a pass and a fail would leave. Those that need power are listed only once every
+required check has passed on that board. Enter makes the board ask for the check. Its reading is like
+any other, and the board goes on from wherever its readings lead in the guide.
+
+The choice itself isn't saved, and undo doesn't count it. It lasts until you answer it, drop it with
+Esc, choose another or confirm a fault. If the check is deleted, or becomes unsafe to power, as when
+Backspace takes back a required check, the choice is dropped and the screen says so.
 
 ## Learning from boards
 Each confirmed board adds 1 to how common its fault is, in every percentage, average and
@@ -82,11 +92,19 @@ suspects that could get as far as doing it have different results, counting unkn
 - Every check that helps is given a rate, and none beats the winner's, provided that the rates are
   numbers and not NaN. Working out the rates, and which of them tie, is only tested.
 
-**Boards** (src/board.stet, src/plan.stet, src/progress.stet)
+**Boards** (src/board.stet, src/plan.stet, src/progress.stet, src/choices.stet, src/app.stet)
 - A board stands where its readings lead in today's tree, and its suspects are exactly the faults
   that fit all its readings. Its confirmed fault is always among them.
-- It's asked for the step where it stands, unless it's confirmed. That's never a check that it has a
-  reading for, nor one that needs power until every required check has passed on it.
+- Unless it's confirmed, it's asked for the check that's chosen out of turn, or else for the step
+  where it stands. That's never a check that it has a reading for, nor one that needs power until
+  every required check has passed on it. A choice is checked for that at run time, as it's made, and
+  it's proved that no later change, undo or redo gets round it.
+- The checks to choose from are exactly those that this rule allows (src/order.stet). Their order,
+  and showing them with their counts, are only tested.
+- Recording a pass or a fail adds that reading to the open board, for the check that it's asked for,
+  and leaves the tree, the results and every other board as they were. That the screen shows that
+  board and that check is only tested.
+- Choosing a check changes neither the plan nor what undo will do.
 - Editing faults, checks, results or the tree leaves every board its readings and its confirmation.
 - Adding a reading, taking one back and confirming change nothing else in any board's record, and a
   confirmed board's readings can't change.
@@ -110,6 +128,7 @@ suspects that could get as far as doing it have different results, counting unkn
   with and without confirmed boards. Advice looks one check ahead, or as far as the first that needs
   power, so it needn't lead to the quickest possible tree.
 - What the screens show, what each key does, and undo.
+- That a check chosen out of turn is remembered across screens and edits.
 - Adding, editing and deleting faults, and that a change to a check keeps the other results.
 - Adding and deleting boards, a board's minutes, which board a refusal names, and the counts and
   marks in Results.

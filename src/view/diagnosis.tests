@@ -413,7 +413,7 @@ test "after any keys, p and f record what the screen asks for, and nothing else"
     outcome = Outcome.all[rng.below(2)]
     shown = expected.boards.find_where(board => editor.shows("Board {board.serial} ·"))
     asked = expected.checks.keys().filter(id => editor.shows(". {expected.checks[id].name} ("))
-    if shown is some(row) and asked is [check] {
+    if editor.app.dialog is none and shown is some(row) and asked is [check] {
       expected.add_reading(row, Reading { check, outcome })
     }
 

@@ -55,19 +55,21 @@ If a board's readings rule out the fault that it really had, `c` offers to make 
 disagree unknown. To withdraw a confirmation, choose "not known".
 
 ## What's proved
-Each of these holds for every plan. They're about the answers that the code gives, and don't rule
-out a crash in place of an answer.
+Each of these holds for every plan, though none rules out a crash in place of an answer. The proofs
+stop short of the keyboard, the screen and the saved file. It's only tested that a key makes the
+change that you meant, that the screen shows the right thing, and that a plan is read back as it was
+saved.
 
 **The plan** (src/plan.stet, src/tree.stet)
 - No plan tells anyone to power a board until every check required for powering up has passed on it.
-  That's checked at run time, whenever the checks or the tree change or are loaded. It's proved that
-  the check is right, and that no plan can be made without it.
+  The program looks for a breach whenever the checks or the tree change or are loaded, and refuses
+  it. It's proved that none gets past. This goes by the power setting that you give each check.
 - An edit of the tree does what it says at its own place, and leaves every other branch as it was.
   It's refused only if a board would be powered too soon, or a check would be repeated or unlisted.
 - A refused change leaves the plan as it was. Adding, editing or deleting a check leaves the other
   checks as they were, and entering a result changes no other result.
-- A check's form opens with the check's power setting, and saves the one that it then holds
-  (src/forms.stet). Choosing that with the keys is only tested.
+- A check's form opens with that check's power setting, and gives the check the setting that's
+  chosen in it (src/forms.stet).
 
 **The suspects** (src/outline.stet, src/suspects.stet)
 - Every place in the tree is listed once, with the tree's check, and with exactly the faults that
@@ -82,15 +84,16 @@ src/numbering.stet, src/ending.stet)
   or lists all that do and no other.
 - Every required check's steps are numbered before any step that needs power, and the way to such a
   step goes through a pass of each required check.
-- The guide that the editor holds is that of the current plan.
+- The editor's guide is always up to date with the plan. One that's already printed isn't updated.
 
 **The advice** (src/advice.stet, src/helping.stet). A check *helps* if it hasn't been done, and two
 suspects that could get as far as doing it have different results, counting unknown as a result.
 - A check is recommended exactly when one helps, unless the best is already further down the branch.
   It helps, or it's required before one that does. Any reason for recommending none is true.
 - Placing the recommended check is never refused, unless it's already the step there.
-- Every check that helps is given a rate, and none beats the winner's, provided that the rates are
-  numbers and not NaN. Working out the rates, and which of them tie, is only tested.
+- Every check that helps is scored, and the winner has the top score or ties with it. The score is
+  information per minute. That it's a valid number, and the right one, is only tested, and so is what
+  counts as a tie.
 
 **Boards** (src/board.stet, src/plan.stet, src/progress.stet, src/choices.stet, src/app.stet)
 - A board stands where its readings lead in today's tree, and its suspects are exactly the faults
@@ -99,11 +102,11 @@ suspects that could get as far as doing it have different results, counting unkn
   where it stands. That's never a check that it has a reading for, nor one that needs power until
   every required check has passed on it. A choice is checked for that at run time, as it's made, and
   it's proved that no later change, undo or redo gets round it.
-- The checks to choose from are exactly those that this rule allows (src/order.stet). Their order,
-  and showing them with their counts, are only tested.
+- For any readings, the checks found to be possible next are exactly those that aren't done yet and
+  wouldn't power the board too soon (src/order.stet). That `a` lists them for the open board, in order
+  and with the right counts, is only tested.
 - Recording a pass or a fail adds that reading to the open board, for the check that it's asked for,
-  and leaves the tree, the results and every other board as they were. That the screen shows that
-  board and that check is only tested.
+  and leaves the tree, the results and every other board as they were.
 - Choosing a check changes neither the plan nor what undo will do.
 - Editing faults, checks, results or the tree leaves every board its readings and its confirmation.
 - Adding a reading, taking one back and confirming change nothing else in any board's record, and a
@@ -113,11 +116,11 @@ suspects that could get as far as doing it have different results, counting unkn
 - Each fault's count of confirmed boards is right. Adding it to the typed figure is only tested.
 
 **Files** (src/app.stet, src/workspace.stet, src/main.stet)
-- Every change to the plan makes a new revision, and a failed save doesn't count it as saved. That a
-  save is then started is only tested.
-- Only saving and `p` write to files. `p` writes the guide only after finding that the plan has a
-  file, and that the guide's is another. It replaces a file only on a request to replace. That only
-  `y` makes that request is tested.
+- Every change, undo and redo marks the plan as unsaved, and a failed save leaves it so. That a save
+  is then started is only tested.
+- Only saving the plan and printing the guide write to files. Printing first makes sure that the
+  guide's file isn't the plan's, and replaces an existing file only when told to. That it takes a `y`
+  to tell it so is only tested.
 
 ## What's only tested
 - Wrapping the guide and joining its steps, and that each fix is printed under its fault. Tests

@@ -54,3 +54,68 @@ These look deliberate, but each could hurt a user. I saw each happen.
   the terminal just after a change, all of which saved it.
 - 300 faults, 100 checks and 2,000 boards. Placing 1,000 recommended checks took 3 s in all, and
   printing took 0.2 s.
+
+## 2027-01-08, at dae9280
+A second review, aimed at what the first left out: the advice, editing the tree, the printed guide,
+the mouse, and getting work back after a failed save. I drove the built program in tmux, and found
+one way to lose work and two small bugs of display. Each case is at 80 by 24. The code hasn't changed
+since the review above, so its Alt bug is still open.
+
+### Bug: after NOT SAVED, quitting as the screen suggests loses the work on a plan with fifty boards
+- **Input:** add 50 boards to a copy of example/sensor-board.json, each with a pass for all 8 checks.
+  Open it in two tmux windows, with tmux's default history of 2,000 lines. Add a fault in the first.
+  In the second, add the fault `My fault`. It says "NOT SAVED … If you quit, your plan is printed
+  instead". Press `q`, and scroll back to copy the plan.
+- **Right:** `My fault` can be got back, as the screen and README.md promise (rule 7).
+- **Seen:** it says "it's printed above", but that's over 2,000 lines, and the top has left the
+  terminal's history. The lists of checks and faults are gone from it, and `My fault` is nowhere.
+  Starting with `> out` is refused, so that's no way to catch the print.
+- This depends on how much history the terminal keeps. It bears on the question of a rescue file
+  above, but here the terminal was never closed.
+
+### Small bug: Confused can't show the end of an entry that's taller than the screen
+- **Input:** 70 faults, `Cracked capacitor C1` to `Cracked capacitor C70`, one check that C1 fails,
+  and an empty tree. Press `5`, and then Down, Page Down or End, or use the wheel or the scrollbar.
+- **Right:** all 70 can be read, and so can the share of boards and the advice under them. SPEC.md
+  asks to show which faults remain confused.
+- **Seen:** the list stops at C67. It draws a scrollbar, but none of those moves it. The rest can be
+  found in Tree, by Enter and Tab.
+
+### Small bug: with long names, Results doesn't say which check is selected
+- **Input:** in a new plan, add the fault `Solder bridge between adjacent pins of the main
+  microcontroller U1`. Add the check `Voltage between the regulator output and ground, measured at
+  test point TP1`, and the same with `TP2`. Press `3`, and then Right.
+- **Right:** the screen says which check `p` or `f` will mark. Most of its rows are empty.
+- **Seen:** both headings are cut short, and for either cell the sentence below ends "measured at test
+  point …". Neither TP1 nor TP2 is anywhere on the screen.
+
+### For the owner to decide
+These may be deliberate, but each could hurt a user. I saw each happen, starting from the example.
+- **Should ←→ choose power from any field of a check's form?** Its hint always says "←→ choose power",
+  but that works only after Tab has reached Power. Type `Idle current`, Tab, `2`, Tab, `Under 5 mA`,
+  then Right, Right, Enter. It's saved as "no power", and a new board can be asked for it before
+  either required check.
+- **Should rewording a required check warn that boards have passed the old one?** Take SN-1 through
+  `p p`, then change 3V3 to ground ohms into `VBAT to ground ohms`, with a new "Passes if". SN-1 now
+  shows a pass that nobody measured, and is told POWER ON. Rule 10 asks for the reading to be kept.
+- **Should a click in Results select the cell?** It selects the row and keeps the old column. Click
+  the `?` for Battery wired backward and Fuse continuity, and press `f`. That fault's pass for *Visual
+  inspection* becomes a fail, and the `?` stays.
+- **Should anything say that guide.txt is out of date?** Print it, and then mark Fuse continuity as
+  needing power. The file still says "power off", as README.md warns. But neither Guide nor quitting
+  mentions that, and the page has no date or version by which a teammate could tell.
+
+### Tried, and found right
+- 4,000 random actions on 40 random plans without boards, against a separate model: placing
+  recommended and chosen checks, all three ways to delete a step, swapping, entering results, adding,
+  editing and deleting faults and checks, undo and redo. It compared the recommended check (scored
+  afresh, with ties and required checks), the average, the share solved, the number of confused ends
+  and the saved file. It then followed every route of each printed guide to its faults and fixes.
+- 60,000 random keys, clicks and turns of the wheel, with the window resized among them. Nothing
+  panicked, and each saved file could be read back.
+- Ctrl-Z just after a change, followed by `fg` and `q`, or by closing the terminal. Both saved it. A
+  change is also saved while a dialog is open.
+- A guide aimed at a missing folder, a folder, a pipe, another plan and a hard link to this plan. A
+  plan named guide.txt, and one with a name of 255 bytes. NO_COLOR.
+- One long session: typing all 12,000 results of 200 faults and 60 checks took 6 s. After 500 more
+  presses of `r`, the next took 0.02 s.

@@ -1,9 +1,7 @@
 # Notes
 
 ## Open questions about the spec
-- A board is to remember a check chosen out of turn until it's answered, but rule 9 forbids asking
-  for one that has become unsafe to power, as after Backspace takes back a required check. Should
-  the choice come back once it's safe again? For now it's dropped, and the screen says so.
+None.
 
 ## Rules that must always hold
 1. Nobody is told to power a board until every check required for powering up has passed on it.
@@ -86,5 +84,6 @@
 - A choice is dropped as soon as any change, undo or redo gives the board that reading, confirms it,
   removes the board or the check, or makes the check unsafe to power. Being chosen doesn't stop a
   check from being edited or deleted.
-- Nothing brings a choice back. Undoing its reading leaves the board at the guide's step.
+- Nothing brings a choice back, even if it was dropped as unsafe and is safe again. Undoing its
+  reading leaves the board at the guide's step.
 - Closing the list of `a` or `c` with Esc keeps the choice, and so does choosing "not known".

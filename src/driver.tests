@@ -14,6 +14,9 @@ pub const backspace = "\x7f"
 pub const escape = "\x1b"
 pub const clear_field = "\x15"
 
+// A terminal sends Alt as an Esc right before the key.
+pub fn alt(key: Str) -> Text { "\x1b{key}" }
+
 pub data Driver { app: App, session: ui.Session, screen: Text = "", highlighted: Text = "" }
 
 pub fn Driver.new(plan: Plan, keys: Str = "") -> Driver {

@@ -4,6 +4,7 @@ import sockets { FakeSignals }
 import system { FakeDisk, FakeEnv, FakeLog, FakeStdin, FakeStdout }
 import tasks
 import unix { FakeTerminal }
+import ./driver { Driver, alt, backspace, escape }
 import ./samples
 
 with Env = FakeEnv { vars: Map(), arguments: ["plan.json"] },
@@ -178,4 +179,39 @@ test "a board that's confirmed in the editor counts in --print" {
   expect main() == 0
   Env.arguments = ["plan.json", "--print"]
   expect main() == 0 and Stdout.out.contains("An average diagnosis takes 8.43 min.")
+}
+
+// Edits a copy of the example, with a pause before each burst of keys. Returns the saved plan.
+fn edit_example(bursts: [Str]) -> Plan {
+  run_as_written()
+  Fs.files["plan.json"] = plan_json.encode(samples.example()).into_bytes()
+  for index, keys in bursts { Stdin.after(1s * (index + 1), keys) }
+  expect main() == 0
+  plan_json.decode(Fs.files["plan.json"])
+}
+
+test "Alt-D in a board's form leaves the form open, and deletes no board" {
+  plan = edit_example(["7aSN-1\rppfp", escape, "aSN-2", alt("d"), "\rq"])
+  boards = plan.boards.map(board => "{board.serial} has {board.readings.size}")
+  expect boards == ["SN-1 has 4", "SN-2 has 0"]
+}
+
+test "Alt-D in a fault's form leaves the form open, and deletes no fault" {
+  plan = edit_example(["\r", alt("d"), "2\rq"])
+  expect plan.faults.size == 9 and plan.faults[0].name == "Solder bridge at U12"
+}
+
+test "Alt-Backspace keeps what's in a form's other fields" {
+  plan = edit_example(["aBad via\t2\tDrill it out", alt(backspace), "\r", escape, "q"])
+  expect plan.faults.size == 10 and plan.faults[9].name == "Bad via"
+  expect plan.faults[9].frequency == 2
+}
+
+test "Alt keys neither answer a check out of turn nor drop it" {
+  plan = edit_example(["7aSN-1\rppa\r", alt("f"), alt("p"), alt("u"), alt("q"), "fq"])
+  readings = plan.boards[0].readings
+  expect readings.size == 3 and plan.checks[readings[2].check].name == "Visual inspection"
+  editor = Driver.new(plan, "7\r")
+  expect editor.shows("SN-1 · 4.5 min so far 4. 3V3 rail voltage")
+  expect editor.shows("1 suspect ") and editor.shows("Reset button stuck")
 }

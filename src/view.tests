@@ -2,6 +2,7 @@ import random
 import unicode
 import ./bench { Amount, Check, Fault, Line, Name, Power }
 import ./driver { Driver }
+import ./forms { BoardForm, CheckForm, FaultForm }
 import ./plan { Plan }
 import ./plan_json
 import ./samples
@@ -186,4 +187,47 @@ test "saving a form without typing in it changes nothing" (
   plan.remove_check(samples.look)
   editor = Driver.new(plan, "{each(1, 2)}{driver.down.repeat(4)}\r\r")
   expect editor.app.plan.value == plan and editor.app.dialog is none
+}
+
+// The editor's state, apart from the text in the form's field that has the focus.
+fn apart_from_typing(editor: Driver) -> App {
+  var app = copy editor.app
+  app.dialog = match (app.dialog, editor.session.focused_name() else "") {
+    (some(:fault(form)), "Name") => :fault(FaultForm { ..form, name: "" })
+    (some(:fault(form)), "How common") => :fault(FaultForm { ..form, frequency: "" })
+    (some(:fault(form)), "Fix") => :fault(FaultForm { ..form, fix: "" })
+    (some(:check(form)), "Name") => :check(CheckForm { ..form, name: "" })
+    (some(:check(form)), "Minutes") => :check(CheckForm { ..form, minutes: "" })
+    (some(:check(form)), "Passes if") => :check(CheckForm { ..form, passes_if: "" })
+    (some(:board(_)), "Serial") => :board(BoardForm {})
+    else => app.dialog
+  }
+
+  app
+}
+
+// Each way that a terminal sends Alt with a key, except Alt-Esc, which looks like two of Esc.
+fn alt_keys() -> List<Text> {
+  var keys = List<Text>()
+  for byte in u8(1)..=127 {
+    if byte != 0x1b { keys.push(driver.alt("{Char(byte)}")) }
+  }
+
+  for letter in "ABCDFHZ".chars { keys += [driver.alt("\x1b[{letter}"), "\x1b[1;3{letter}"] }
+  for number in 2..=6 { keys += [driver.alt("\x1b[{number}~"), "\x1b[{number};3~"] }
+  keys
+}
+
+test "wherever it's pressed, a key with Alt at most edits the text field that has the focus" {
+  lists = ["1", "2", "3", "4", "5", "6", "7", "7\r", "7\ra\r", "1d", "1du", "1U"]
+  forms = ["1\r", "1\r\t\t", "2\r", "2\r\t\t\t", "2a\r", "7aSN-2"]
+  questions = ["4a", "4d", "7\ra", "7\rc", "7\rc{driver.down}\r"]
+  start = Driver.new(samples.with_board(), each(lists[..] + forms + questions))
+  var editor = copy start
+  for key in alt_keys() {
+    editor.press(key)
+    expect apart_from_typing(editor) == apart_from_typing(start)
+    expect editor.session.focused_name() == start.session.focused_name()
+    expect not editor.session.has_quit()
+  }
 }

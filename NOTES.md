@@ -22,6 +22,7 @@ None.
 11. A reading goes to the board that's on the screen, for the check that the screen is asking for.
 12. Doing a check out of turn never changes the tree, the table of results, or another board's
     record.
+13. A key changes only what the screen showed it would.
 
 ## Other rules
 - A dead board is taken to have exactly one of the listed faults. An end with no suspects says to
@@ -53,6 +54,9 @@ None.
   the exit code is 1.
 - `p` asks before it replaces a file, and won't write over the plan. If the plan has no file yet,
   `p` saves it first, and writes no guide unless that works.
+- In a text field, Alt-B and Alt-F move by a word, and Alt-D and Alt-Backspace delete one. No other
+  key does anything with Alt. Esc with a key within 50 ms of it counts as Alt, but Alt-Esc counts as
+  Esc twice, since a terminal sends the same for both.
 - Undo reaches back to the start of the session, and selects what was selected for that change.
 
 ### Boards

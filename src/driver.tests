@@ -11,8 +11,11 @@ pub const right = "\x1b[C"
 pub const home = "\x1b[H"
 pub const end = "\x1b[F"
 pub const backspace = "\x7f"
-pub const escape = "\x1b"
 pub const clear_field = "\x15"
+
+// Esc is only itself if no key is right behind it, so `press` waits at this mark.
+const pause = "\0"
+pub const escape = "\x1b" + pause
 
 // A terminal sends Alt as an Esc right before the key.
 pub fn alt(key: Str) -> Text { "\x1b{key}" }
@@ -31,7 +34,7 @@ pub fn Driver.reopened(self, keys: Str) -> Driver {
 }
 
 pub fn Driver.press(edit self, keys: Str) {
-  @session.send_keys(keys, uses_alt: false)
+  for burst in keys.split_text(pause) { @session.send_keys(burst) }
   frame = @session.render((edit provider) => with ui.View = edit provider { view.show(edit @app) })
   @screen = frame.text()
   @highlighted = ui.highlighted_text(frame)

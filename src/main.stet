@@ -28,14 +28,10 @@ Options is cli.Cli { file as "FILE", guide as "--guide OUT" }
 // How long the program has to finish after a signal such as SIGTERM.
 const time_to_stop = 5s
 
-const screen_options = ui.Options { uses_alt: false }
-
 // Takes over the terminal, runs the editor until it ends, and then puts the terminal back.
 fn run_on_screen(edit work: Workspace) -> ui.Ending {
   (ending, received) = terminal.full_screen(time_to_stop, screen => with ScreenIo = screen.io() {
-    ui.run(edit work, screen_options, (edit draft, edit provider) => with ui.View = edit provider {
-      draft.show()
-    })
+    ui.run(edit work, (edit draft, edit provider) => with ui.View = edit provider { draft.show() })
   })
 
   // If a signal stopped the program, it exits by that signal once main has returned.

@@ -4,7 +4,7 @@ import sockets { FakeSignals }
 import system { FakeDisk, FakeEnv, FakeLog, FakeStdin, FakeStdout }
 import tasks
 import unix { FakeTerminal }
-import ./driver { Driver, alt, backspace, escape }
+import ./driver { Driver, alt, backspace }
 import ./samples
 
 with Env = FakeEnv { vars: Map(), arguments: ["plan.json"] },
@@ -139,7 +139,8 @@ test "p replaces a file only after y" {
   start_with_sample(["plan.json", "--guide", "notes.txt"])
   Fs.files["notes.txt"] = copy "mine".bytes
   answer = each("y", "\x1b")
-  Stdin.after(1s, "6p{answer}q")
+  Stdin.after(1s, "6p{answer}")
+  Stdin.after(2s, "q")
   expect main() == 0
   expect Fs.files["notes.txt"] == if answer == "y" { sample_guide() } else { "mine" }
 }
@@ -191,7 +192,7 @@ fn edit_example(bursts: [Str]) -> Plan {
 }
 
 test "Alt-D in a board's form leaves the form open, and deletes no board" {
-  plan = edit_example(["7aSN-1\rppfp", escape, "aSN-2", alt("d"), "\rq"])
+  plan = edit_example(["7aSN-1\rppfp", "\x1b", "aSN-2", alt("d"), "\rq"])
   boards = plan.boards.map(board => "{board.serial} has {board.readings.size}")
   expect boards == ["SN-1 has 4", "SN-2 has 0"]
 }
@@ -202,7 +203,7 @@ test "Alt-D in a fault's form leaves the form open, and deletes no fault" {
 }
 
 test "Alt-Backspace keeps what's in a form's other fields" {
-  plan = edit_example(["aBad via\t2\tDrill it out", alt(backspace), "\r", escape, "q"])
+  plan = edit_example(["aBad via\t2\tDrill it out", alt(backspace), "\r", "\x1b", "q"])
   expect plan.faults.size == 10 and plan.faults[9].name == "Bad via"
   expect plan.faults[9].frequency == 2
 }

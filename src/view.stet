@@ -16,7 +16,9 @@ import ./wording
 
 // This runs again after every key or timer, so it changes the plan only inside a handler.
 pub fn show(edit app: App) {
-  ui.intercept_keys(_ => {
+  ui.intercept_keys(event => {
+    // A key with Alt is only for a text field, so it leaves the messages too.
+    if event is :key(_, mods) and mods.has_alt { return false }
     app.notice.clear()
     app.warning.clear()
     false

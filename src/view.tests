@@ -227,6 +227,7 @@ test "wherever it's pressed, a key with Alt at most edits the text field that ha
   for key in alt_keys() {
     editor.press(key)
     expect apart_from_typing(editor) == apart_from_typing(start)
+    expect editor.screen == start.screen or editor.app.dialog != start.app.dialog
     expect editor.session.focused_name() == start.session.focused_name()
     expect not editor.session.has_quit()
   }

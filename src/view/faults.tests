@@ -1,4 +1,4 @@
-import /src/driver { Driver, clear_field, escape }
+import /src/driver { Driver, alt, backspace, clear_field, escape }
 import /src/plan { Plan }
 import /src/samples
 
@@ -43,4 +43,9 @@ test "confirmed boards are counted beside the typed figure, which is kept" {
   for index in 0..2 { plan.confirm(index, 1) }
   editor = Driver.new(plan, "{driver.down}\r\r")
   expect editor.shows("Short 4 33%") and editor.shows("Regulator 3 +2 42%")
+}
+
+test "Alt keys move and delete by words in a field" {
+  keys = "aA very bad via here{alt(backspace)}{alt("b").repeat(3)}{alt("d")}{alt("f")}s\t2\r"
+  expect Driver.new(Plan.new(), keys).app.plan.faults[0].name == "A bads via"
 }

@@ -37,3 +37,37 @@ test "the selected check is the one that's edited, after another is deleted" {
   editor = Driver.new(samples.listed(), "2d{driver.down}\r volts\r")
   expect editor.app.plan.checks.map((_, check) => "{check.name}") == ["Look", "Rail volts", "Clock"]
 }
+
+test "a new check isn't saved until its power is chosen" {
+  var editor = Driver.new(samples.example(), "2aIdle current\t2\tUnder 5 mA")
+  expect not editor.shows("←→")
+  editor.press("{right}{right}\r")
+  expect editor.app.plan.checks.size == 8 and editor.session.focused_name() == "Power"
+  expect ["Name Idle current", "Minutes 2", "Passes if Under 5 mA"].all(kept => editor.shows(kept))
+  expect editor.shows("Choose a power setting") and editor.shows("←→ choose power")
+
+  editor.press("{right.repeat(3)}\r")
+  expect editor.shows("Idle current 2 needs power Under 5 mA")
+  editor.press("7aSN-1\ra")
+  expect editor.screen.count(" on pass") == 4 and not editor.shows("Idle current")
+}
+
+test "a check's other mistakes are reported before its power is asked for" {
+  (typed, message) = each(
+    ("\t2", "It needs a name."),
+    ("Idle current\t", "\"Minutes\" needs a number"),
+    ("reset LINE\t2", "already taken"),
+  )
+
+  editor = Driver.new(samples.example(), "2a{typed}\r")
+  expect editor.shows(message) and editor.session.focused_name() == "Minutes"
+}
+
+test "a check that's edited keeps its power, and the arrows move the cursor in its text" {
+  var editor = Driver.new(samples.example(), "2")
+  editor.select("Reset line")
+  editor.press("\r\r")
+  expect editor.app.dialog is none and editor.shows("Reset line 2 needs power")
+  editor.press("\r{driver.left.repeat(5)}{right}IC \r")
+  expect editor.shows("Reset IC line 2 needs power")
+}

@@ -1,3 +1,4 @@
+import random
 import /src/driver { Driver, clear_field, right }
 import /src/plan { Plan }
 import /src/samples
@@ -70,4 +71,40 @@ test "a check that's edited keeps its power, and the arrows move the cursor in i
   expect editor.app.dialog is none and editor.shows("Reset line 2 needs power")
   editor.press("\r{driver.left.repeat(5)}{right}IC \r")
   expect editor.shows("Reset IC line 2 needs power")
+}
+
+// Presses random keys and clicks in a check's form until it's saved, but leaves its text alone.
+// Returns the last setting that one of them moved the bar onto.
+fn wander_until_saved(edit editor: Driver, edit rng: random.Rng) -> Text? {
+  var chosen: Text? = none
+  loop {
+    some(:check(before)) = copy editor.app.dialog else return chosen
+    events = editor.session.active_events()
+      .filter(event => { event is not :key(:escape | :backspace | :char(_), _) })
+
+    event = events[rng.below(events.size)]
+    was_at_power = editor.session.focused_name() == "Power"
+    editor.session.send_event(event)
+    editor.press("")
+    if editor.app.dialog is some(:check(after)) and after.power != before.power {
+      expect was_at_power or event is :mouse(_)
+      chosen = editor.highlighted
+    }
+  }
+}
+
+test "whatever is pressed, a new check only gets the power that was chosen for it" (seed: u64) {
+  var editor = Driver.new(Plan.new(), "2"), rng = random.new(seed)
+  for row in 0..5 {
+    editor.press("aC{row}\t1")
+    chosen = wander_until_saved(edit editor, edit rng)
+    expect chosen == "{editor.app.plan.checks.value_at(row).power.label}"
+  }
+}
+
+test "the hint offers the arrows for power just where they choose it" {
+  start = Driver.new(samples.listed(), "2{each("a", "\r")}{"\t".repeat(each(0..=4))}")
+  var moved = copy start
+  moved.press(right)
+  expect start.shows("←→ choose power") == (moved.app.dialog != start.app.dialog)
 }

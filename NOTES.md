@@ -23,6 +23,7 @@ None.
 12. Doing a check out of turn never changes the tree, the table of results, or another board's
     record.
 13. A key changes only what the screen showed it would.
+14. The form gives a check only the power setting that I chose.
 
 ## Other rules
 - A dead board is taken to have exactly one of the listed faults. An end with no suspects says to
@@ -34,6 +35,8 @@ None.
   space between its words. Those in a file are taken as they are.
 - A required check must have passed, so no check that needs power goes under its fail branch.
 - A check can't both need power and be required for powering up.
+- A new check's power is "not set". While it is, Enter saves nothing, and once the form has no other
+  mistake, such as a name that's taken, it moves to Power and asks for a choice.
 - The guide says "power off" for every check that doesn't need power.
 - A check is done at most once on any route, and can't be deleted while it's in the tree.
 - An edit that would break the power rule is refused, and the tree is never trimmed to fit. So a

@@ -69,7 +69,8 @@ saved.
 - A refused change leaves the plan as it was. Adding, editing or deleting a check leaves the other
   checks as they were, and entering a result changes no other result.
 - A check's form opens with that check's power setting, and gives the check the setting that's
-  chosen in it (src/forms.stet).
+  chosen in it. With none chosen, it's refused (src/forms.stet). That a new check's form starts
+  with none, and that only you can choose one, is only tested.
 
 **The suspects** (src/outline.stet, src/suspects.stet)
 - Every place in the tree is listed once, with the tree's check, and with exactly the faults that

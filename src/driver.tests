@@ -13,6 +13,11 @@ pub const end = "\x1b[F"
 pub const backspace = "\x7f"
 pub const clear_field = "\x15"
 
+// From Minutes in a new check's form, each of these chooses a power setting.
+pub const no_power = "\t\t" + right
+pub const required = no_power + right
+pub const needs_power = required + right
+
 // Esc is only itself if no key is right behind it, so `press` waits at this mark.
 const pause = "\0"
 pub const escape = "\x1b" + pause

@@ -1,7 +1,7 @@
 // What has been typed into a form, and how it's checked and entered in the plan.
 import unicode
 import ./bench { Amount, Check, CheckId, Fault, Line, Name, Number, Power }
-import ./plan { Plan }
+import ./plan { Plan, Refusal }
 
 pub data Invalid { message: Text }
 
@@ -63,8 +63,11 @@ pub data CheckForm {
   name: Text = "",
   minutes: Text = "",
   passes_if: Text = "",
-  power: Power = :unpowered,
+  // A new check has none until one is chosen.
+  power: Power? = none,
 }
+
+pub const power_question = "Choose a power setting for this check."
 
 pub fn CheckForm.for_check(plan: Plan, id: CheckId) -> CheckForm {
   claim result.id == id, result.power == plan.checks[id].power
@@ -83,13 +86,16 @@ pub fn CheckForm.enter(self, edit plan: Plan) {
     }
   }
 
-  check = Check {
-    name: read_name(@name),
-    minutes: read_amount(@minutes, "Minutes"),
-    passes_if: read_line(@passes_if),
-    power: @power,
+  name = read_name(@name)
+  minutes = read_amount(@minutes, "Minutes")
+  passes_if = read_line(@passes_if)
+  power = @power else {
+    // Every other mistake is reported first.
+    if plan.find_check(name) is not none { fail Refusal.name_taken(name) }
+    fail Invalid { message: power_question }
   }
 
+  check = Check { name, minutes, passes_if, power }
   if @id is some(id) { return plan.replace_check(id, check) }
   _ = plan.add_check(check) catch :powered_too_soon(powered, _) {
     fail Invalid {

@@ -177,7 +177,7 @@ pub fn Plan.minutes_for(self, readings: [Reading]) -> F64 {
   readings.sum(reading => bench.amount_value(@checks[reading.check].minutes))
 }
 
-fn Plan.find_check(self, name: Str) -> CheckId? {
+pub fn Plan.find_check(self, name: Str) -> CheckId? {
   for id, check in @checks {
     if is_same_name(check.name, name) { return id }
   }

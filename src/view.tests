@@ -169,7 +169,8 @@ fn random_arrows(edit rng: random.Rng) -> Text {
 
 test "a name can't be used twice by spacing it differently" {
   gap = each("  ", "\u{a0}", " \u{2009}")
-  editor = Driver.new(Plan.new(), "{each(1, 2)}aMain rail\t1\raMain{gap}rail\t1\r")
+  (screen, rest) = each(("1", "\t1\r"), ("2", "\t1{driver.no_power}\r"))
+  editor = Driver.new(Plan.new(), "{screen}aMain rail{rest}aMain{gap}rail{rest}")
   expect editor.shows("already taken")
 }
 

@@ -44,29 +44,36 @@ fn check_table(edit app: App) {
 
 pub fn form_dialog(edit app: App, take form: CheckForm) {
   title = if form.id is none { "New check" } else { "Edit check" }
-  hint = "Tab next field  ←→ choose power  Enter save"
+  arrows = if ui.has_focus("Power") { "←→ choose power  " } else { "" }
+  hint = "Tab next field  {arrows}Enter save"
   var is_submitted = false
   is_canceled = widgets.dialog(title, hint, app.warning, () => {
     is_submitted = [
       widgets.field("Name", edit form.name, "what to measure or inspect"),
       widgets.field("Minutes", edit form.minutes, "how long it takes"),
       widgets.field("Passes if", edit form.passes_if, "optional: what a good board shows"),
-      power_field(edit form.power),
+      power_field(edit form.power, is_new: form.id is none),
     ].has(true)
   })
 
   app.dialog = if is_canceled { none } else { :check(form) }
-  if is_submitted { app.submit_check(form) }
+  if is_submitted {
+    app.submit_check(form)
+    if app.warning == forms.power_question { ui.focus("Power") }
+  }
 }
 
 // Returns true when Enter is pressed, as a text field does.
-fn power_field(edit power: Power) -> Bool {
-  var choice: Size = Int(power)
+fn power_field(edit power: Power?, is_new: Bool) -> Bool {
+  // "not set" stays after a choice, so that the others don't move under the mouse.
+  var options: List<Power?> = if is_new { [none] } else { [] }
+  for option in Power.all { options.push(option) }
+  var choice: Size = options.find(power) else panic("only a new check has no setting")
   ui.row(() => {
     widgets.field_label("Power")
-    ui.tabs("Power", Power.all.map(option => option.label), edit choice)
+    ui.tabs("Power", options.map(option => option?.label else "not set"), edit choice)
   })
 
-  power = Power.all[choice]
+  power = options[choice]
   ui.is_pressed(:enter)
 }

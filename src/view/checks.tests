@@ -1,10 +1,10 @@
 import random
-import /src/driver { Driver, clear_field, right }
+import /src/driver { Driver, clear_field, no_power, required, right }
 import /src/plan { Plan }
 import /src/samples
 
 fn with_two_checks() -> Driver {
-  Driver.new(Plan.new(), "2aRail ohms\t0.5\tover 1k\t{right}\raClock\t4\r")
+  Driver.new(Plan.new(), "2aRail ohms\t0.5\tover 1k\t{right}{right}\raClock\t4{no_power}\r")
 }
 
 test "checks are listed with their minutes and their need for power" {
@@ -23,12 +23,12 @@ test "a check is edited, but can't take another's name" {
 test "a check that's added after a deletion replaces no other" {
   var editor = with_two_checks()
   editor.app.check_row = 0
-  editor.press("daLook\t1\r")
+  editor.press("daLook\t1{no_power}\r")
   expect editor.app.plan.checks.map((_, check) => "{check.name}") == ["Clock", "Look"]
 }
 
 test "a required check that's thought of late can be added as the refusal says" {
-  var editor = Driver.new(samples.nested(), "2aFuse\t1\t\t{right}\r")
+  var editor = Driver.new(samples.nested(), "2aFuse\t1{required}\r")
   expect editor.app.warning.contains(`Save it as "no power"`)
   editor.press("{driver.left}\r4a{driver.down}{driver.down}\r2\r\t\t\t{right}\r")
   expect editor.shows("Fuse 1 required to power up")
@@ -42,10 +42,12 @@ test "the selected check is the one that's edited, after another is deleted" {
 test "a new check isn't saved until its power is chosen" {
   var editor = Driver.new(samples.example(), "2aIdle current\t2\tUnder 5 mA")
   expect not editor.shows("←→")
+  expect editor.shows("Power not set no power required to power up needs power")
   editor.press("{right}{right}\r")
   expect editor.app.plan.checks.size == 8 and editor.session.focused_name() == "Power"
   expect ["Name Idle current", "Minutes 2", "Passes if Under 5 mA"].all(kept => editor.shows(kept))
   expect editor.shows("Choose a power setting") and editor.shows("←→ choose power")
+  expect editor.highlighted == "not set"
 
   editor.press("{right.repeat(3)}\r")
   expect editor.shows("Idle current 2 needs power Under 5 mA")

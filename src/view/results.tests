@@ -1,9 +1,9 @@
-import /src/driver { Driver, escape, right }
+import /src/driver { Driver, escape, no_power, right }
 import /src/plan { Plan }
 import /src/samples
 
 fn two_by_two() -> Driver {
-  Driver.new(Plan.new(), "aShort\t3\raCrystal\t1\r2aOhms\t1\raClock\t4\r3")
+  Driver.new(Plan.new(), "aShort\t3\raCrystal\t1\r2aOhms\t1{no_power}\raClock\t4{no_power}\r3")
 }
 
 test "results start unknown, and are typed a column at a time" {
@@ -25,7 +25,7 @@ test "results survive renaming a fault and deleting another check" {
 
 test "columns that don't fit are on a later page" {
   var editor = two_by_two()
-  editor.press("2aC\t1\raD\t1\raLast\t1\r3")
+  editor.press("2aC\t1{no_power}\raD\t1{no_power}\raLast\t1{no_power}\r3")
   expect editor.shows("checks 1-4 of 5") and not editor.shows("Last")
   editor.press(right.repeat(9))
   expect editor.shows("checks 5-5 of 5 Last")
@@ -38,8 +38,8 @@ test "a result that's undone and typed again goes in the same cell" {
 }
 
 test "a result goes to the selected check on any page, after another is deleted" {
-  var editor = Driver.new(Plan.new(), "aShort\t3\r2aGone\t1\r")
-  for number in 0..6 { editor.press("aC{number}\t1\r") }
+  var editor = Driver.new(Plan.new(), "aShort\t3\r2aGone\t1{no_power}\r")
+  for number in 0..6 { editor.press("aC{number}\t1{no_power}\r") }
   editor.app.check_row = 0
   column = each(0..6)
   editor.press("d3{right.repeat(column)}f{driver.left.repeat(6)}{right.repeat(column)}")

@@ -216,3 +216,62 @@ test "Alt keys neither answer a check out of turn nor drop it" {
   expect editor.shows("SN-1 · 4.5 min so far 4. 3V3 rail voltage")
   expect editor.shows("1 suspect ") and editor.shows("Reset button stuck")
 }
+
+type WayOut = quit | ctrl_c | sigterm | hangup
+type Mishap = replaced | locked | folder_locked | disk_full
+
+fn end_after(time: Duration, way: WayOut) {
+  match way {
+    :quit => Stdin.after(time, "q")
+    :ctrl_c => Stdin.after(time, "\x03")
+    :sigterm => Signals.after(time, :term)
+    :hangup => Signals.after(time, :hup)
+  }
+}
+
+fn cause(mishap: Mishap) {
+  match mishap {
+    :replaced => Fs.files["bench/plan.json"] = plan_json.encode(samples.listed()).into_bytes()
+    :locked => Fs.denied = ["bench/plan.json"]
+    :folder_locked => Fs.denied = ["bench"]
+    :disk_full => Fs.free_bytes = 0
+  }
+}
+
+test "however the editor ends, the work is kept where it should be, and no other file changes" {
+  run_as_written()
+  Env.arguments = ["bench/plan.json"]
+  Env.vars["HOME"] = "/home/me"
+  Fs.files["bench/plan.json"] = plan_json.encode(samples.nested()).into_bytes()
+  (taken, lowest_free) = each(([2, 3], 1), ([1, 3], 2), ([1, 2], 3))
+  for folder in ["bench", "/home/me"] {
+    for number in taken {
+      Fs.files["{folder}/plan.json.rescue-{number}"] = copy "theirs".bytes
+    }
+  }
+
+  (way, mishap) = (each(WayOut.all), each(Mishap.all))
+  Stdin.after(3s, "aMine\t1\r")
+  end_after(each(3010ms, 5s), way)
+  (exit_code, before) = tasks.all(
+    () => main(),
+    () => {
+      _ = tasks.sleep(2s)
+      cause(mishap)
+      copy Fs.files
+    },
+  )
+
+  var mine = samples.nested(), expected = before
+  mine.add_fault(samples.fault("Mine", 1, ""))
+  work = plan_json.encode(mine)
+  if mishap is not :disk_full {
+    folder = if mishap is :folder_locked { "/home/me" } else { "bench" }
+    rescue = "{folder}/plan.json.rescue-{lowest_free}"
+    expected[rescue] = copy work.bytes
+    expect logged(rescue)
+  }
+
+  expect Fs.files == expected and Stdout.out.contains(work) == (mishap is :disk_full)
+  expect exit_code == 1 and logged("can't save the plan")
+}

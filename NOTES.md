@@ -24,6 +24,8 @@ None.
     record.
 13. A key changes only what the screen showed it would.
 14. The form gives a check only the power setting that I chose.
+15. However the editor ends, short of a crash or being killed outright, my changes are in the plan's
+    file, in a rescue file, or printed. Nobody else's file is overwritten.
 
 ## Other rules
 - A dead board is taken to have exactly one of the listed faults. An end with no suspects says to
@@ -53,8 +55,9 @@ None.
 - A file that isn't a valid plan is refused and left alone. A new file is made at the first change,
   or by `p`.
 - A file that another program has changed isn't overwritten. While a save fails, the screen says so
-  and the save is tried again. If it still fails at the end, the plan goes to standard output and
-  the exit code is 1.
+  and the save is tried again. If it still fails at the end, the plan is rescued or printed, and the
+  exit code is 1. After a signal, the program ends by that signal.
+- A rescue file in the home folder is numbered from 1 too. A folder or a link takes up a number.
 - `p` asks before it replaces a file, and won't write over the plan. If the plan has no file yet,
   `p` saves it first, and writes no guide unless that works.
 - In a text field, Alt-B and Alt-F move by a word, and Alt-D and Alt-Backspace delete one. No other

@@ -10,9 +10,16 @@ from what they had.
     tmp/main example/sensor-board.json           # look around a finished one
     tmp/main example/sensor-board.json --print   # print its guide
 
-Every change is saved by itself, as JSON. If that fails, the screen says NOT SAVED, and quitting
-prints the plan instead. There's no rescue file, so closing the terminal during NOT SAVED loses that
-work.
+Every change is saved by itself, as JSON. If that fails, the screen says NOT SAVED.
+
+## Rescue files
+If the last save fails, the whole plan goes to a rescue file, whether you quit, press Ctrl-C, close
+the terminal or send SIGTERM. For boards.json that's boards.json.rescue-1, or the lowest number that's
+free, beside the plan. If it can't be written there, it goes in your home folder. Standard error says
+why the save failed and where the file is. It opens like any plan. Nothing is merged.
+
+**If neither folder can be written, the plan is only printed.** A long one may then scroll out of the
+terminal's history, and if the terminal was closed, the work is lost.
 
 ## Keys
 The digits choose a screen, and the arrows move in it. `u` undoes, `U` redoes and `q` quits.

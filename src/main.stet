@@ -11,10 +11,16 @@ import ./guide { Guide }
 import ./plan { Plan }
 import ./plan_file
 import ./plan_json
+import ./rescue
 import ./workspace { Workspace }
 
-// Only these two write to a file, and each looks at what's there first.
-claim never uses files except [files.read, plan_file.PlanFile.save, Workspace.print_guide]
+// Only these write to a file, and each looks at what's there first.
+claim never uses files except [
+  files.read,
+  plan_file.PlanFile.save,
+  rescue.write,
+  Workspace.print_guide,
+]
 
 // Nests bench checks into a diagnosis guide. Every change is saved in FILE.
 data Options {
@@ -46,7 +52,12 @@ fn run_editor(take work: Workspace) -> u8 {
 
   // The last changes are saved however the editor ended.
   work.save_changes() catch e {
-    Console.print(plan_json.encode(work.app.plan.value))
+    contents = plan_json.encode(work.app.plan.value)
+    if rescue.write(work.file.path, contents) is some(path) {
+      return io.report(1, "benchtree: can't save the plan, so it's in {path}: {e}")
+    }
+
+    Console.print(contents)
     return io.report(1, "benchtree: can't save the plan, so it's printed above: {e}")
   }
 

@@ -56,7 +56,7 @@ test "a save that fails is reported, and tried again while the editor is open" {
   )
 }
 
-test "work that can't be saved is printed at the end" {
+test "work that can't be saved or rescued is printed at the end" {
   run_as_written()
   Fs.free_bytes = 0
   Stdin.after(1s, "aShort\t3\rq")
@@ -70,7 +70,7 @@ test "an undo is saved like any other change" {
   expect main() == 0 and saved_faults() == ["Short"]
 }
 
-test "a file that another program changes is kept, and the work is printed" {
+test "a file that another program changes is kept, and the work is rescued" {
   run_as_written()
   Stdin.after(1s, "aShort\t3\r")
   Stdin.after(3s, "aCrystal\t1\r")
@@ -84,7 +84,8 @@ test "a file that another program changes is kept, and the work is printed" {
   )
 
   expect exit_code == 1 and Fs.files["plan.json"] == "theirs"
-  expect Stdout.out.contains("NOT SAVED") and Stdout.out.contains(`"name": "Crystal"`)
+  expect Stdout.out.contains("NOT SAVED") and Stdout.out.contains("Quitting writes a rescue file.")
+  expect plan_json.decode(Fs.files["plan.json.rescue-1"]).faults.size == 2
   expect logged("another program has changed the file")
 }
 

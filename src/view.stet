@@ -39,7 +39,7 @@ pub fn show(edit app: App) {
   }
 
   if app.save_failure is some(reason) {
-    ui.text("NOT SAVED: {reason}. If you quit, your plan is printed instead.", style: widgets.bad)
+    ui.text("NOT SAVED: {reason}. Quitting writes a rescue file.", style: widgets.bad)
   }
 
   if not app.notice.is_empty() { ui.text(app.notice, style: widgets.good) }

@@ -8,7 +8,12 @@ import ./view
 
 const save_interval = 250ms
 
-pub type Workspace { pub readonly app: App, file: PlanFile, saved_revision: Int, guide_path: Path }
+pub type Workspace {
+  pub readonly app: App,
+  pub readonly file: PlanFile,
+  saved_revision: Int,
+  guide_path: Path,
+}
 
 pub fn Workspace.new(take file: PlanFile, take plan: Plan, take guide_path: Path) -> Workspace {
   app = App.new(plan)

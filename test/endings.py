@@ -4,6 +4,7 @@ import fcntl
 import json
 import os
 import pty
+import re
 import select
 import shutil
 import signal
@@ -49,9 +50,13 @@ class Editor:
             return False
         return True
 
+    def has_shown(self, text):
+        """A space may be drawn by moving the cursor."""
+        return text.encode() in re.sub(rb"(\x1b\[[0-9;?]*[A-Za-z]| )+", b" ", self.output)
+
     def press(self, keys, expected=""):
         os.write(self.terminal, keys.encode())
-        wait_until(lambda: self.read() and expected.encode() in self.output)
+        wait_until(lambda: self.read() and self.has_shown(expected))
 
     def exit_code(self):
         return os.waitstatus_to_exitcode(os.waitpid(self.pid, 0)[1])

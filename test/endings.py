@@ -17,13 +17,14 @@ from pathlib import Path
 PROGRAM = os.path.abspath(os.environ["PROGRAM"])
 EXAMPLE = Path(__file__).resolve().parent.parent / "example/sensor-board.json"
 START = os.getcwd()
+LEAVE_SCREEN = "\x1b[?1049l"
 
 
 def wait_until(is_done):
     deadline = time.monotonic() + 20
     while not is_done():
         assert time.monotonic() < deadline, "gave up waiting"
-        time.sleep(0.01)
+        time.sleep(0.002)
 
 
 class Editor:
@@ -66,7 +67,7 @@ class Editor:
         os.write(self.terminal, keys.encode())
         wait_until(lambda: not self.read())
         os.close(self.terminal)
-        return self.exit_code(), self.output.decode().rpartition("\x1b[?1049l")[2]
+        return self.exit_code(), self.output.decode().rpartition(LEAVE_SCREEN)[2]
 
 
 def fresh():
@@ -81,6 +82,13 @@ def load(path):
 
 def faults(path):
     return [fault["name"] for fault in load(path)["faults"]]
+
+
+def add_boards(plan, count):
+    example = load(plan)
+    readings = [{"check": check["name"], "outcome": "passed"} for check in example["checks"]]
+    boards = [{"serial": f"SN-{n}", "readings": readings} for n in range(count)]
+    plan.write_text(json.dumps({**example, "boards": boards}))
 
 
 def add_saved_fault(editor, plan, name):
@@ -99,10 +107,7 @@ def loser_of_two(plan, home, keys, folder=None):
 
 def test_quitting_with_fifty_boards():
     plan, home = fresh()
-    example = load(plan)
-    readings = [{"check": check["name"], "outcome": "passed"} for check in example["checks"]]
-    boards = [{"serial": f"SN-{n}", "readings": readings} for n in range(50)]
-    plan.write_text(json.dumps({**example, "boards": boards}))
+    add_boards(plan, 50)
     code, said = loser_of_two(plan, home, "aMy fault\t1\r").end()
     assert code == 1 and len(said.splitlines()) < 5, len(said.splitlines())
     assert "plan.json.rescue-1" in said and "another program has changed the file" in said
@@ -135,6 +140,18 @@ def test_sigterm_with_the_plan_in_another_folder():
     code, said = editor.end("")
     assert code == -signal.SIGTERM and "plan.json.rescue-3" in said
     assert "My fault" in faults(plan.with_name("plan.json.rescue-3")) and not os.listdir(home)
+
+
+def test_a_signal_during_the_last_save():
+    for number in signal.SIGINT, signal.SIGTERM, signal.SIGHUP, signal.SIGQUIT:
+        plan, home = fresh()
+        add_boards(plan, 2000)  # These make the save last long enough to be hit.
+        editor = loser_of_two(plan, home, "aMy fault\t1\r")
+        os.write(editor.terminal, b"\x03")
+        wait_until(lambda: not editor.read() or LEAVE_SCREEN.encode() in editor.output)
+        os.kill(editor.pid, number)
+        editor.end("")
+        assert "My fault" in faults(plan.with_name("plan.json.rescue-1"))
 
 
 def test_a_folder_that_is_gone():

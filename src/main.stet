@@ -4,6 +4,7 @@
 import cli
 import io
 import screen_io { ScreenIo }
+import sockets
 import system
 import terminal
 import extra/term_ui as ui
@@ -90,5 +91,8 @@ fn main() -> u8 {
   }
 
   guide_path: Path = if options.guide is some(chosen) { chosen.path() } else { "guide.txt" }
-  run_editor(Workspace.new(file, saved else Plan.new(), guide_path))
+  work = Workspace.new(file, saved else Plan.new(), guide_path)
+
+  // The screen catches these while it's open. After that, they mustn't cut the last save short.
+  sockets.ignore_signals([:int, :term, :hup, :quit], () => run_editor(work))
 }

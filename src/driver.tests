@@ -45,6 +45,21 @@ pub fn Driver.press(edit self, keys: Str) {
   @highlighted = ui.highlighted_text(frame)
 }
 
+// Presses and releases the left button. The top left corner is (0, 0).
+pub fn Driver.click(edit self, column: Int, row: Int) {
+  place = "\x1b[<0;{column + 1};{row + 1}"
+  @press("{place}M{place}m")
+}
+
+// The column and row where this text first appears on the screen.
+pub fn Driver.place_of(self, text: Str) -> (Int, Int) {
+  for row, line in @screen.lines() {
+    if line.cut_text(text) is (before, some(_)) { return (before.char_count(), row) }
+  }
+
+  panic("the screen doesn't show {text}")
+}
+
 // Looks for the text on the screen, where any run of spaces or line breaks counts as one space.
 pub fn Driver.shows(self, text: Str) -> Bool { @screen.words().list().join(" ").contains(text) }
 

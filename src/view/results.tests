@@ -97,3 +97,21 @@ test "a board only counts for the fault that it's confirmed with" {
   editor.press("7aUnconfirmed\rpppppf{escape}aCrystal\rpppppfc\r3")
   expect editor.shows("[?*]") and editor.shows("2 passed and 0 failed.")
 }
+
+// Clicks the result in this fault's row, under the heading that starts with this text.
+fn click_cell(edit editor: Driver, fault: Str, heading: Str) {
+  editor.click(editor.place_of(heading).0 + 1, editor.place_of(fault).1)
+}
+
+test "the result that's clicked is the one that changes" {
+  var editor = Driver.new(samples.example(), "3")
+  click_cell(edit editor, "Battery wired backward", "Fuse cont")
+  editor.press("f")
+  expect editor.shows("Battery wired backward pass pass fail fail")
+
+  editor.press(right)
+  expect editor.shows("checks 5-8")
+  click_cell(edit editor, "Blank flash", "Crystal on")
+  editor.press("p")
+  expect editor.app.guide.section(9).contains("FAIL: Cause: Crystal not starting")
+}

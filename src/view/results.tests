@@ -1,3 +1,5 @@
+import random
+import /src/bench { Check }
 import /src/driver { Driver, escape, no_power, right }
 import /src/plan { Plan }
 import /src/samples
@@ -114,4 +116,48 @@ test "the result that's clicked is the one that changes" {
   click_cell(edit editor, "Blank flash", "Crystal on")
   editor.press("p")
   expect editor.app.guide.section(9).contains("FAIL: Cause: Crystal not starting")
+}
+
+fn large_table() -> Plan {
+  var plan = Plan.new()
+  for number in 0..12 {
+    plan.add_check(Check { name: "C{number.zero_pad(2)}", minutes: 1 })
+  }
+
+  for number in 0..60 {
+    plan.add_fault(samples.fault("F{number.zero_pad(2)}", 1, "pf?pf?pf?pf?"))
+  }
+
+  // A check's column is now different from its id.
+  plan.remove_check(CheckId(0))
+  plan
+}
+
+test "a click selects the cell or the fault that the screen shows there, and changes no result" (
+  seed: u64,
+) {
+  plan = large_table()
+  var editor = Driver.new(plan, "3"), rng = random.new(seed)
+  editor.session.resize((40 + rng.below(100), 12 + rng.below(30)))
+  wheel_down = "\x1b[<65;1;5M"
+  for _ in 0..8 {
+    move = [driver.down, driver.home, driver.left, right, wheel_down][rng.below(5)]
+    editor.press(move.repeat(rng.below(12)))
+    lines = editor.screen.lines().map(line => "{line}")
+    headings = lines[3].words().filter(word => word.starts_with("C")).map(word => "{word}")
+    names = lines.filter(line => line.starts_with("F")).map(line => "{line[..3]}")
+    (name, heading) = (names[rng.below(names.size)], headings[rng.below(headings.size)])
+    selected_check = "{plan.checks.value_at(editor.app.result_column).name}"
+    is_on_name = rng.below(4) == 0
+    column = if is_on_name {
+      rng.below(name_width)
+    } else {
+      editor.place_of(heading).0 + rng.below(cell_width)
+    }
+
+    editor.click(column, editor.place_of(name).1)
+    expect plan.faults[editor.app.result_row].name == name
+    expect editor.shows("\"{if is_on_name { selected_check } else { heading }}\"")
+    expect editor.app.plan.value == plan
+  }
 }

@@ -61,6 +61,8 @@ None.
 - A rescue file in the home folder is numbered from 1 too. A folder or a link takes up a number.
 - `p` asks before it replaces a file, and won't write over the plan. If the plan has no file yet,
   `p` saves it first, and writes no guide unless that works.
+- In Results, a click on a fault's name, or between two columns, selects that row and keeps the column.
+  No click changes a result.
 - In a text field, Alt-B and Alt-F move by a word, and Alt-D and Alt-Backspace delete one. No other
   key does anything with Alt. Esc with a key within 50 ms of it counts as Alt, but Alt-Esc counts as
   Esc twice, since a terminal sends the same for both.

@@ -28,7 +28,7 @@ The digits choose a screen, and the arrows move in it. `u` undoes, `U` redoes an
 |-|-|-|
 | 1 Faults | The likely faults, how common each is, its confirmed boards, and its fix | `a` add, Enter edit, `d` delete |
 | 2 Checks | Each check's minutes, and whether it needs power or is required to power up | the same |
-| 3 Results | What each check shows for each fault | `p` pass, `f` fail, `?` unknown |
+| 3 Results | What each check shows for each fault | `p` pass, `f` fail, `?` unknown, click a cell to select it |
 | 4 Tree | Nesting checks under pass and fail branches | `r` add the recommended check, `a` add any check, `n` go to the next confused end, `d` delete a step, `s` swap its branches, Tab scroll the suspects |
 | 5 Confused | The faults that aren't yet told apart, and what would help | Enter show in the tree |
 | 6 Guide | The guide as it will be printed | `p` write it to guide.txt, or to the file given by `--guide` |

@@ -53,6 +53,7 @@ fn result_table(edit app: App, width: Size) {
   }
 
   selected = (app.result_row, app.result_column)
+  var clicked: (Size, Size)? = none
   app.result_row = ui.table_list(
     "results",
     columns,
@@ -68,9 +69,14 @@ fn result_table(edit app: App, width: Size) {
 
       // Colors would break up the bar that marks the selected row.
       style = if row == selected.0 { Style {} } else { widgets.outcome_style(outcome) }
-      ui.label(if (row, at) == selected { "[{word}]" } else { " {word}" }, style: style)
+      ui.row(() => {
+        ui.label(if (row, at) == selected { "[{word}]" } else { " {word}" }, style: style)
+        if ui.is_clicked() { clicked = (row, at) }
+      })
     },
   )
+
+  if clicked is some(cell) { (app.result_row, app.result_column) = cell }
 }
 
 // An unknown result is marked, and not filled in, since one board may be a fluke.

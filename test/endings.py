@@ -171,6 +171,24 @@ def test_no_home_folder_either():
     assert code == 1 and '"name": "My fault"' in said and "printed above" in said
 
 
+def test_an_older_copy_put_over_saved_work():
+    plan, home = fresh()
+    editor = Editor(plan, home)
+    add_saved_fault(editor, plan, "My fault")
+    shutil.copyfile(EXAMPLE, plan)
+    assert editor.end()[0] == 1 and plan.read_bytes() == EXAMPLE.read_bytes()
+    assert "My fault" in faults(plan.with_name("plan.json.rescue-1"))
+
+
+def test_saved_work_that_is_deleted():
+    plan, home = fresh()
+    editor = Editor(plan, home)
+    add_saved_fault(editor, plan, "My fault")
+    plan.unlink()
+    assert editor.end()[0] == 0 and os.listdir(plan.parent) == ["plan.json"]
+    assert "My fault" in faults(plan)
+
+
 for name, test in list(globals().items()):
     if name.startswith("test_"):
         test()

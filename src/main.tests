@@ -219,7 +219,7 @@ test "Alt keys neither answer a check out of turn nor drop it" {
 }
 
 type WayOut = quit | ctrl_c | sigterm | hangup
-type Mishap = replaced | locked | folder_locked | disk_full
+type Mishap = replaced | added_to | deleted | locked | folder_locked | disk_full
 
 fn end_after(time: Duration, way: WayOut) {
   match way {
@@ -233,28 +233,24 @@ fn end_after(time: Duration, way: WayOut) {
 fn cause(mishap: Mishap) {
   match mishap {
     :replaced => Fs.files["bench/plan.json"] = plan_json.encode(samples.listed()).into_bytes()
+    :added_to => Fs.files["bench/plan.json"].push('\n')
+    :deleted => io.remove("bench/plan.json")
     :locked => Fs.denied = ["bench/plan.json"]
     :folder_locked => Fs.denied = ["bench"]
     :disk_full => Fs.free_bytes = 0
   }
 }
 
-test "however the editor ends, the work is kept where it should be, and no other file changes" {
+fn start_on_bench() {
   run_as_written()
   Env.arguments = ["bench/plan.json"]
   Env.vars["HOME"] = "/home/me"
   Fs.files["bench/plan.json"] = plan_json.encode(samples.nested()).into_bytes()
-  (taken, lowest_free) = each(([2, 3], 1), ([1, 3], 2), ([1, 2], 3))
-  for folder in ["bench", "/home/me"] {
-    for number in taken {
-      Fs.files["{folder}/plan.json.rescue-{number}"] = copy "theirs".bytes
-    }
-  }
+}
 
-  (way, mishap) = (each(WayOut.all), each(Mishap.all))
-  Stdin.after(3s, "aMine\t1\r")
-  end_after(each(3010ms, 5s), way)
-  (exit_code, before) = tasks.all(
+// The mishap comes after 2 s. Returns the exit code, and the files as the mishap left them.
+fn run_with(mishap: Mishap) -> (u8, Map<Text, List<u8>>) {
+  tasks.all(
     () => main(),
     () => {
       _ = tasks.sleep(2s)
@@ -262,17 +258,51 @@ test "however the editor ends, the work is kept where it should be, and no other
       copy Fs.files
     },
   )
+}
+
+test "however the editor ends, the work is kept where it should be, and no other file changes" {
+  start_on_bench()
+  (taken, lowest_free) = each(([2, 3], 1), ([1, 3], 2), ([1, 2], 3))
+  for folder in ["bench", "/home/me"] {
+    for number in taken {
+      Fs.files["{folder}/plan.json.rescue-{number}"] = copy "theirs".bytes
+    }
+  }
+
+  // The change is saved before the mishap, or is tried after it, or is made at the last moment.
+  (way, mishap, changed_at) = (each(WayOut.all), each(Mishap.all), each(1s, 3s, 4990ms))
+  Stdin.after(changed_at, "aMine\t1\r")
+  end_after(5s, way)
+  (exit_code, before) = run_with(mishap)
 
   var mine = samples.nested(), expected = before
   mine.add_fault(samples.fault("Mine", 1, ""))
   work = plan_json.encode(mine)
-  if mishap is not :disk_full {
+  is_saved = mishap is :deleted or mishap is :disk_full and changed_at == 1s
+  is_printed = mishap is :disk_full and not is_saved
+  if is_saved {
+    expected["bench/plan.json"] = copy work.bytes
+  } else if not is_printed {
     folder = if mishap is :folder_locked { "/home/me" } else { "bench" }
     rescue = "{folder}/plan.json.rescue-{lowest_free}"
     expected[rescue] = copy work.bytes
     expect logged(rescue)
   }
 
-  expect Fs.files == expected and Stdout.out.contains(work) == (mishap is :disk_full)
-  expect exit_code == 1 and logged("can't save the plan")
+  expect Fs.files == expected and Stdout.out.contains(work) == is_printed
+  expect exit_code == if is_saved { usual_exit_code(way) } else { 1 }
+  expect logged("can't save the plan") != is_saved
+}
+
+fn usual_exit_code(way: WayOut) -> u8 {
+  if way is :quit { 0 } else { 130 }
+}
+
+test "an editor that changed nothing writes nothing, whatever has become of the file" {
+  start_on_bench()
+  (way, mishap) = (each(WayOut.all), each(Mishap.all))
+  Stdin.after(1s, "\r\r3{driver.down}46")
+  end_after(5s, way)
+  (exit_code, before) = run_with(mishap)
+  expect exit_code == usual_exit_code(way) and Fs.files == before and Log.lines.is_empty()
 }

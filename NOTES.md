@@ -58,6 +58,8 @@ None.
   and the save is tried again. If it still fails at the end, the plan is rescued or printed, and the
   exit code is 1. After a signal, the program ends by that signal.
 - Once the screen has closed, Ctrl-C, SIGTERM and a hangup are ignored until the work is kept.
+- A change that was undone still counts as a change, so ending the editor checks the file after it.
+  The check compares bytes, and a file that can't be read counts as a failed save.
 - A rescue file in the home folder is numbered from 1 too. A folder or a link takes up a number.
 - `p` asks before it replaces a file, and won't write over the plan. If the plan has no file yet,
   `p` saves it first, and writes no guide unless that works.

@@ -18,16 +18,21 @@ the terminal or send SIGTERM. For boards.json that's boards.json.rescue-1, or th
 free, beside the plan. If it can't be written there, it goes in your home folder. Standard error says
 why the save failed and where the file is. It opens like any plan. Nothing is merged.
 
+If you've changed the plan, ending the editor also makes sure that its file still holds what you last
+saved. A missing file is written again. One with other contents is left alone, and that counts as a
+failed save. If you changed nothing, nothing is written.
+
 **If neither folder can be written, the plan is only printed.** A long one may then scroll out of the
 terminal's history, and if the terminal was closed, the work is lost.
 
 ## Keys
-The digits choose a screen, and the arrows move in it. `u` undoes, `U` redoes and `q` quits.
+The digits choose a screen, and the arrows move in it. `u` undoes, `U` redoes and `q` quits. Keys
+with Alt only edit text fields. Esc with another key right behind it counts as Alt.
 
 | Screen | What it's for | Keys |
 |-|-|-|
 | 1 Faults | The likely faults, how common each is, its confirmed boards, and its fix | `a` add, Enter edit, `d` delete |
-| 2 Checks | Each check's minutes, and whether it needs power or is required to power up | the same |
+| 2 Checks | Each check's minutes, and whether it needs power or is required to power up, which you have to choose | the same |
 | 3 Results | What each check shows for each fault | `p` pass, `f` fail, `?` unknown, click a cell to select it |
 | 4 Tree | Nesting checks under pass and fail branches | `r` add the recommended check, `a` add any check, `n` go to the next confused end, `d` delete a step, `s` swap its branches, Tab scroll the suspects |
 | 5 Confused | The faults that aren't yet told apart, and what would help | Enter show in the tree |
@@ -123,12 +128,16 @@ suspects that could get as far as doing it have different results, counting unkn
   Confirming against the table makes the results that disagree unknown, and changes no other.
 - Each fault's count of confirmed boards is right. Adding it to the typed figure is only tested.
 
-**Files** (src/app.stet, src/workspace.stet, src/main.stet)
+**Files** (src/app.stet, src/workspace.stet, src/rescue.stet, src/main.stet)
 - Every change, undo and redo marks the plan as unsaved, and a failed save leaves it so. That a save
   is then started is only tested.
-- Only saving the plan and printing the guide write to files. Printing first makes sure that the
-  guide's file isn't the plan's, and replaces an existing file only when told to. That it takes a `y`
-  to tell it so is only tested.
+- Once the screen has closed, a plan that you changed is saved, or is found in its file, or else a
+  rescue file is written or the plan is printed. One that you didn't change isn't saved then. It's
+  only tested that the file is compared correctly, that the latest plan is what's rescued or printed,
+  where the rescue file goes, and that a signal lets all this finish.
+- Only saving the plan, rescuing it and printing the guide write to files. A rescue never replaces a
+  file. Printing first makes sure that the guide's file isn't the plan's, and replaces an existing
+  file only when told to. That it takes a `y` to tell it so is only tested.
 
 ## What's only tested
 - Wrapping the guide and joining its steps, and that each fix is printed under its fault. Tests
@@ -138,7 +147,8 @@ suspects that could get as far as doing it have different results, counting unkn
   the first listed wins a tie. Tests compare them with weighing every possible board of random plans,
   with and without confirmed boards. Advice looks one check ahead, or as far as the first that needs
   power, so it needn't lead to the quickest possible tree.
-- What the screens show, what each key does, and undo.
+- What the screens show, what each key and click does, and undo. That includes that a key with Alt
+  only edits the text field that you're in.
 - That a check chosen out of turn is remembered across screens and edits.
 - Adding, editing and deleting faults, and that a change to a check keeps the other results.
 - Adding and deleting boards, a board's minutes, which board a refusal names, and the counts and

@@ -88,6 +88,9 @@ pub fn App.new(take plan: Plan) -> App {
   App { plan: frozen, guide: Frozen.of(Guide.new(frozen)) }
 }
 
+// Whether the plan has been changed since it was opened, even if that was undone.
+pub fn App.has_changed(self) -> Bool { @revision != 0 }
+
 // Makes a change to the plan and returns true, or else tells the user why it can't be made.
 fn App.change(edit self, apply: fn(edit Plan) fails Refusal | Invalid) -> ignorable Bool {
   var changed = copy @plan.value

@@ -46,13 +46,21 @@ fn run_on_screen(edit work: Workspace) -> ui.Ending {
   ending
 }
 
+spec fn is_work_kept() -> Bool {
+  Workspace.finish returned _ or rescue.write returned some(_) or Console.print called
+}
+
 fn run_editor(take work: Workspace) -> u8 {
+  // **However the editor ends, the plan is in its file, in a rescue file or printed.**
+  claim after run_on_screen returned _ { is_work_kept() }
+  claim after run_on_screen failed _ { is_work_kept() }
+
   exit_code: u8 = (if run_on_screen(edit work) is :quit { 0 } else { 130 }) catch e {
     io.report(1, "benchtree: can't use the terminal: {e}")
   }
 
   // The last changes are saved however the editor ended.
-  work.save_changes() catch e {
+  work.finish() catch e {
     contents = plan_json.encode(work.app.plan.value)
     if rescue.write(work.file.path, contents) is some(path) {
       return io.report(1, "benchtree: can't save the plan, so it's in {path}: {e}")

@@ -219,7 +219,7 @@ test "Alt keys neither answer a check out of turn nor drop it" {
 }
 
 type WayOut = quit | ctrl_c | sigterm | hangup
-type Mishap = replaced | added_to | deleted | locked | folder_locked | disk_full
+type Mishap = replaced | added_to | deleted | locked | folder_read_only | disk_full
 
 fn end_after(time: Duration, way: WayOut) {
   match way {
@@ -236,7 +236,7 @@ fn cause(mishap: Mishap) {
     :added_to => Fs.files["bench/plan.json"].push('\n')
     :deleted => io.remove("bench/plan.json")
     :locked => Fs.denied = ["bench/plan.json"]
-    :folder_locked => Fs.denied = ["bench"]
+    :folder_read_only => Fs.denied = ["bench"]
     :disk_full => Fs.free_bytes = 0
   }
 }
@@ -278,12 +278,12 @@ test "however the editor ends, the work is kept where it should be, and no other
   var mine = samples.nested(), expected = before
   mine.add_fault(samples.fault("Mine", 1, ""))
   work = plan_json.encode(mine)
-  is_saved = mishap is :deleted or mishap is :disk_full and changed_at == 1s
+  is_saved = mishap is :deleted or changed_at == 1s and mishap is :disk_full | :folder_read_only
   is_printed = mishap is :disk_full and not is_saved
   if is_saved {
     expected["bench/plan.json"] = copy work.bytes
   } else if not is_printed {
-    folder = if mishap is :folder_locked { "/home/me" } else { "bench" }
+    folder = if mishap is :folder_read_only { "/home/me" } else { "bench" }
     rescue = "{folder}/plan.json.rescue-{lowest_free}"
     expected[rescue] = copy work.bytes
     expect logged(rescue)

@@ -26,6 +26,12 @@ pub fn open(path: Path) -> (PlanFile, Plan?) {
   (PlanFile { path, ours: [sha256.sha256(contents)] }, plan_json.decode(contents))
 }
 
+// Whether the file can be read, and is just what saving this plan would make it.
+pub fn PlanFile.holds(self, plan: Plan) -> Bool {
+  found = io.read(@path) catch _ { return false }
+  found == plan_json.encode(plan).bytes
+}
+
 pub fn PlanFile.save(edit self, plan: Plan) {
   contents = plan_json.encode(plan)
   digest = sha256.sha256(contents)

@@ -33,16 +33,31 @@ pub fn Workspace.show(edit self) {
   }
 }
 
-pub fn Workspace.save_changes(edit self) {
+fn Workspace.save_changes(edit self) {
   // Work only counts as saved once it has been written.
   claim if fails { @saved_revision == old @saved_revision }
-  claim if succeeds and @app.revision != old @saved_revision {
+  claim if succeeds {
     any PlanFile.save(_, saved) returned _ { identical(saved, @app.plan.value) }
   }
 
-  if @app.revision == @saved_revision { return }
   @file.save(@app.plan.value)
   @saved_revision = @app.revision
+}
+
+// Makes sure that the file has this session's changes, since it may have lost even those that were
+// saved. Fails if it can't.
+pub fn Workspace.finish(edit self) {
+  claim if not @app.has_changed() { succeeds and PlanFile.save never called }
+  claim if succeeds and @app.has_changed() {
+    (any PlanFile.save(_, saved) returned _ { identical(saved, @app.plan.value) })
+      or (any PlanFile.holds(_, found) returned true { identical(found, @app.plan.value) })
+  }
+
+  if not @app.has_changed() { return }
+
+  // Looking comes first, since even a save that changes nothing has to write in the folder.
+  if @app.revision == @saved_revision and @file.holds(@app.plan.value) { return }
+  @save_changes()
 }
 
 fn Workspace.print_guide(edit self, request: PrintRequest) {

@@ -9,7 +9,7 @@ fn clear_the_tree() -> u8 {
   var work = Workspace.new(file, saved else Plan.new(), "guide.txt")
   work.app.edit_tree(:insert(samples.look))
   work.app.edit_tree(:clear)
-  work.save_changes() catch _ { return 1 }
+  work.finish() catch _ { return 1 }
   0
 }
 

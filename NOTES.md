@@ -60,11 +60,12 @@ None.
 - Once the screen has closed, Ctrl-C, SIGTERM and a hangup are ignored until the work is kept.
 - A change that was undone still counts as a change, so ending the editor checks the file after it.
   The check compares bytes, and a file that can't be read counts as a failed save.
-- A rescue file in the home folder is numbered from 1 too. A folder or a link takes up a number.
+- A rescue file in the home folder is numbered from 1 too. A folder or a link takes up a number. A
+  rescue file has the permissions of any new file, and not the plan's.
 - `p` asks before it replaces a file, and won't write over the plan. If the plan has no file yet,
   `p` saves it first, and writes no guide unless that works.
-- In Results, a click on a fault's name, or between two columns, selects that row and keeps the column.
-  No click changes a result.
+- In Results, a click on a fault's name, or between two columns, selects that row and keeps the
+  column. No click changes a result.
 - In a text field, Alt-B and Alt-F move by a word, and Alt-D and Alt-Backspace delete one. No other
   key does anything with Alt. Esc with a key within 50 ms of it counts as Alt, but Alt-Esc counts as
   Esc twice, since a terminal sends the same for both.

@@ -154,4 +154,5 @@ suspects that could get as far as doing it have different results, counting unkn
 - Adding and deleting boards, a board's minutes, which board a refusal names, and the counts and
   marks in Results.
 - Reading a plan back, refusing damaged files, and the saving itself, including on a failing disk,
-  in a power cut and from two editors at once.
+  in a power cut and from two editors at once. Tests try each way of ending against a file that's
+  replaced, deleted or can't be written, and test/endings.py tries some on real terminals.

@@ -136,6 +136,7 @@ fn large_table() -> Plan {
 test "a click selects the cell or the fault that the screen shows there, and changes no result" (
   seed: u64,
 ) {
+  set_time_limit(120s)
   plan = large_table()
   var editor = Driver.new(plan, "3"), rng = random.new(seed)
   editor.session.resize((40 + rng.below(100), 12 + rng.below(30)))

@@ -1,29 +1,13 @@
 // Runs the editor with no terminal, for the tests of its screens.
 import extra/term_ui as ui
 import ./app { App }
+import ./bench { Power }
+import ./keystrokes {
+  add_board, down, enter, home, left, pause, right, to_boards, to_checks, to_power_field, to_tree,
+}
 import ./plan { Plan }
 import ./plan_json
 import ./view
-
-pub const down = "\x1b[B"
-pub const left = "\x1b[D"
-pub const right = "\x1b[C"
-pub const home = "\x1b[H"
-pub const end = "\x1b[F"
-pub const backspace = "\x7f"
-pub const clear_field = "\x15"
-
-// From Minutes in a new check's form, each of these chooses a power setting.
-pub const no_power = "\t\t" + right
-pub const required = no_power + right
-pub const needs_power = required + right
-
-// Esc is only itself if no key is right behind it, so `press` waits at this mark.
-const pause = "\0"
-pub const escape = "\x1b" + pause
-
-// A terminal sends Alt as an Esc right before the key.
-pub fn alt(key: Str) -> Text { "\x1b{key}" }
 
 pub data Driver { app: App, session: ui.Session, screen: Text = "", highlighted: Text = "" }
 
@@ -31,6 +15,11 @@ pub fn Driver.new(plan: Plan, keys: Str = "") -> Driver {
   var driver = Driver { app: App.new(plan), session: ui.Session.new((80, 24)) }
   driver.press(keys)
   driver
+}
+
+// Starts with a new board open, which has been given these answers.
+pub fn Driver.on_board(plan: Plan, serial: Str, answers: Str = "") -> Driver {
+  Driver.new(plan, to_boards + add_board(serial, answers))
 }
 
 // Starts again from the plan as it would be saved.
@@ -77,12 +66,28 @@ pub fn Driver.select(edit self, text: Str) {
 pub fn Driver.confirm(edit self, fault: Str) {
   @press("c")
   @select(fault)
-  @press("\r")
+  @press(enter)
 }
 
-// Chooses this check for the open board to do out of turn.
+// Chooses this check from the list of `a`: on an open board, to do out of turn.
 pub fn Driver.choose(edit self, check: Str) {
   @press("a")
   @select(check)
-  @press("\r")
+  @press(enter)
+}
+
+// Adds a check to the tree, in the place of the first row that has this text.
+pub fn Driver.add_step(edit self, check: Str, above: Str) {
+  @press(to_tree)
+  @select(above)
+  @choose(check)
+}
+
+// Gives a check another power setting, through its form.
+pub fn Driver.set_power(edit self, check: Str, power: Power) {
+  @press(to_checks)
+  @select(check)
+  steps = Int(power) - Int(@app.plan.checks[@app.selected_check()].power)
+  arrows = if steps < 0 { left.repeat(-steps) } else { right.repeat(steps) }
+  @press(enter + to_power_field + arrows + enter)
 }

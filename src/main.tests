@@ -4,7 +4,8 @@ import sockets { FakeSignals }
 import system { FakeDisk, FakeEnv, FakeLog, FakeStdin, FakeStdout }
 import tasks
 import unix { FakeTerminal }
-import ./driver { Driver, alt, backspace }
+import ./driver { Driver }
+import ./keystrokes { alt, backspace, ctrl_c, down }
 import ./samples
 
 with Env = FakeEnv { vars: Map(), arguments: ["plan.json"] },
@@ -301,7 +302,7 @@ fn usual_exit_code(way: WayOut) -> u8 {
 test "an editor that changed nothing writes nothing, whatever has become of the file" {
   start_on_bench()
   (way, mishap) = (each(WayOut.all), each(Mishap.all))
-  Stdin.after(1s, "\r\r3{driver.down}46")
+  Stdin.after(1s, "\r\r3{down}46")
   end_after(5s, way)
   (exit_code, before) = run_with(mishap)
   expect exit_code == usual_exit_code(way) and Fs.files == before and Log.lines.is_empty()

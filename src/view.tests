@@ -3,6 +3,7 @@ import unicode
 import ./bench { Amount, Check, Fault, Line, Name, Power }
 import ./driver { Driver }
 import ./forms { BoardForm, CheckForm, FaultForm }
+import ./keystrokes { add_check, add_fault, alt, down, escape, left, right, to_checks, to_faults }
 import ./plan { Plan }
 import ./plan_json
 import ./samples
@@ -31,7 +32,7 @@ test "any keys and clicks can be undone" (seed: u64, starts_empty: Bool) {
     editor.press("")
   }
 
-  editor.press(driver.escape)
+  editor.press(escape)
   editor.press("u".repeat(60))
   expect editor.app.plan.value == start
 }
@@ -57,7 +58,7 @@ test "with boards, any keys leave a plan that opens again, and only screen 7 cha
 
   saved = plan_json.encode(editor.app.plan.value)
   expect plan_json.encode(plan_json.decode(saved)) == saved
-  editor.press(driver.escape + "u".repeat(40))
+  editor.press(escape + "u".repeat(40))
   expect editor.app.plan.value == start
 }
 
@@ -75,17 +76,7 @@ test "every screen and dialog can be drawn at any size" (columns: u8, rows: u8) 
 }
 
 test "so can those for boards" (columns: u8, rows: u8) {
-  for keys in [
-    "7",
-    "7a",
-    "7aX\r",
-    "7\r",
-    "7\ra",
-    "7\ra\r",
-    "7\rc",
-    "7\rc\r",
-    "7\rc{driver.down}\r",
-  ] {
+  for keys in ["7", "7a", "7aX\r", "7\r", "7\ra", "7\ra\r", "7\rc", "7\rc\r", "7\rc{down}\r"] {
     var editor = Driver.new(samples.with_board())
     editor.session.resize((Int(columns), Int(rows)))
     editor.press(keys)
@@ -126,13 +117,13 @@ test "each screen shows the whole of the names that it's about" (
     ("5", fault + other_fault + check),
     ("4r6", fault + other_fault + check),
     ("4r7aX\r", fault + other_fault + check),
-    ("4r7aX\r{driver.escape}", check),
+    ("4r7aX\r{escape}", check),
     ("4r7aX\ra", check + other_check),
-    ("4r7aX\ra{driver.down}\r", other_check),
+    ("4r7aX\ra{down}\r", other_check),
     ("4r7aX\rf", fault + check),
     ("4r7aX\rfc", fault + other_fault),
-    ("4r7aX\rfc{driver.down}\r", other_fault + check),
-    ("4r7aX\rfc\r{driver.escape}", fault),
+    ("4r7aX\rfc{down}\r", other_fault + check),
+    ("4r7aX\rfc\r{escape}", fault),
   ] {
     editor = Driver.new(plan, keys)
     expect words.filter(word => not editor.shows(word)) == []
@@ -163,15 +154,19 @@ test "undo goes back to what was selected when the change was made" (seed: u64) 
 }
 
 fn random_arrows(edit rng: random.Rng) -> Text {
-  arrows = [driver.down, driver.left, driver.right]
+  arrows = [down, left, right]
   List.filled_by(6, _ => arrows[rng.below(3)]).join("")
 }
 
 test "a name can't be used twice by spacing it differently" {
   gap = each("  ", "\u{a0}", " \u{2009}")
-  (screen, rest) = each(("1", "\t1\r"), ("2", "\t1{driver.no_power}\r"))
-  editor = Driver.new(Plan.new(), "{screen}aMain rail{rest}aMain{gap}rail{rest}")
-  expect editor.shows("already taken")
+  (first, second) = ("Main rail", "Main{gap}rail")
+  keys = each(
+    to_faults + add_fault(first, "1") + add_fault(second, "1"),
+    to_checks + add_check(first, "1") + add_check(second, "1"),
+  )
+
+  expect Driver.new(Plan.new(), keys).shows("already taken")
 }
 
 test "saving a form without typing in it changes nothing" (
@@ -186,7 +181,7 @@ test "saving a form without typing in it changes nothing" (
 
   // A check's row is now different from its id.
   plan.remove_check(samples.look)
-  editor = Driver.new(plan, "{each(1, 2)}{driver.down.repeat(4)}\r\r")
+  editor = Driver.new(plan, "{each(1, 2)}{down.repeat(4)}\r\r")
   expect editor.app.plan.value == plan and editor.app.dialog is none
 }
 
@@ -211,18 +206,18 @@ fn apart_from_typing(editor: Driver) -> App {
 fn alt_keys() -> List<Text> {
   var keys = List<Text>()
   for byte in u8(1)..=127 {
-    if byte != 0x1b { keys.push(driver.alt("{Char(byte)}")) }
+    if byte != 0x1b { keys.push(alt("{Char(byte)}")) }
   }
 
-  for letter in "ABCDFHZ".chars { keys += [driver.alt("\x1b[{letter}"), "\x1b[1;3{letter}"] }
-  for number in 2..=6 { keys += [driver.alt("\x1b[{number}~"), "\x1b[{number};3~"] }
+  for letter in "ABCDFHZ".chars { keys += [alt("\x1b[{letter}"), "\x1b[1;3{letter}"] }
+  for number in 2..=6 { keys += [alt("\x1b[{number}~"), "\x1b[{number};3~"] }
   keys
 }
 
 test "wherever it's pressed, a key with Alt at most edits the text field that has the focus" {
   lists = ["1", "2", "3", "4", "5", "6", "7", "7\r", "7\ra\r", "1d", "1du", "1U"]
   forms = ["1\r", "1\r\t\t", "2\r", "2\r\t\t\t", "2a\r", "7aSN-2"]
-  questions = ["4a", "4d", "7\ra", "7\rc", "7\rc{driver.down}\r"]
+  questions = ["4a", "4d", "7\ra", "7\rc", "7\rc{down}\r"]
   start = Driver.new(samples.with_board(), each(lists[..] + forms + questions))
   var editor = copy start
   for key in alt_keys() {

@@ -1,4 +1,7 @@
-import /src/driver { Driver, clear_field, down, escape }
+import /src/driver { Driver }
+import /src/keystrokes {
+  add_board, clear_field, down, enter, escape, redo, to_boards, to_faults, undo,
+}
 import /src/plan { Plan }
 import /src/samples { clock, failed, look, ohms, passed, rail }
 import /src/tree { Reading }
@@ -22,7 +25,7 @@ fn five_boards() -> Plan {
 }
 
 test "each board is listed with its minutes, and its next step or how it ended" {
-  editor = Driver.new(five_boards(), "7")
+  editor = Driver.new(five_boards(), to_boards)
   expect editor.shows("SN-0 0 min Step 1: Ohms")
   expect editor.shows("SN-1 1 min Step 2: Rail")
   expect editor.shows("SN-2 1 min Cause: Short")
@@ -31,24 +34,26 @@ test "each board is listed with its minutes, and its next step or how it ended" 
 }
 
 test "a serial follows the rules for names" {
-  var editor = Driver.new(Plan.new(), "7a Rev  B \r{escape}arev b\r")
+  var editor = Driver.on_board(Plan.new(), " Rev  B ")
+  editor.press(escape + add_board("rev b"))
   expect editor.shows("The name \"rev b\" is already taken.")
-  editor.press("{clear_field} \r")
+  editor.press(clear_field + " " + enter)
   expect editor.shows("It needs a serial.")
   expect editor.app.plan.boards.map(board => "{board.serial}") == ["Rev B"]
 }
 
 test "a board that's deleted comes back selected, with its readings" {
-  var editor = Driver.new(five_boards(), "7{down.repeat(4)}d")
+  var editor = Driver.new(five_boards(), to_boards + down.repeat(4) + "d")
   expect not editor.shows("SN-4") and editor.highlighted.contains("SN-3")
-  editor.press("1u")
+  editor.press(to_faults + undo)
   expect editor.app.plan.value == five_boards() and editor.highlighted.contains("SN-4")
-  editor.press("Uddddd")
+  editor.press(redo + "d".repeat(5))
   expect editor.shows("Press a to take a dead board")
 }
 
 test "long serials that differ only at the end can be told apart" {
   batch = "SENSOR-REV-B-2027-WEEK-01-LOT-0042-"
-  editor = Driver.new(Plan.new(), "7a{batch}X\r{escape}a{batch}Y\r{escape}")
+  var editor = Driver.new(Plan.new(), to_boards)
+  for last in ["X", "Y"] { editor.press(add_board(batch + last) + escape) }
   expect editor.shows("X") and editor.shows("Y")
 }

@@ -1,7 +1,9 @@
 import random
 import /src/bench { Outcome }
-import /src/driver {
-  Driver, backspace, clear_field, down, end, escape, home, needs_power, no_power, required, right,
+import /src/driver { Driver }
+import /src/keystrokes {
+  add_check, backspace, clear_field, delete_with_branches, down, end, escape, home, right,
+  to_boards, to_checks, to_results, to_tree, undo,
 }
 import /src/plan { Plan }
 import /src/samples { example }
@@ -40,7 +42,9 @@ test "a board goes on from where it was left, and a reading can be taken back" {
 
 fn with_late_required_check() -> Driver {
   var editor = Driver.new(example(), "7aSN-6\rpp")
-  editor.press("2aConnector seated\t1{no_power}\r4{home}a{end}\r2\r\t\t\t{right}\r")
+  editor.press(to_checks + add_check("Connector seated", "1"))
+  editor.add_step("Connector seated", above: "1. Battery polarity")
+  editor.set_power("Connector seated", :required)
   expect editor.shows("Connector seated 1 required to power up")
   editor.press("7")
   expect editor.shows("1. Connector seated (1 min, power off)")
@@ -248,7 +252,8 @@ test "a check after the guide's end can rule out its cause" {
 }
 
 test "a check that isn't in the tree can be done, and counts in Results" {
-  var editor = Driver.new(example(), "2aFlash reads back\t2{needs_power}\r3{right.repeat(8)}")
+  var editor = Driver.new(example(), to_checks + add_check("Flash reads back", "2", :powered))
+  editor.press(to_results + right.repeat(8))
   editor.select("Crystal not starting")
   editor.press("p7aSN-4\rpppppf")
   before = editor.app.guide.to_text()
@@ -346,7 +351,9 @@ test "confirming a fault drops the choice for good" {
 
 test "a choice is dropped, with a warning, once it's unsafe to power the board" {
   var editor = with_reset_line_chosen()
-  editor.press(each(backspace, "u", "4dd2aConnector seated\t1{required}\r"))
+  require_another =
+    to_tree + delete_with_branches + to_checks + add_check("Connector seated", "1", :required)
+  editor.press(each(backspace, undo, require_another))
   expect editor.shows("Board SN-1 can no longer do its check out of turn")
   editor.press("7")
   expect not editor.shows("POWER ON")
@@ -366,11 +373,12 @@ test "so is one that's edited to need power too soon" {
 }
 
 test "a choice doesn't pass from a check that's gone to the next one that's added" {
-  var editor = Driver.new(example(), "7aSN-1\r2aSniff\t1{no_power}\r7")
+  var editor = Driver.on_board(example(), "SN-1")
+  editor.press(to_checks + add_check("Sniff", "1") + to_boards)
   editor.choose("Sniff")
   editor.press(each("2d", "u"))
   expect editor.shows("Board SN-1 can no longer do its check out of turn")
-  editor.press("aTap\t1{no_power}\r7")
+  editor.press(add_check("Tap", "1") + to_boards)
   expect editor.shows("so far 1. Battery polarity")
 }
 

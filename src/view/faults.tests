@@ -1,9 +1,10 @@
-import /src/driver { Driver, alt, backspace, clear_field, escape }
+import /src/driver { Driver }
+import /src/keystrokes { add_fault, alt, backspace, clear_field, down, enter, escape, tab }
 import /src/plan { Plan }
 import /src/samples
 
 fn with_two_faults() -> Driver {
-  Driver.new(Plan.new(), "aShort\t3\tReflow U1\raBad crystal\t1\r")
+  Driver.new(Plan.new(), add_fault("Short", "3", fix: "Reflow U1") + add_fault("Bad crystal", "1"))
 }
 
 test "faults are listed with their shares, and the newest is selected" {
@@ -14,17 +15,17 @@ test "faults are listed with their shares, and the newest is selected" {
 
 test "a fault is edited, unless the form is canceled" {
   var editor = with_two_faults()
-  editor.press("\r\t{clear_field}9{escape}")
+  editor.press(enter + tab + clear_field + "9" + escape)
   expect editor.shows("Bad crystal 1 25%")
-  editor.press("\r\t{clear_field}9\r")
+  editor.press(enter + tab + clear_field + "9" + enter)
   expect editor.shows("Bad crystal 9 75%")
 }
 
 test "a form that's refused says why, and keeps what was typed" {
   var editor = with_two_faults()
-  editor.press("aSHORT\r")
+  editor.press("aSHORT" + enter)
   expect editor.shows("\"How common\" needs a number")
-  editor.press("\t2\r")
+  editor.press(tab + "2" + enter)
   expect editor.shows("The name \"SHORT\" is already taken.") and editor.app.plan.faults.size == 2
 }
 
@@ -41,11 +42,14 @@ test "confirmed boards are counted beside the typed figure, which is kept" {
   plan.add_board("SN-2")
   plan.add_board("SN-3")
   for index in 0..2 { plan.confirm(index, 1) }
-  editor = Driver.new(plan, "{driver.down}\r\r")
+  editor = Driver.new(plan, down + enter + enter)
   expect editor.shows("Short 4 33%") and editor.shows("Regulator 3 +2 42%")
 }
 
 test "Alt keys move and delete by words in a field" {
-  keys = "aA very bad via here{alt(backspace)}{alt("b").repeat(3)}{alt("d")}{alt("f")}s\t2\r"
+  (word_left, word_right) = (alt("b"), alt("f"))
+  (delete_word_left, delete_word_right) = (alt(backspace), alt("d"))
+  edits = delete_word_left + word_left.repeat(3) + delete_word_right + word_right + "s"
+  keys = add_fault("A very bad via here" + edits, "2")
   expect Driver.new(Plan.new(), keys).app.plan.faults[0].name == "A bads via"
 }

@@ -1,7 +1,8 @@
 import random
 import /src/bench { Check }
-import /src/driver { Driver, down, escape }
+import /src/driver { Driver }
 import /src/forecast
+import /src/keystrokes { down, escape }
 import /src/samples
 
 test "every point of the tree shows its suspects" {

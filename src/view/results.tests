@@ -1,11 +1,17 @@
 import random
 import /src/bench { Check }
-import /src/driver { Driver, escape, no_power, right }
+import /src/driver { Driver }
+import /src/keystrokes {
+  add_board, add_check, add_fault, down, enter, escape, home, left, right, to_boards, to_checks,
+  to_faults, to_results, undo,
+}
 import /src/plan { Plan }
 import /src/samples
 
 fn two_by_two() -> Driver {
-  Driver.new(Plan.new(), "aShort\t3\raCrystal\t1\r2aOhms\t1{no_power}\raClock\t4{no_power}\r3")
+  var editor = Driver.new(Plan.new(), add_fault("Short", "3") + add_fault("Crystal", "1"))
+  editor.press(to_checks + add_check("Ohms", "1") + add_check("Clock", "4") + to_results)
+  editor
 }
 
 test "results start unknown, and are typed a column at a time" {
@@ -19,15 +25,17 @@ test "results start unknown, and are typed a column at a time" {
 
 test "results survive renaming a fault and deleting another check" {
   var editor = two_by_two()
-  editor.press("fp?f1\r dead\r2")
+  editor.press("fp?f")
+  editor.press(to_faults + enter + " dead" + enter + to_checks)
   editor.app.check_row = 0
-  editor.press("d3")
+  editor.press("d" + to_results)
   expect editor.shows("Clock Short ? Crystal dead [fail]")
 }
 
 test "columns that don't fit are on a later page" {
   var editor = two_by_two()
-  editor.press("2aC\t1{no_power}\raD\t1{no_power}\raLast\t1{no_power}\r3")
+  editor.press(to_checks + add_check("C", "1") + add_check("D", "1") + add_check("Last", "1"))
+  editor.press(to_results)
   expect editor.shows("checks 1-4 of 5") and not editor.shows("Last")
   editor.press(right.repeat(9))
   expect editor.shows("checks 5-5 of 5 Last")
@@ -35,37 +43,38 @@ test "columns that don't fit are on a later page" {
 
 test "a result that's undone and typed again goes in the same cell" {
   var editor = two_by_two()
-  editor.press("puf")
+  editor.press("p" + undo + "f")
   expect editor.shows("Short fail ? Crystal [?] ?")
 }
 
 test "a result goes to the selected check on any page, after another is deleted" {
-  var editor = Driver.new(Plan.new(), "aShort\t3\r2aGone\t1{no_power}\r")
-  for number in 0..6 { editor.press("aC{number}\t1{no_power}\r") }
+  var editor = Driver.new(Plan.new(), add_fault("Short", "3") + to_checks + add_check("Gone", "1"))
+  for number in 0..6 { editor.press(add_check("C{number}", "1")) }
   editor.app.check_row = 0
   column = each(0..6)
-  editor.press("d3{right.repeat(column)}f{driver.left.repeat(6)}{right.repeat(column)}")
+  editor.press("d" + to_results + right.repeat(column) + "f")
+  editor.press(left.repeat(6) + right.repeat(column))
   expect editor.shows("[fail]") and editor.shows("\"Short\" fails \"C{column}\"")
 }
 
 test "a result that contradicts a board is refused, and the cursor stays on it" {
   var plan = samples.with_board()
   plan.confirm(0, 1)
-  editor = Driver.new(plan, "3{driver.down}f")
+  editor = Driver.new(plan, to_results + down + "f")
   expect editor.shows("can't contradict board SN-1") and editor.shows("Regulator [pass]")
 }
 
 // Confirms a board with Blank flash for each run of answers, from SN-3 on, and selects that fault's
 // result for Crystal on the scope.
 fn after_blank_flash(runs: [Str]) -> Driver {
-  var editor = Driver.new(samples.example(), "7")
+  var editor = Driver.new(samples.example(), to_boards)
   for index, answers in runs {
-    editor.press("aSN-{index + 3}\r{answers}")
+    editor.press(add_board("SN-{index + 3}", answers))
     editor.confirm("Blank flash")
     editor.press(escape)
   }
 
-  editor.press("3{right.repeat(6)}")
+  editor.press(to_results + right.repeat(6))
   editor.select("Blank flash")
   editor
 }
@@ -96,7 +105,10 @@ test "a result on which the boards differ has to stay unknown" {
 
 test "a board only counts for the fault that it's confirmed with" {
   var editor = after_blank_flash(["pppppp", "pppppp"])
-  editor.press("7aUnconfirmed\rpppppf{escape}aCrystal\rpppppfc\r3")
+  editor.press(to_boards + add_board("Unconfirmed", "pppppf") + escape)
+  editor.press(add_board("Crystal", "pppppf"))
+  editor.confirm("Crystal not starting")
+  editor.press(to_results)
   expect editor.shows("[?*]") and editor.shows("2 passed and 0 failed.")
 }
 
@@ -106,7 +118,7 @@ fn click_cell(edit editor: Driver, fault: Str, heading: Str) {
 }
 
 test "the result that's clicked is the one that changes" {
-  var editor = Driver.new(samples.example(), "3")
+  var editor = Driver.new(samples.example(), to_results)
   click_cell(edit editor, "Battery wired backward", "Fuse cont")
   editor.press("f")
   expect editor.shows("Battery wired backward pass pass fail fail")
@@ -138,11 +150,11 @@ test "a click selects the cell or the fault that the screen shows there, and cha
 ) {
   set_time_limit(120s)
   plan = large_table()
-  var editor = Driver.new(plan, "3"), rng = random.new(seed)
+  var editor = Driver.new(plan, to_results), rng = random.new(seed)
   editor.session.resize((40 + rng.below(100), 12 + rng.below(30)))
   wheel_down = "\x1b[<65;1;5M"
   for _ in 0..8 {
-    move = [driver.down, driver.home, driver.left, right, wheel_down][rng.below(5)]
+    move = [down, home, left, right, wheel_down][rng.below(5)]
     editor.press(move.repeat(rng.below(12)))
     lines = editor.screen.lines().map(line => "{line}")
     headings = lines[3].words().filter(word => word.starts_with("C")).map(word => "{word}")

@@ -3,7 +3,8 @@ import extra/term_ui as ui
 import ./app { App }
 import ./bench { Power }
 import ./keystrokes {
-  add_board, down, enter, home, left, pause, right, to_boards, to_checks, to_power_field, to_tree,
+  add_board, down, enter, escape, home, left, pause, right, to_boards, to_checks, to_power_field,
+  to_tree,
 }
 import ./plan { Plan }
 import ./plan_json
@@ -60,6 +61,13 @@ pub fn Driver.select(edit self, text: Str) {
     @press(down)
     if @highlighted == before { panic("no row has {text}") }
   }
+}
+
+// Goes from the open board to another.
+pub fn Driver.open(edit self, serial: Str) {
+  @press(escape)
+  @select(serial)
+  @press(enter)
 }
 
 // Chooses this fault for the open board.

@@ -57,3 +57,9 @@ pub fn add_board(serial: Str, answers: Str = "") -> Text { "a{serial}{enter}{ans
 
 // From any screen, while no board is open.
 pub const open_board = to_boards + enter
+
+// On an open board that isn't confirmed yet.
+pub const confirm_the_likeliest = "c" + enter
+
+// On any open board.
+pub const confirm_not_known = "c" + end + enter

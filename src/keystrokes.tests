@@ -49,7 +49,10 @@ pub fn rename(name: Str) -> Text { enter + clear_field + name + enter }
 
 // On Tree.
 pub const add_recommended = "r"
+pub const swap_branches = "s"
 pub const delete_with_branches = "dd"
+pub const delete_keeping_pass = "dp"
+pub const delete_keeping_fail = "df"
 
 // On the list of boards. This leaves the new board open. `answers` has a p for each pass, and an f
 // for each fail.

@@ -3,7 +3,9 @@ import unicode
 import ./bench { Amount, Check, Fault, Line, Name, Power }
 import ./driver { Driver }
 import ./forms { BoardForm, CheckForm, FaultForm }
-import ./keystrokes { add_check, add_fault, alt, down, escape, left, right, to_checks, to_faults }
+import ./keystrokes {
+  add_check, add_fault, alt, down, escape, left, right, to_checks, to_confused, to_faults, to_tree,
+}
 import ./plan { Plan }
 import ./plan_json
 import ./samples
@@ -81,6 +83,11 @@ test "so can those for boards" (columns: u8, rows: u8) {
     editor.session.resize((Int(columns), Int(rows)))
     editor.press(keys)
   }
+}
+
+test "every screen shows the average time and how much is confused" {
+  editor = Driver.new(samples.nested(), each(to_faults, to_tree, to_confused))
+  expect editor.shows("Average diagnosis 3.7 min · one cause for 75% of boards · 1 confused end")
 }
 
 test "each screen's keys fit on a line of 80 columns" {

@@ -2,11 +2,14 @@ import random
 import /src/bench { Check }
 import /src/driver { Driver }
 import /src/forecast
-import /src/keystrokes { down, escape }
+import /src/keystrokes {
+  add_recommended, delete_keeping_fail, delete_keeping_pass, delete_with_branches, down, enter,
+  escape, redo, swap_branches, tab, to_tree, undo,
+}
 import /src/samples
 
 test "every point of the tree shows its suspects" {
-  editor = Driver.new(samples.nested(), "4")
+  editor = Driver.new(samples.nested(), to_tree)
   expect editor.screen.lines()[3..10].map(line => line.trim_end()) == [
     "1. Ohms  1 min · 4 left: Short, Regulator, Crystal, Firmware",
     "├ fail → Cause: Short",
@@ -19,40 +22,41 @@ test "every point of the tree shows its suspects" {
 }
 
 test "checks that need power are offered only after the required ones" {
-  var editor = Driver.new(samples.listed(), "4a")
+  var editor = Driver.new(samples.listed(), to_tree + "a")
   expect editor.shows("Ohms")
     and not editor.shows("Rail")
     and editor.shows("Checks that need power")
-  editor.press("\r")
+  editor.press(enter)
   expect editor.highlighted.contains("pass → 3 confused")
   editor.press("a")
   expect editor.shows("Rail") and not editor.shows("Checks that need power")
 }
 
 test "a check is added above a step, and deleted again" {
-  var editor = Driver.new(samples.nested(), "4a{down}\r")
+  var editor = Driver.new(samples.nested())
+  editor.add_step("Look", above: "1. Ohms")
   expect editor.shows("└ pass → 2. Ohms")
-  editor.press("s")
+  editor.press(swap_branches)
   expect editor.shows("├ fail → 2. Ohms")
-  editor.press("df")
+  editor.press(delete_keeping_fail)
   expect editor.app.plan.value == samples.nested()
 }
 
 test "an edit that would power a board too soon is refused, with the reason" {
-  var editor = Driver.new(samples.nested(), "4" + each("s", "dp"))
+  var editor = Driver.new(samples.nested(), to_tree + each(swap_branches, delete_keeping_pass))
   expect editor.shows(`"Rail" needs power, so it must be under the pass branch of "Ohms".`)
   editor.press(escape)
   expect editor.app.plan.value == samples.nested() and not editor.shows("needs power")
 }
 
 test "an empty plan has nothing to add" {
-  expect Driver.new(Plan.new(), "4a").shows("There's no check left to add here.")
+  expect Driver.new(Plan.new(), to_tree + "a").shows("There's no check left to add here.")
 }
 
 test "r adds the recommended check, until none helps" {
-  var editor = Driver.new(samples.listed(), "4")
+  var editor = Driver.new(samples.listed(), to_tree)
   expect editor.shows("Ohms (1 min)") and editor.shows("3 on pass, 1 on fail")
-  editor.press("rrrr")
+  editor.press(add_recommended.repeat(4))
   expect editor.app.plan.value == samples.nested()
   expect editor.app.warning.starts_with("No check that's left tells these apart.")
 }
@@ -60,12 +64,31 @@ test "r adds the recommended check, until none helps" {
 test "a check that's already further down isn't recommended" {
   var plan = samples.nested()
   plan.edit_tree([], :insert(samples.look))
-  var editor = Driver.new(plan, "4")
+  var editor = Driver.new(plan, to_tree)
   expect editor.shows(`"Ohms" would be best here`) and not editor.shows("Ohms (1 min)")
-  editor.press("r")
+  editor.press(add_recommended)
   expect editor.app.warning.ends_with("it's already further down.")
     and editor.app.plan.value == plan
 }
+
+test "n goes round to the next confused end" {
+  var editor = Driver.new(samples.nested(), to_tree)
+  editor.app.tree_row = each(0, 5, 6)
+  editor.press("n")
+  expect editor.app.tree_row == 5
+}
+
+test "n passes over an end where no check would help" {
+  var plan = samples.listed()
+  plan.add_fault(samples.fault("Another short", 1, "f???"))
+  var editor = Driver.new(plan, to_tree + add_recommended)
+  editor.app.tree_row = 0
+  editor.press("n")
+  expect editor.highlighted.contains("pass → 3 confused")
+}
+
+// This leaves the focus back on the tree.
+fn scroll_suspects(rows: Size) -> Text { tab + down.repeat(rows) + tab }
 
 test "the likeliest suspect is shown at a new point, after scrolling those of the last" {
   var plan = Plan.new()
@@ -74,7 +97,7 @@ test "the likeliest suspect is shown at a new point, after scrolling those of th
     plan.add_fault(samples.fault("F{number}", 1, ["f", "p"][number % 2]))
   }
 
-  expect Driver.new(plan, "4\t{down.repeat(20)}\tr").shows("10% F0 ")
+  expect Driver.new(plan, to_tree + scroll_suspects(20) + add_recommended).shows("10% F0 ")
 }
 
 test "whenever the suspects change, their list starts with the likeliest" (seed: u64) {
@@ -84,10 +107,11 @@ test "whenever the suspects change, their list starts with the likeliest" (seed:
     plan.add_fault(samples.fault("F{number}", 1, results))
   }
 
-  var editor = Driver.new(plan, "4")
+  var editor = Driver.new(plan, to_tree)
   for _ in 0..6 {
     before = forecast.chances(editor.app.plan.value, editor.app.point())
-    editor.press("\t{down}\t" + [down, "r", "n", "s", "dd", "u", "U"][rng.below(7)])
+    keys = [down, add_recommended, "n", swap_branches, delete_with_branches, undo, redo]
+    editor.press(scroll_suspects(1) + keys[rng.below(keys.size)])
     now = forecast.chances(editor.app.plan.value, editor.app.point())
     if now == before or now.is_empty() { continue }
     lines = editor.screen.lines()
@@ -103,6 +127,6 @@ test "long names that differ only at the end can be told apart" {
     plan.add_fault(samples.fault("Cold solder joint on the connector near {place}", 1, ""))
   }
 
-  expect Driver.new(plan, "4").shows("near TP2")
-  expect Driver.new(plan, "4a").shows("at TP2")
+  expect Driver.new(plan, to_tree).shows("near TP2")
+  expect Driver.new(plan, to_tree + "a").shows("at TP2")
 }

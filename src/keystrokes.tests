@@ -62,7 +62,11 @@ pub fn add_board(serial: Str, answers: Str = "") -> Text { "a{serial}{enter}{ans
 pub const open_board = to_boards + enter
 
 // On an open board that isn't confirmed yet.
+pub const choose_the_first_check = "a" + enter
 pub const confirm_the_likeliest = "c" + enter
+
+// With just one suspect, this fault is ruled out, and the editor asks whether the table is wrong.
+pub const pick_the_second_fault = "c" + down + enter
 
 // On any open board.
 pub const confirm_not_known = "c" + end + enter

@@ -4,7 +4,10 @@ import ./bench { Amount, Check, Fault, Line, Name, Power }
 import ./driver { Driver }
 import ./forms { BoardForm, CheckForm, FaultForm }
 import ./keystrokes {
-  add_check, add_fault, alt, down, escape, left, right, to_checks, to_confused, to_faults, to_tree,
+  add_board, add_check, add_fault, add_recommended, alt, choose_the_first_check,
+  confirm_the_likeliest, delete_with_branches, down, enter, escape, left, open_board,
+  pick_the_second_fault, redo, right, tab, to_boards, to_checks, to_confused, to_faults, to_guide,
+  to_power_field, to_results, to_tree, undo,
 }
 import ./plan { Plan }
 import ./plan_json
@@ -12,17 +15,21 @@ import ./samples
 import ./tree { Reading }
 
 test "undo brings back a deleted fault with its results, on the screen where it was deleted" {
-  var editor = Driver.new(samples.nested(), "d4dd6uu")
+  var editor = Driver.new(samples.nested(), "d" + to_tree + delete_with_branches)
+  editor.press(to_guide + undo + undo)
   expect editor.app.plan.value == samples.nested() and editor.app.screen == :faults
-  editor.press("u")
+  editor.press(undo)
   expect editor.shows("There's nothing to undo.")
-  editor.press("UU")
+  editor.press(redo + redo)
   expect editor.app.plan.faults.size == 3 and editor.app.plan.tree == :end
 }
 
 test "a new edit ends redo, but one that changes nothing doesn't" {
-  expect Driver.new(samples.nested(), "du3pU").shows("There's nothing to redo.")
-  expect Driver.new(samples.nested(), "du3fU").app.plan.faults.size == 3
+  // The first cell of Results is already a fail.
+  undo_a_deletion = "d" + undo + to_results
+  expect Driver.new(samples.nested(), undo_a_deletion + "p" + redo)
+    .shows("There's nothing to redo.")
+  expect Driver.new(samples.nested(), undo_a_deletion + "f" + redo).app.plan.faults.size == 3
 }
 
 test "any keys and clicks can be undone" (seed: u64, starts_empty: Bool) {
@@ -35,7 +42,7 @@ test "any keys and clicks can be undone" (seed: u64, starts_empty: Bool) {
   }
 
   editor.press(escape)
-  editor.press("u".repeat(60))
+  editor.press(undo.repeat(60))
   expect editor.app.plan.value == start
 }
 
@@ -43,7 +50,7 @@ test "with boards, any keys leave a plan that opens again, and only screen 7 cha
   seed: u64,
 ) {
   start = samples.with_random_boards(samples.random_plan(seed), seed)
-  var editor = Driver.new(start, each("3", "7\r")), rng = random.new(seed)
+  var editor = Driver.new(start, each(to_results, open_board)), rng = random.new(seed)
   for _ in 0..40 {
     before = records(editor.app.plan.value)
     may_leave = rng.below(4) == 0
@@ -60,7 +67,7 @@ test "with boards, any keys leave a plan that opens again, and only screen 7 cha
 
   saved = plan_json.encode(editor.app.plan.value)
   expect plan_json.encode(plan_json.decode(saved)) == saved
-  editor.press(escape + "u".repeat(40))
+  editor.press(escape + undo.repeat(40))
   expect editor.app.plan.value == start
 }
 
@@ -70,18 +77,37 @@ fn records(plan: Plan) -> List<(List<Reading>, Bool)> {
 }
 
 test "every screen and dialog can be drawn at any size" (columns: u8, rows: u8) {
-  for keys in ["1", "1a", "2", "2a", "3", "4", "4a", "4d", "5", "6"] {
-    var editor = Driver.new(samples.nested())
-    editor.session.resize((Int(columns), Int(rows)))
-    editor.press(keys)
-  }
-}
+  without_boards: List<Text> = [
+    to_faults,
+    to_faults + "a",
+    to_checks,
+    to_checks + "a",
+    to_results,
+    to_tree,
+    to_tree + "a",
+    to_tree + "d",
+    to_confused,
+    to_guide,
+  ]
 
-test "so can those for boards" (columns: u8, rows: u8) {
-  for keys in ["7", "7a", "7aX\r", "7\r", "7\ra", "7\ra\r", "7\rc", "7\rc\r", "7\rc{down}\r"] {
-    var editor = Driver.new(samples.with_board())
-    editor.session.resize((Int(columns), Int(rows)))
-    editor.press(keys)
+  with_a_board: List<Text> = [
+    to_boards,
+    to_boards + "a",
+    to_boards + add_board("X"),
+    open_board,
+    open_board + "a",
+    open_board + choose_the_first_check,
+    open_board + "c",
+    open_board + confirm_the_likeliest,
+    open_board + pick_the_second_fault,
+  ]
+
+  for (plan, routes) in [(samples.nested(), without_boards), (samples.with_board(), with_a_board)] {
+    for keys in routes {
+      var editor = Driver.new(plan)
+      editor.session.resize((Int(columns), Int(rows)))
+      editor.press(keys)
+    }
   }
 }
 
@@ -117,21 +143,26 @@ test "each screen shows the whole of the names that it's about" (
   plan.add_check(Check { name: name_of(other_check), minutes: 1 })
   plan.add_fault(samples.fault(name_of(other_fault), 1, "p"))
 
-  for (keys, words) in [
-    ("3", fault + check),
-    ("4", fault + other_fault + check),
-    ("4a", check + other_check),
-    ("5", fault + other_fault + check),
-    ("4r6", fault + other_fault + check),
-    ("4r7aX\r", fault + other_fault + check),
-    ("4r7aX\r{escape}", check),
-    ("4r7aX\ra", check + other_check),
-    ("4r7aX\ra{down}\r", other_check),
-    ("4r7aX\rf", fault + check),
-    ("4r7aX\rfc", fault + other_fault),
-    ("4r7aX\rfc{down}\r", other_fault + check),
-    ("4r7aX\rfc\r{escape}", fault),
-  ] {
+  with_a_step = to_tree + add_recommended
+  on_a_board = with_a_step + to_boards + add_board("X")
+  after_a_fail = on_a_board + "f"
+  routes: List<(Text, List<Text>)> = [
+    (to_results, fault + check),
+    (to_tree, fault + other_fault + check),
+    (to_tree + "a", check + other_check),
+    (to_confused, fault + other_fault + check),
+    (with_a_step + to_guide, fault + other_fault + check),
+    (on_a_board, fault + other_fault + check),
+    (on_a_board + escape, check),
+    (on_a_board + "a", check + other_check),
+    (on_a_board + "a" + down + enter, other_check),
+    (after_a_fail, fault + check),
+    (after_a_fail + "c", fault + other_fault),
+    (after_a_fail + pick_the_second_fault, other_fault + check),
+    (after_a_fail + confirm_the_likeliest + escape, fault),
+  ]
+
+  for (keys, words) in routes {
     editor = Driver.new(plan, keys)
     expect words.filter(word => not editor.shows(word)) == []
   }
@@ -150,13 +181,19 @@ test "no screen shows a part of the boards as all or none" (a: Amount, b: Amount
 }
 
 test "undo goes back to what was selected when the change was made" (seed: u64) {
-  (screen, change) = each(("1", "d"), ("2", "\rs\r"), ("3", "p"), ("4", "dd"))
+  (screen, change) = each(
+    (to_faults, "d"),
+    (to_checks, enter + "s" + enter),
+    (to_results, "p"),
+    (to_tree, delete_with_branches),
+  )
+
   var editor = Driver.new(samples.nested(), screen), rng = random.new(seed)
   editor.press(random_arrows(edit rng))
   before = copy editor.highlighted
   editor.press(change)
   if editor.app.plan.value == samples.nested() { return }
-  editor.press("{random_arrows(edit rng)}{Screen.all[rng.below(6)].key}u")
+  editor.press("{random_arrows(edit rng)}{Screen.all[rng.below(6)].key}{undo}")
   expect editor.highlighted == before
 }
 
@@ -188,7 +225,7 @@ test "saving a form without typing in it changes nothing" (
 
   // A check's row is now different from its id.
   plan.remove_check(samples.look)
-  editor = Driver.new(plan, "{each(1, 2)}{down.repeat(4)}\r\r")
+  editor = Driver.new(plan, each(to_faults, to_checks) + down.repeat(4) + enter + enter)
   expect editor.app.plan.value == plan and editor.app.dialog is none
 }
 
@@ -222,10 +259,27 @@ fn alt_keys() -> List<Text> {
 }
 
 test "wherever it's pressed, a key with Alt at most edits the text field that has the focus" {
-  lists = ["1", "2", "3", "4", "5", "6", "7", "7\r", "7\ra\r", "1d", "1du", "1U"]
-  forms = ["1\r", "1\r\t\t", "2\r", "2\r\t\t\t", "2a\r", "7aSN-2"]
-  questions = ["4a", "4d", "7\ra", "7\rc", "7\rc{down}\r"]
-  start = Driver.new(samples.with_board(), each(lists[..] + forms + questions))
+  screens = Screen.all.map(screen => "{screen.key}")
+  boards: List<Text> = [open_board, open_board + choose_the_first_check]
+  after_edits: List<Text> = [to_faults + "d", to_faults + "d" + undo, to_faults + redo]
+  forms: List<Text> = [
+    to_faults + enter,
+    to_faults + enter + tab + tab,
+    to_checks + enter,
+    to_checks + enter + to_power_field,
+    to_checks + "a" + enter,
+    to_boards + "aSN-2",
+  ]
+
+  questions: List<Text> = [
+    to_tree + "a",
+    to_tree + "d",
+    open_board + "a",
+    open_board + "c",
+    open_board + pick_the_second_fault,
+  ]
+
+  start = Driver.new(samples.with_board(), each(screens + boards + after_edits + forms + questions))
   var editor = copy start
   for key in alt_keys() {
     editor.press(key)

@@ -3,8 +3,9 @@ import random
 import /src/bench { Outcome }
 import /src/driver { Driver }
 import /src/keystrokes {
-  add_board, add_check, add_fault, backspace, confirm_the_likeliest, delete_with_branches, down,
-  enter, escape, open_board, redo, to_boards, to_checks, to_faults, to_tree, undo,
+  add_board, add_check, add_fault, backspace, choose_the_first_check, confirm_the_likeliest,
+  delete_with_branches, down, enter, escape, open_board, redo, to_boards, to_checks, to_faults,
+  to_tree, undo,
 }
 import /src/plan { Plan }
 import /src/samples { example }
@@ -119,7 +120,7 @@ test "after any keys, p and f record what the screen asks for, and nothing else"
     moves = down.repeat(rng.below(3))
     keys: List<Text> = [
       "a" + moves + enter,
-      "a" + enter + undo,
+      choose_the_first_check + undo,
       backspace,
       escape,
       undo,

@@ -1,9 +1,9 @@
 // Choosing a check for an open board to do out of turn, and how long that choice lasts.
 import /src/driver { Driver }
 import /src/keystrokes {
-  add_board, add_check, backspace, confirm_not_known, confirm_the_likeliest, delete_with_branches,
-  down, enter, escape, open_board, redo, rename, right, to_boards, to_checks, to_results, to_tree,
-  undo,
+  add_board, add_check, backspace, choose_the_first_check, confirm_not_known, confirm_the_likeliest,
+  delete_with_branches, down, enter, escape, open_board, redo, rename, right, to_boards, to_checks,
+  to_results, to_tree, undo,
 }
 import /src/plan { Plan }
 import /src/samples { example }
@@ -113,7 +113,7 @@ test "a choice outlasts other screens, but not Esc or quitting" {
 }
 
 test "a says why there's nothing to list" {
-  pass_the_last_check = "a" + enter + "p"
+  pass_the_last_check = choose_the_first_check + "p"
   (plan, answers, reason) = each(
     (Plan.new(), "", "no check left to do"),
     (samples.nested(), "ppp" + pass_the_last_check, "no check left to do"),

@@ -30,6 +30,8 @@ pub const to_boards = "7"
 
 pub const undo = "u"
 pub const redo = "U"
+pub const quit = "q"
+pub const write_guide = to_guide + "p"
 
 // On Faults.
 pub fn add_fault(name: Str, how_common: Str, fix: Str = "") -> Text {

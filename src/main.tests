@@ -5,7 +5,11 @@ import system { FakeDisk, FakeEnv, FakeLog, FakeStdin, FakeStdout }
 import tasks
 import unix { FakeTerminal }
 import ./driver { Driver }
-import ./keystrokes { alt, backspace, ctrl_c, down }
+import ./keystrokes {
+  add_board, add_fault, alt, backspace, bare_escape, choose_the_first_check, confirm_the_likeliest,
+  ctrl_c, down, enter, open_board, quit, tab, to_boards, to_faults, to_guide, to_results, to_tree,
+  undo, write_guide,
+}
 import ./samples
 
 with Env = FakeEnv { vars: Map(), arguments: ["plan.json"] },
@@ -16,35 +20,46 @@ with Env = FakeEnv { vars: Map(), arguments: ["plan.json"] },
   Stdout, Console = FakeStdout.new(),
   Terminal = FakeTerminal.new()
 
-fn saved_faults() -> List<Text> {
-  plan_json.decode(Fs.files["plan.json"]).faults.map(fault => "{fault.name}")
+// Puts the plan in its file, if there is one, and gives main that file and these options.
+fn start(plan: Plan? = none, file: Str = "plan.json", options: List<Text> = []) {
+  run_as_written()  // If a q were lost, the program would rightly keep running.
+  Env.arguments = ["{file}"]
+  Env.arguments += options
+  if plan is some(saved) { Fs.files[file] = plan_json.encode(saved).into_bytes() }
 }
+
+// Sends each burst of keys a second after the one before.
+fn send(bursts: [Text]) {
+  for index, keys in bursts { Stdin.after(1s * (index + 1), keys) }
+}
+
+fn saved_plan() -> Plan { plan_json.decode(Fs.files["plan.json"]) }
+
+fn saved_faults() -> List<Text> { saved_plan().faults.map(fault => "{fault.name}") }
 
 fn logged(text: Str) -> Bool { Log.lines.any(line => line.contains(text)) }
 
-test "a change just before quitting is saved, and is there the next time" {
-  run_as_written()  // If the q were lost, the program would rightly keep running.
-  Stdin.after(1s, "aShort\t3\rq")
-  expect main() == 0 and Terminal.mode is :normal
-  Stdin.after(1s, "aCrystal\t1\r\x03")
-  expect main() == 130
-  expect saved_faults() == ["Short", "Crystal"]
+// Starting
+
+test "a file that isn't a plan is left alone" {
+  start()
+  Fs.files["plan.json"] = copy "shopping list".bytes
+  expect main() == 1 and Fs.files["plan.json"] == "shopping list" and logged("isn't a valid plan")
 }
 
-test "after SIGTERM, the work is saved and the terminal is put back" {
-  run_as_written()
-  Stdin.after(1s, "aShort\t3\r")
-  Signals.after(1100ms, :term)
-  _ = main()
-  expect Terminal.mode is :normal and Signals.exit_signal == :term
-  expect saved_faults() == ["Short"]
+test "it says so if there's no terminal" {
+  // Without `start`, this is also run with faults and damaged input.
+  Terminal.attached = false
+  expect main() == 1 and logged("can't use the terminal")
 }
+
+// Saving while the editor is open
 
 test "a save that fails is reported, and tried again while the editor is open" {
-  run_as_written()
+  start()
   Fs.free_bytes = 0
-  Stdin.after(1s, "aShort\t3\r")
-  Stdin.after(5s, "q")
+  Stdin.after(1s, add_fault("Short", "3"))
+  Stdin.after(5s, quit)
   _ = tasks.all(
     () => main(),
     () => {
@@ -57,25 +72,18 @@ test "a save that fails is reported, and tried again while the editor is open" {
   )
 }
 
-test "work that can't be saved or rescued is printed at the end" {
-  run_as_written()
-  Fs.free_bytes = 0
-  Stdin.after(1s, "aShort\t3\rq")
-  expect main() == 1 and Stdout.out.contains(`"name": "Short"`) and logged("can't save")
-}
-
 test "an undo is saved like any other change" {
-  run_as_written()
-  Stdin.after(1s, "aShort\t3\raCrystal\t1\r")
-  Stdin.after(3s, "uq")
+  start()
+  Stdin.after(1s, add_fault("Short", "3") + add_fault("Crystal", "1"))
+  Stdin.after(3s, undo + quit)
   expect main() == 0 and saved_faults() == ["Short"]
 }
 
 test "a file that another program changes is kept, and the work is rescued" {
-  run_as_written()
-  Stdin.after(1s, "aShort\t3\r")
-  Stdin.after(3s, "aCrystal\t1\r")
-  Stdin.after(5s, "q")
+  start()
+  Stdin.after(1s, add_fault("Short", "3"))
+  Stdin.after(3s, add_fault("Crystal", "1"))
+  Stdin.after(5s, quit)
   (exit_code, _) = tasks.all(
     () => main(),
     () => {
@@ -90,133 +98,148 @@ test "a file that another program changes is kept, and the work is rescued" {
   expect logged("another program has changed the file")
 }
 
-test "a file that isn't a plan is left alone" {
-  run_as_written()
-  Fs.files["plan.json"] = copy "shopping list".bytes
-  expect main() == 1 and Fs.files["plan.json"] == "shopping list" and logged("isn't a valid plan")
-}
-
-test "it says so if there's no terminal" {
-  Terminal.attached = false
-  expect main() == 1 and logged("can't use the terminal")
-}
-
-fn start_with_sample(arguments: List<Text>) {
-  run_as_written()
-  Env.arguments = arguments
-  Fs.files["plan.json"] = plan_json.encode(samples.nested()).into_bytes()
-}
+// Printing the guide
 
 fn sample_guide() -> Text { Guide.new(Frozen.of(samples.nested())).to_text() }
 
 test "--print needs no terminal" {
-  start_with_sample(["plan.json", "--print"])
+  start(samples.nested(), options: ["--print"])
   Terminal.attached = false
   expect main() == 0 and Stdout.out == sample_guide()
 }
 
 test "--print doesn't make up a guide for a missing plan" {
-  start_with_sample(["typo.json", "--print"])
+  start(samples.nested())
+  Env.arguments = ["typo.json", "--print"]
   expect main() == 1 and Stdout.out.is_empty() and logged("no such file")
 }
 
+test "a board that's confirmed in the editor counts in --print" {
+  start(samples.example())
+  send([to_boards + add_board("SN-1", "pp") + quit])
+  expect main() == 0
+  send([open_board + "fp" + confirm_the_likeliest + quit])
+  expect main() == 0
+  Env.arguments = ["plan.json", "--print"]
+  expect main() == 0 and Stdout.out.contains("An average diagnosis takes 8.43 min.")
+}
+
 test "p writes the guide" {
-  start_with_sample(["plan.json"])
-  Stdin.after(1s, "6p")
-  Stdin.after(2s, "q")
+  start(samples.nested())
+  send([write_guide, quit])
   expect main() == 0 and Fs.files["guide.txt"] == sample_guide()
   expect Stdout.out.contains("The guide is in guide.txt.")
 }
 
 test "p says so if the guide can't be written" {
-  start_with_sample(["plan.json"])
+  start(samples.nested())
   Fs.free_bytes = 0
-  Stdin.after(1s, "6p")
-  Stdin.after(2s, "q")
+  send([write_guide, quit])
   expect main() == 0 and not Fs.files.has("guide.txt")
   expect Stdout.out.contains("wasn't written") and not Stdout.out.contains("The guide is in")
 }
 
 test "p replaces a file only after y" {
-  start_with_sample(["plan.json", "--guide", "notes.txt"])
+  start(samples.nested(), options: ["--guide", "notes.txt"])
   Fs.files["notes.txt"] = copy "mine".bytes
-  answer = each("y", "\x1b")
-  Stdin.after(1s, "6p{answer}")
-  Stdin.after(2s, "q")
+  answer = each("y", bare_escape)
+  send([write_guide + answer, quit])
   expect main() == 0
   expect Fs.files["notes.txt"] == if answer == "y" { sample_guide() } else { "mine" }
 }
 
 test "the guide is never written over the plan" {
-  start_with_sample(["plan.json", "--guide", "./plan.json"])
-  Stdin.after(1s, "6pyq")
+  start(samples.nested(), options: ["--guide", "./plan.json"])
+  send([write_guide + "y" + quit])
   expect main() == 0 and saved_faults().size == 4
 }
 
 test "the guide doesn't take the file of a plan that's yet to be saved" {
-  run_as_written()
-  Env.arguments = ["plan.json", "--guide", each("plan.json", "./plan.json")]
-  Stdin.after(1s, each("6p1aShort\t3\rq", "aShort\t3\r6pq"))
+  start(options: ["--guide", each("plan.json", "./plan.json")])
+  add = add_fault("Short", "3")
+  send([each(write_guide + to_faults + add, add + write_guide) + quit])
   expect main() == 0 and saved_faults() == ["Short"]
 }
 
 test "the guide doesn't take a new plan's file under another name" {
-  run_as_written()
-  Env.arguments = ["plan.json", "--guide", "PLAN.json"]
+  start(options: ["--guide", "PLAN.json"])
   match each("link to the plan", "link to the guide", "case") {
     "link to the plan" => file_details.make_symlink("plan.json", "PLAN.json")
     "link to the guide" => file_details.make_symlink("PLAN.json", "plan.json")
     else => Fs.ignores_case = true
   }
 
-  Stdin.after(1s, each("6py1aShort\t3\rq", "aShort\t3\r6pyq"))
+  (add, replace) = (add_fault("Short", "3"), write_guide + "y")
+  send([each(replace + to_faults + add, add + replace) + quit])
   expect main() == 0 and plan_json.decode(io.read("plan.json")).faults.size == 1
 }
 
-test "a board that's confirmed in the editor counts in --print" {
-  run_as_written()
-  Fs.files["plan.json"] = plan_json.encode(samples.example()).into_bytes()
-  Stdin.after(1s, "7aSN-1\rppq")
-  expect main() == 0
-  Stdin.after(1s, "7\rfpc\rq")
-  expect main() == 0
-  Env.arguments = ["plan.json", "--print"]
-  expect main() == 0 and Stdout.out.contains("An average diagnosis takes 8.43 min.")
-}
-
-// Edits a copy of the example, with a pause before each burst of keys. Returns the saved plan.
-fn edit_example(bursts: [Str]) -> Plan {
-  run_as_written()
-  Fs.files["plan.json"] = plan_json.encode(samples.example()).into_bytes()
-  for index, keys in bursts { Stdin.after(1s * (index + 1), keys) }
-  expect main() == 0
-  plan_json.decode(Fs.files["plan.json"])
-}
+// Keys with Alt, as a terminal sends them
 
 test "Alt-D in a board's form leaves the form open, and deletes no board" {
-  plan = edit_example(["7aSN-1\rppfp", "\x1b", "aSN-2", alt("d"), "\rq"])
+  start(samples.example())
+  send([to_boards + add_board("SN-1", "ppfp"), bare_escape, "aSN-2", alt("d"), enter + quit])
+  expect main() == 0
+  plan = saved_plan()
   boards = plan.boards.map(board => "{board.serial} has {board.readings.size}")
   expect boards == ["SN-1 has 4", "SN-2 has 0"]
 }
 
 test "Alt-D in a fault's form leaves the form open, and deletes no fault" {
-  plan = edit_example(["\r", alt("d"), "2\rq"])
+  start(samples.example())
+  send([enter, alt("d"), "2" + enter + quit])
+  expect main() == 0
+  plan = saved_plan()
   expect plan.faults.size == 9 and plan.faults[0].name == "Solder bridge at U12"
 }
 
 test "Alt-Backspace keeps what's in a form's other fields" {
-  plan = edit_example(["aBad via\t2\tDrill it out", alt(backspace), "\r", "\x1b", "q"])
+  start(samples.example())
+  send(["aBad via{tab}2{tab}Drill it out", alt(backspace), enter, bare_escape, quit])
+  expect main() == 0
+  plan = saved_plan()
   expect plan.faults.size == 10 and plan.faults[9].name == "Bad via"
   expect plan.faults[9].frequency == 2
 }
 
 test "Alt keys neither answer a check out of turn nor drop it" {
-  plan = edit_example(["7aSN-1\rppa\r", alt("f"), alt("p"), alt("u"), alt("q"), "fq"])
+  start(samples.example())
+  choose = to_boards + add_board("SN-1", "pp") + choose_the_first_check
+  send([choose, alt("f"), alt("p"), alt(undo), alt(quit), "f" + quit])
+  expect main() == 0
+  plan = saved_plan()
   readings = plan.boards[0].readings
   expect readings.size == 3 and plan.checks[readings[2].check].name == "Visual inspection"
-  editor = Driver.new(plan, "7\r")
+  editor = Driver.new(plan, open_board)
   expect editor.shows("SN-1 · 4.5 min so far 4. 3V3 rail voltage")
   expect editor.shows("1 suspect ") and editor.shows("Reset button stuck")
+}
+
+// Quitting
+
+test "a change just before quitting is saved, and is there the next time" {
+  start()
+  send([add_fault("Short", "3") + quit])
+  expect main() == 0 and Terminal.mode is :normal
+  send([add_fault("Crystal", "1") + ctrl_c])
+  expect main() == 130
+  expect saved_faults() == ["Short", "Crystal"]
+}
+
+test "after SIGTERM, the work is saved and the terminal is put back" {
+  start()
+  Stdin.after(1s, add_fault("Short", "3"))
+  Signals.after(1100ms, :term)
+  _ = main()
+  expect Terminal.mode is :normal and Signals.exit_signal == :term
+  expect saved_faults() == ["Short"]
+}
+
+test "work that can't be saved or rescued is printed at the end" {
+  start()
+  Fs.free_bytes = 0
+  send([add_fault("Short", "3") + quit])
+  expect main() == 1 and Stdout.out.contains(`"name": "Short"`) and logged("can't save")
 }
 
 type WayOut = quit | ctrl_c | sigterm | hangup
@@ -224,8 +247,8 @@ type Mishap = replaced | added_to | deleted | locked | folder_read_only | disk_f
 
 fn end_after(time: Duration, way: WayOut) {
   match way {
-    :quit => Stdin.after(time, "q")
-    :ctrl_c => Stdin.after(time, "\x03")
+    :quit => Stdin.after(time, quit)
+    :ctrl_c => Stdin.after(time, ctrl_c)
     :sigterm => Signals.after(time, :term)
     :hangup => Signals.after(time, :hup)
   }
@@ -242,13 +265,6 @@ fn cause(mishap: Mishap) {
   }
 }
 
-fn start_on_bench() {
-  run_as_written()
-  Env.arguments = ["bench/plan.json"]
-  Env.vars["HOME"] = "/home/me"
-  Fs.files["bench/plan.json"] = plan_json.encode(samples.nested()).into_bytes()
-}
-
 // The mishap comes after 2 s. Returns the exit code, and the files as the mishap left them.
 fn run_with(mishap: Mishap) -> (u8, Map<Text, List<u8>>) {
   tasks.all(
@@ -262,7 +278,8 @@ fn run_with(mishap: Mishap) -> (u8, Map<Text, List<u8>>) {
 }
 
 test "however the editor ends, the work is kept where it should be, and no other file changes" {
-  start_on_bench()
+  start(samples.nested(), file: "bench/plan.json")
+  Env.vars["HOME"] = "/home/me"
   (taken, lowest_free) = each(([2, 3], 1), ([1, 3], 2), ([1, 2], 3))
   for folder in ["bench", "/home/me"] {
     for number in taken {
@@ -272,7 +289,7 @@ test "however the editor ends, the work is kept where it should be, and no other
 
   // The change is saved before the mishap, or is tried after it, or is made at the last moment.
   (way, mishap, changed_at) = (each(WayOut.all), each(Mishap.all), each(1s, 3s, 4990ms))
-  Stdin.after(changed_at, "aMine\t1\r")
+  Stdin.after(changed_at, add_fault("Mine", "1"))
   end_after(5s, way)
   (exit_code, before) = run_with(mishap)
 
@@ -300,9 +317,10 @@ fn usual_exit_code(way: WayOut) -> u8 {
 }
 
 test "an editor that changed nothing writes nothing, whatever has become of the file" {
-  start_on_bench()
+  start(samples.nested(), file: "bench/plan.json")
+  Env.vars["HOME"] = "/home/me"
   (way, mishap) = (each(WayOut.all), each(Mishap.all))
-  Stdin.after(1s, "\r\r3{down}46")
+  Stdin.after(1s, enter + enter + to_results + down + to_tree + to_guide)
   end_after(5s, way)
   (exit_code, before) = run_with(mishap)
   expect exit_code == usual_exit_code(way) and Fs.files == before and Log.lines.is_empty()

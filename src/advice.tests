@@ -1,7 +1,7 @@
 import random
 import ./advice_model
 import ./bench { Amount, Check, Power }
-import ./samples { failed, fault, look, ohms, rail }
+import ./samples { failed, fault, look, numbered, ohms, rail }
 
 fn at_row(plan: Plan, row: Size) -> Advice { recommend(plan, outline.points(plan)[row]) }
 
@@ -18,46 +18,32 @@ test "an even split wins, unless it's slow, and the first listed wins a tie" {
   expect at_row(plan, 0) is :next(choice) and choice.check == CheckId(winner)
 }
 
-// Each check is its minutes and power, and each fault is how common it is and its results.
-fn plan_of(checks: [(Amount, Power)], faults: [(Amount, Str)]) -> Plan {
-  var plan = Plan.new()
-  for number, (minutes, power) in checks {
-    plan.add_check(Check { name: "C{number}", minutes, power })
-  }
-
-  for number, (frequency, results) in faults {
-    plan.add_fault(fault("F{number}", frequency, results))
-  }
-
-  plan
-}
-
 fn first_check(plan: Plan) -> CheckId? {
   if at_row(plan, 0) is :next(choice) { choice.check } else { none }
 }
 
 test "the first listed wins a tie between opposite checks" {
   (a, b) = each(("pf", "fp"), ("fp", "pf"))
-  expect first_check(plan_of([(1, :unpowered), (1, :unpowered)], [(1, a), (2, b)])) == CheckId(0)
+  expect first_check(numbered([(1, :unpowered), (1, :unpowered)], [(1, a), (2, b)])) == CheckId(0)
 }
 
 test "opposite checks tie, however common the faults are" (a: Amount, b: Amount, c: Amount) {
-  plan = plan_of([(1, :unpowered), (1, :unpowered)], [(a, "pf"), (b, "fp"), (c, "??")])
+  plan = numbered([(1, :unpowered), (1, :unpowered)], [(a, "pf"), (b, "fp"), (c, "??")])
   expect first_check(plan) == CheckId(0)
 }
 
 test "a check that tells a third as much in a third of the time ties" {
   slow_first =
-    plan_of([(0.3, :unpowered), (0.1, :unpowered)], [(1, "pp"), (2, "p?"), (1, "ff"), (2, "f?")])
+    numbered([(0.3, :unpowered), (0.1, :unpowered)], [(1, "pp"), (2, "p?"), (1, "ff"), (2, "f?")])
   quick_first =
-    plan_of([(0.1, :unpowered), (0.3, :unpowered)], [(1, "pp"), (2, "?p"), (1, "ff"), (2, "?f")])
+    numbered([(0.1, :unpowered), (0.3, :unpowered)], [(1, "pp"), (2, "?p"), (1, "ff"), (2, "?f")])
   expect first_check(slow_first) == CheckId(0) and first_check(quick_first) == CheckId(0)
 }
 
 test "the first listed wins a tie between the required checks that unlock another" {
   (a, b) = each(("pfp", "fpp"), ("fpp", "pfp"))
   weight: Amount = bench.Number.units(each(1..40) * 100)
-  plan = plan_of(
+  plan = numbered(
     [(1, :required), (1, :required), (0.1, :powered)],
     [(0.1, a), (0.2, a), (0.3, b), (weight, "ppp"), (weight, "ppf")],
   )
@@ -67,7 +53,7 @@ test "the first listed wins a tie between the required checks that unlock anothe
 }
 
 test "a check that's only slightly quicker still wins" {
-  plan = plan_of([(1000, :unpowered), (999.999, :unpowered)], [(1, "pf"), (2, "fp")])
+  plan = numbered([(1000, :unpowered), (999.999, :unpowered)], [(1, "pf"), (2, "fp")])
   expect first_check(plan) == CheckId(1)
 }
 
@@ -143,7 +129,7 @@ test "the advice at every point is what weighing every possible board gives" (
 test "1,100 required checks with unknown results don't beat one quick check" {
   gates = List.filled_by(1100, _ => (Amount(1), Power.required))
   plan =
-    plan_of([(1, :powered), (1, :unpowered)] + gates, [(1, "pp" + "p".repeat(1100)), (1, "ff")])
+    numbered([(1, :powered), (1, :unpowered)] + gates, [(1, "pp" + "p".repeat(1100)), (1, "ff")])
   expect first_check(plan) == CheckId(1)
 }
 

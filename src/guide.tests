@@ -93,12 +93,8 @@ test "every route through the printed text is safe, and ends with the right susp
 
 // A row of checks, each under the pass branch of the last, and a fault for each row of results.
 fn chain(length: Size, results: [Str]) -> Plan {
-  var plan = Plan.new(), tree: Tree = :end
-  for number in 0..length {
-    tree = Tree.fork(plan.add_check(Check { name: "C{number}", minutes: 1 }), tree)
-  }
-
-  for number, row in results { plan.add_fault(samples.fault("F{number}", 1, row)) }
+  var plan = samples.uniform(length, results), tree: Tree = :end
+  for id, _ in plan.checks { tree = Tree.fork(id, tree) }
   plan.set_tree(tree)
   plan
 }

@@ -61,6 +61,30 @@ pub fn with_board() -> Plan {
   plan
 }
 
+// Checks C0, C1 and so on, each given as its minutes and power, and faults F0, F1 and so on, each
+// given as how common it is and its results. There's no tree.
+pub fn numbered(checks: [(Amount, Power)], faults: [(Amount, Str)]) -> Plan {
+  var plan = Plan.new()
+  for index, (minutes, power) in checks {
+    plan.add_check(Check { name: "C{padded(index, checks.size)}", minutes, power })
+  }
+
+  for index, (frequency, results) in faults {
+    plan.add_fault(fault("F{padded(index, faults.size)}", frequency, results))
+  }
+
+  plan
+}
+
+// The same, where each check takes a minute without power, and the faults are equally common.
+pub fn uniform(check_count: Size, results: [Str]) -> Plan {
+  checks = List.filled(check_count, (Amount(1), Power.unpowered))
+  numbered(checks, results.map(row => (Amount(1), row)))
+}
+
+// This keeps one name from being the start of another.
+fn padded(index: Size, count: Size) -> Text { index.zero_pad("{count - 1}".size) }
+
 // Round amounts make ties common.
 fn random_amount(edit rng: random.Rng, is_round: Bool) -> Amount {
   Number.units(if is_round { 100 * (1 + rng.below(3)) } else { 1 + rng.below(9000) })

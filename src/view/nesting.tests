@@ -91,13 +91,8 @@ test "n passes over an end where no check would help" {
 fn scroll_suspects(rows: Size) -> Text { tab + down.repeat(rows) + tab }
 
 test "the likeliest suspect is shown at a new point, after scrolling those of the last" {
-  var plan = Plan.new()
-  plan.add_check(Check { name: "Look", minutes: 1 })
-  for number in 0..20 {
-    plan.add_fault(samples.fault("F{number}", 1, ["f", "p"][number % 2]))
-  }
-
-  expect Driver.new(plan, to_tree + scroll_suspects(20) + add_recommended).shows("10% F0 ")
+  plan = samples.uniform(1, List.filled_by(20, number => ["f", "p"][number % 2]))
+  expect Driver.new(plan, to_tree + scroll_suspects(20) + add_recommended).shows("10% F00 ")
 }
 
 test "whenever the suspects change, their list starts with the likeliest" (seed: u64) {

@@ -1,5 +1,4 @@
 import random
-import /src/bench { Check }
 import /src/driver { Driver }
 import /src/keystrokes {
   add_board, add_check, add_fault, down, enter, escape, home, left, right, to_boards, to_checks,
@@ -130,26 +129,14 @@ test "the result that's clicked is the one that changes" {
   expect editor.app.guide.section(9).contains("FAIL: Cause: Crystal not starting")
 }
 
-fn large_table() -> Plan {
-  var plan = Plan.new()
-  for number in 0..12 {
-    plan.add_check(Check { name: "C{number.zero_pad(2)}", minutes: 1 })
-  }
-
-  for number in 0..60 {
-    plan.add_fault(samples.fault("F{number.zero_pad(2)}", 1, "pf?pf?pf?pf?"))
-  }
-
-  // A check's column is now different from its id.
-  plan.remove_check(CheckId(0))
-  plan
-}
-
 test "a click selects the cell or the fault that the screen shows there, and changes no result" (
   seed: u64,
 ) {
   set_time_limit(120s)
-  plan = large_table()
+  var plan = samples.uniform(12, List.filled_by(60, _ => "pf?pf?pf?pf?"))
+
+  // A check's column is now different from its id.
+  plan.remove_check(CheckId(0))
   var editor = Driver.new(plan, to_results), rng = random.new(seed)
   editor.session.resize((40 + rng.below(100), 12 + rng.below(30)))
   wheel_down = "\x1b[<65;1;5M"

@@ -63,6 +63,21 @@ pub fn Driver.select(edit self, text: Str) {
   }
 }
 
+// Returns the rows of the list that this key opens, and closes the list again.
+pub fn Driver.rows_listed_by(edit self, key: Str) -> List<Text> {
+  var rows = List<Text>()
+  @press(key)
+  while not rows.has(@selected_row()) {
+    rows.push(@selected_row())
+    @press(down)
+  }
+
+  @press(escape)
+  rows
+}
+
+fn Driver.selected_row(self) -> Text { @highlighted.words().list().join(" ") }
+
 // Goes from the open board to another.
 pub fn Driver.open(edit self, serial: Str) {
   @press(escape)

@@ -124,6 +124,13 @@ test "a board that's confirmed in the editor counts in --print" {
   expect main() == 0 and Stdout.out.contains("An average diagnosis takes 8.43 min.")
 }
 
+test "--print can't be used with --guide" {
+  start(samples.example(), options: ["--print", "--guide", "out.txt"])
+  before = copy Fs.files
+  expect main() == 2 and Stdout.out.is_empty() and Fs.files == before
+  expect logged("--guide and --print can't be used together")
+}
+
 test "p writes the guide" {
   start(samples.nested())
   send([write_guide, quit])
@@ -240,6 +247,21 @@ test "work that can't be saved or rescued is printed at the end" {
   Fs.free_bytes = 0
   send([add_fault("Short", "3") + quit])
   expect main() == 1 and Stdout.out.contains(`"name": "Short"`) and logged("can't save")
+}
+
+test "quitting writes a missing file again, even if the only change was undone" {
+  start(samples.example())
+  Stdin.after(1s, add_fault("Mine", "1") + undo)
+  Stdin.after(3s, quit)
+  (exit_code, _) = tasks.all(
+    () => main(),
+    () => {
+      _ = tasks.sleep(2s)
+      io.remove("plan.json")
+    },
+  )
+
+  expect exit_code == 0 and saved_faults().size == 9 and Fs.files.size == 1
 }
 
 type WayOut = quit | ctrl_c | sigterm | hangup

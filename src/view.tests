@@ -49,6 +49,13 @@ test "every screen shows the average time and how much is confused" {
   expect editor.shows("Average diagnosis 3.7 min · one cause for 75% of boards · 1 confused end")
 }
 
+test "a click on a screen's name shows that screen" {
+  var editor = Driver.new(samples.example())
+  (column, row) = editor.place_of("4 Tree")
+  editor.click(column, row)
+  expect row == 0 and editor.app.screen is :tree and editor.shows("Recommended next check")
+}
+
 test "each screen's keys fit on a line of 80 columns" {
   expect Driver.new(samples.nested(), "{each(Screen.all).key}").shows("q quit")
 }

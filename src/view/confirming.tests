@@ -49,6 +49,16 @@ test "c offers the suspects first, then every other fault, and starts at the con
   expect without_faults.highlighted.contains("not known")
 }
 
+test "c marks each fault as a suspect or as ruled out" {
+  var editor = Driver.on_board(example(), "SN-1", "ppfp")
+  others = example().faults
+    .filter(fault => fault.name != "Dead regulator")
+    .map(fault => "{fault.name} ruled out")
+  expect others.size == 8
+  expect editor.rows_listed_by("c").join("; ")
+    == "Dead regulator suspect; {others.join("; ")}; not known"
+}
+
 test "a fault that's ruled out is confirmed only after y, as one change" {
   var editor = Driver.on_board(example(), "SN-5", "ppfp")
   before = copy editor.app.plan.value

@@ -42,6 +42,12 @@ test "a board goes on from where it was left, and a reading can be taken back" {
   expect not editor.app.warning.is_empty() and editor.app.plan.boards.size == 1
 }
 
+test "a new board has no reading to take back" {
+  var editor = Driver.on_board(example(), "SN-1")
+  editor.press(backspace)
+  expect editor.shows("Board SN-1 has no reading to take back.")
+}
+
 fn with_late_required_check() -> Driver {
   var editor = Driver.on_board(example(), "SN-6", "pp")
   editor.press(to_checks + add_check("Connector seated", "1"))

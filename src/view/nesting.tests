@@ -3,8 +3,9 @@ import /src/bench { Check }
 import /src/driver { Driver }
 import /src/forecast
 import /src/keystrokes {
-  add_recommended, delete_keeping_fail, delete_keeping_pass, delete_with_branches, down, enter,
-  escape, redo, swap_branches, tab, to_tree, undo,
+  add_board, add_check, add_fault, add_recommended, delete_keeping_fail, delete_keeping_pass,
+  delete_with_branches, down, enter, escape, redo, swap_branches, tab, to_boards, to_checks,
+  to_results, to_tree, undo,
 }
 import /src/samples
 
@@ -69,6 +70,52 @@ test "a check that's already further down isn't recommended" {
   editor.press(add_recommended)
   expect editor.app.warning.ends_with("it's already further down.")
     and editor.app.plan.value == plan
+}
+
+test "r changes nothing where its check is already the step, or none is needed" {
+  var editor = Driver.new(samples.example(), to_tree)
+  expect editor.shows("This is the check here.")
+  editor.press(add_recommended)
+  expect editor.shows("That check is already here.")
+  editor.press("a")
+  expect editor.shows("The step here will move under its pass branch.")
+  editor.press(escape + down + add_recommended)
+  expect editor.shows("No more checks are needed here.")
+  expect editor.app.plan.value == samples.example()
+}
+
+// Both faults pass Ohms, which is required, and only Rail, which needs power, tells them apart.
+fn with_power_needed() -> Driver {
+  var editor = Driver.new(Plan.new(), add_fault("A", "1") + add_fault("B", "1"))
+  editor.press(to_checks + add_check("Ohms", "1", :required) + add_check("Rail", "2", :powered))
+  editor.press(to_results + "pp" + "pf" + to_tree)
+  editor
+}
+
+test "a required check that tells nothing is recommended for the one that it unlocks" {
+  var editor = with_power_needed()
+  expect editor.shows("Ohms (1 min)") and editor.shows("2 on pass, 0 on fail")
+  expect editor.shows(`It's required before "Rail".`)
+  editor.press(add_recommended.repeat(2))
+  expect editor.shows("Average diagnosis 3 min · one cause for 100% of boards")
+  editor.press("n")
+  expect editor.shows("No faults are confused.")
+}
+
+test "once a required check has failed, a says why it lists nothing, in the tree and on a board" {
+  var editor = with_power_needed()
+  editor.press(add_recommended.repeat(2))
+  editor.select("fail → No listed fault")
+  editor.press("a")
+  expect editor.app.dialog is none
+  expect editor.shows(
+    "The checks that are left need power, and a required check hasn't passed here."
+  )
+  editor.press(to_boards + add_board("SN-1", "f") + "a")
+  expect editor.app.dialog is none
+  expect editor.shows(
+    "The checks that are left need power, and a required check failed on this board."
+  )
 }
 
 test "n goes round to the next confused end" {

@@ -8,22 +8,9 @@ import /src/keystrokes {
 import /src/plan { Plan }
 import /src/samples { example }
 
-// Returns the rows that `a` lists, and closes the list again.
-fn listed_checks(edit editor: Driver) -> List<Text> {
-  var rows = List<Text>()
-  editor.press("a")
-  for _ in 0..editor.app.plan.checks.size {
-    rows.push_unique(editor.highlighted.words().list().join(" "))
-    editor.press(down)
-  }
-
-  editor.press(escape)
-  rows
-}
-
 test "a lists the checks that a board could do next, and it goes on from the one that's done" {
   var editor = Driver.on_board(example(), "SN-1", "pp")
-  expect listed_checks(edit editor) == [
+  expect editor.rows_listed_by("a") == [
     "Visual inspection 3 min 6 on pass, 1 on fail",
     "Fuse continuity 1 min 5 on pass, 1 on fail",
     "3V3 rail voltage 1.5 min 4 on pass, 2 on fail",
@@ -60,7 +47,7 @@ test "a reading out of turn is saved, and taken back like any other" {
 
 test "a check after the guide's end can rule out its cause" {
   var editor = Driver.on_board(example(), "SN-3", "ppfp")
-  rows = listed_checks(edit editor)
+  rows = editor.rows_listed_by("a")
   expect rows.size == 4 and rows[0] == "Visual inspection 3 min 1 on pass, 0 on fail"
   editor.choose("Visual inspection")
   expect editor.shows("Out of turn. Visual inspection") and editor.shows("p pass f fail")
@@ -77,7 +64,7 @@ test "a check that isn't in the tree can be done, and counts in Results" {
   editor.press("p")
   editor.press(to_boards + add_board("SN-4", "pppppf"))
   before = editor.app.guide.to_text()
-  expect listed_checks(edit editor) == [
+  expect editor.rows_listed_by("a") == [
     "Visual inspection 3 min 2 on pass, 0 on fail",
     "Fuse continuity 1 min 2 on pass, 0 on fail",
     "Flash reads back 2 min 2 on pass, 1 on fail",
@@ -128,7 +115,7 @@ test "a says why there's nothing to list" {
 
 test "a board with a backward battery can have its fuse checked, but can't be powered" {
   var editor = Driver.on_board(example(), "SN-7", "f")
-  expect listed_checks(edit editor) == [
+  expect editor.rows_listed_by("a") == [
     "Visual inspection 3 min 1 on pass, 0 on fail",
     "3V3 to ground ohms 1 min 1 on pass, 0 on fail",
     "Fuse continuity 1 min 1 on pass, 1 on fail",

@@ -129,6 +129,15 @@ test "the result that's clicked is the one that changes" {
   expect editor.app.guide.section(9).contains("FAIL: Cause: Crystal not starting")
 }
 
+test "a click between two columns selects the row, and keeps the column" {
+  var editor = Driver.new(samples.example(), to_results + right)
+  (column, row) = (editor.place_of("Fuse cont").0 - 1, editor.place_of("Blown fuse").1)
+  expect (column, row) == (65, 7)
+  editor.click(column, row)
+  expect editor.shows(`A board with "Blown fuse" passes "3V3 to ground ohms".`)
+  expect editor.app.plan.value == samples.example()
+}
+
 test "a click selects the cell or the fault that the screen shows there, and changes no result" (
   seed: u64,
 ) {

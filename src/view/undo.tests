@@ -3,8 +3,8 @@ import random
 import /src/app { Screen }
 import /src/driver { Driver }
 import /src/keystrokes {
-  delete_with_branches, down, enter, escape, left, open_board, redo, right, to_checks, to_faults,
-  to_guide, to_results, to_tree, undo,
+  delete_with_branches, down, enter, escape, home, left, open_board, redo, right, to_checks,
+  to_faults, to_guide, to_results, to_tree, undo,
 }
 import /src/plan { Plan }
 import /src/plan_json
@@ -19,6 +19,18 @@ test "undo brings back a deleted fault with its results, on the screen where it 
   expect editor.shows("There's nothing to undo.")
   editor.press(redo + redo)
   expect editor.app.plan.faults.size == 3 and editor.app.plan.tree == :end
+}
+
+test "undoing a result shows its page and its cell again, and brings back the figures" {
+  var editor = Driver.new(samples.example(), to_results + right.repeat(6))
+  editor.select("Blank flash")
+  expect editor.shows(`"Blank flash" may pass or fail "Crystal on the scope"`)
+  editor.press("p")
+  expect editor.shows("one cause for 73% of boards · 2 confused ends")
+  editor.press(home + left.repeat(3) + to_guide + undo)
+  expect editor.shows("checks 5-8") and editor.highlighted.contains("[?]")
+  expect editor.shows(`"Blank flash" may pass or fail "Crystal on the scope"`)
+  expect editor.shows("one cause for 47% of boards · 3 confused ends")
 }
 
 test "a new edit ends redo, but one that changes nothing doesn't" {

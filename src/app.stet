@@ -7,8 +7,9 @@ import ./forms { BoardForm, CheckForm, FaultForm, Invalid }
 import ./guide { Guide }
 import ./order
 import ./outline { Point }
-import ./plan { Plan, Refusal }
+import ./plan { Plan }
 import ./progress { Progress, Step }
+import ./refusal { Refusal }
 import ./tree { Edit, Reading }
 
 pub table Screen | key: Char | title: Str {

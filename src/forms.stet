@@ -1,7 +1,8 @@
 // What has been typed into a form, and how it's checked and entered in the plan.
 import unicode
 import ./bench { Amount, Check, CheckId, Fault, Line, Name, Number, Power }
-import ./plan { Plan, Refusal }
+import ./plan { Plan }
+import ./refusal { Refusal }
 
 pub data Invalid { message: Text }
 

@@ -3,7 +3,8 @@
 import json { Json }
 import ./bench { Amount, Check, CheckId, Fault, Line, Name, Outcome }
 import ./outline
-import ./plan { Plan, Refusal }
+import ./plan { Plan }
+import ./refusal { Refusal }
 import ./tree { Reading, Tree }
 
 data SavedPlan {

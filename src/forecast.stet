@@ -1,6 +1,29 @@
 // How well the tree will do on a pile of dead boards, each of which has one of the listed faults.
+import ./bench
+import ./evidence
 import ./outline { Point }
 import ./plan { Plan }
+import ./tree { Reading }
+
+// Returns how common each fault is: the figure that was typed, and 1 for each confirmed board.
+fn fault_frequencies(plan: Plan) -> List<F64> {
+  counts = evidence.board_counts(plan)
+  List.filled_by(
+    plan.faults.size,
+    index => bench.amount_plus(plan.faults[index].frequency, counts[index]),
+  )
+}
+
+// Returns the fraction of dead boards that have each fault.
+pub fn fault_shares(plan: Plan) -> List<F64> {
+  frequencies = fault_frequencies(plan)
+  total = frequencies.sum()
+  frequencies.map(frequency => frequency / total)
+}
+
+pub fn minutes_for(plan: Plan, readings: [Reading]) -> F64 {
+  readings.sum(reading => bench.amount_value(plan.checks[reading.check].minutes))
+}
 
 // How many boards reach a point with each of its suspects, in the units of a fault's frequency.
 // That's each of `scaled` times `scale`. They're kept apart, since after enough unknown results the
@@ -30,7 +53,7 @@ pub fn chances(plan: Plan, point: Point) -> List<(Size, F64)> {
     any pair in result { pair.0 == suspect }
   }
 
-  each_weight = Weights.new(plan, plan.frequencies(), point).scaled
+  each_weight = Weights.new(plan, fault_frequencies(plan), point).scaled
   total = each_weight.sum()
   List
     .filled_by(point.suspects.size, at => (point.suspects[at], each_weight[at] / total))
@@ -52,12 +75,12 @@ pub data Forecast {
 
 pub fn Forecast.new(plan: Plan, points: [Point]) -> Forecast {
   var made = Forecast {}
-  frequencies = plan.frequencies()
+  frequencies = fault_frequencies(plan)
   total = frequencies.sum()
   for row, point in points {
     if point.check is not none or point.suspects.is_empty() { continue }
     share = Weights.new(plan, frequencies, point).total() / total
-    made.average_minutes += share * plan.minutes_for(point.trail)
+    made.average_minutes += share * minutes_for(plan, point.trail)
     if point.is_confused() {
       made.confusions.push(Confusion { row, share_of_boards: share })
     } else {

@@ -1,5 +1,4 @@
 import ./advice_model
-import ./bench
 import ./samples
 import ./tree { Tree }
 

@@ -118,36 +118,6 @@ pub fn Plan.remove_fault(edit self, index: Size) {
 
 spec fn Plan.fault_of(self, board: Board) -> Fault? { (try @faults.get(try board.fault)).value }
 
-// Returns how many boards are confirmed with each fault.
-pub fn Plan.board_counts(self) -> List<Int> {
-  claim result.size == @faults.size
-  claim every fault, count in result { count == @boards.count(board => board.fault == fault) }
-
-  var counts = List.filled(@faults.size, 0)
-  for board in @boards {
-    if board.fault is some(fault) { counts[fault] += 1 }
-  }
-
-  counts
-}
-
-// Returns how common each fault is: the figure that was typed, and 1 for each confirmed board.
-pub fn Plan.frequencies(self) -> List<F64> {
-  counts = @board_counts()
-  List.filled_by(@faults.size, index => bench.amount_plus(@faults[index].frequency, counts[index]))
-}
-
-// Returns the fraction of dead boards that have each fault.
-pub fn Plan.fault_shares(self) -> List<F64> {
-  frequencies = @frequencies()
-  total = frequencies.sum()
-  frequencies.map(frequency => frequency / total)
-}
-
-pub fn Plan.minutes_for(self, readings: [Reading]) -> F64 {
-  readings.sum(reading => bench.amount_value(@checks[reading.check].minutes))
-}
-
 pub fn Plan.find_check(self, name: Str) -> CheckId? {
   for id, check in @checks {
     if is_same_name(check.name, name) { return id }

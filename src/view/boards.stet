@@ -1,6 +1,7 @@
 // The list of real boards, and the form for a new one.
 import extra/term_ui as ui
 import /src/app { App }
+import /src/forecast
 import /src/forms { BoardForm }
 import /src/progress { Progress }
 import /src/suspects
@@ -34,7 +35,10 @@ fn board_table(edit app: App) {
     board = boards[row].value
     match column {
       0 => ui.text(board.serial)
-      1 => ui.label(wording.time_spent(plan.minutes_for(board.readings)), align: :right)
+      1 => {
+        minutes = forecast.minutes_for(plan.value, board.readings)
+        ui.label(wording.time_spent(minutes), align: :right)
+      }
       else => ui.text(status(app, row))
     }
   })

@@ -3,6 +3,7 @@ import extra/term_ui as ui
 import extra/tui { Style }
 import /src/app { App }
 import /src/ending
+import /src/forecast
 import /src/guide
 import /src/order
 import /src/outline { Point }
@@ -17,7 +18,7 @@ const suspect_list = "board's suspects"
 
 pub fn show(edit app: App) {
   Progress { point, step } = app.progress()
-  spent = wording.time_spent(app.plan.minutes_for(point.trail))
+  spent = wording.time_spent(forecast.minutes_for(app.plan.value, point.trail))
   ui.text("Board {app.board().serial} · {spent} so far")
   if step is some(next) {
     paragraphs(guide.heading(next.number, app.plan.checks[next.check]))

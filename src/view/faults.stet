@@ -2,6 +2,8 @@
 import extra/term_ui as ui
 import /src/app { App }
 import /src/bench
+import /src/evidence
+import /src/forecast
 import /src/forms { FaultForm }
 import /src/wording
 import ./widgets
@@ -33,8 +35,8 @@ pub fn show(edit app: App) {
 
 fn fault_table(edit app: App) {
   faults = app.plan.faults
-  counts = app.plan.board_counts()
-  shares = app.plan.fault_shares()
+  counts = evidence.board_counts(app.plan.value)
+  shares = forecast.fault_shares(app.plan.value)
   app.fault_row = ui.table_list("faults", columns, faults.size, app.fault_row, (row, column) => {
     fault = faults[row]
     match column {

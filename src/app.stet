@@ -316,10 +316,10 @@ pub fn App.drop_out_of_turn(edit self) { @choices.remove(@board()) }
 
 pub fn App.record_reading(edit self, outcome: Outcome) {
   // **A reading goes to the open board, for the check that it's asked for,** and nowhere else.
-  claim @plan.has_changed_only_boards(old @plan.value)
+  claim @plan.keeps_faults_checks_and_tree(old @plan.value)
   claim if (old self).progress().step is some(step) {
     readings = (old self).board().readings + [Reading { check: step.check, outcome }]
-    @plan.has_changed_board(old @plan.value, old @board_row, readings, none)
+    @plan.has_set_board_record(old @plan.value, old @board_row, readings, none)
   } else {
     @revision == old @revision
   }

@@ -82,7 +82,7 @@ pub fn CheckForm.enter(self, edit plan: Plan) {
   claim if succeeds {
     any id, check in plan.checks {
       check.power == @power
-        and plan.has_changed_only(old plan, id, check)
+        and plan.has_set_check(old plan, id, check)
         and if @id is none { not (old plan).checks.has(id) } else { @id == id }
     }
   }

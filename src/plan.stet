@@ -127,7 +127,7 @@ pub fn Plan.find_check(self, name: Str) -> CheckId? {
 }
 
 // The checks are as they were, except that this id now has this check, or none.
-pub spec fn Plan.has_changed_only(self, before: Plan, id: CheckId, check: Check?) -> Bool {
+pub spec fn Plan.has_set_check(self, before: Plan, id: CheckId, check: Check?) -> Bool {
   every other: CheckId {
     @checks.get(other) == if other == id { check } else { before.checks.get(other) }
   }
@@ -136,7 +136,7 @@ pub spec fn Plan.has_changed_only(self, before: Plan, id: CheckId, check: Check?
 pub fn Plan.add_check(edit self, take check: Check) -> ignorable CheckId {
   claim @keeps_boards(old self, replaced: none)
   claim if succeeds {
-    not (old @checks).has(result) and @has_changed_only(old self, result, old check)
+    not (old @checks).has(result) and @has_set_check(old self, result, old check)
   }
 
   if @find_check(check.name) is not none { fail Refusal.name_taken(check.name) }
@@ -150,7 +150,7 @@ pub fn Plan.add_check(edit self, take check: Check) -> ignorable CheckId {
 pub fn Plan.replace_check(edit self, id: CheckId, take check: Check) {
   require @checks.has(id)
   claim @keeps_boards(old self, replaced: none)
-  claim if succeeds { @has_changed_only(old self, id, old check) }
+  claim if succeeds { @has_set_check(old self, id, old check) }
 
   if @find_check(check.name) is some(other) and other != id { fail Refusal.name_taken(check.name) }
   @put_check(id, check)
@@ -167,7 +167,7 @@ fn Plan.put_check(edit self, id: CheckId, take check: Check) {
 
 pub fn Plan.remove_check(edit self, id: CheckId) {
   claim @keeps_boards(old self, replaced: none)
-  claim if succeeds { @has_changed_only(old self, id, none) }
+  claim if succeeds { @has_set_check(old self, id, none) }
 
   if @boards.first_where(board => board.outcome(id) is not none) is some(board) {
     fail Refusal.check_has_reading(@checks[id].name, board.serial)
@@ -257,7 +257,7 @@ pub fn Plan.remove_board(edit self, index: Size) {
 }
 
 // The boards are as they were, except that this one now has these readings and this fault.
-pub spec fn Plan.has_changed_board(
+pub spec fn Plan.has_set_board_record(
   self,
   before: Plan,
   index: Size,
@@ -275,7 +275,7 @@ pub spec fn Plan.has_changed_board(
   }
 }
 
-pub spec fn Plan.has_changed_only_boards(self, before: Plan) -> Bool {
+pub spec fn Plan.keeps_faults_checks_and_tree(self, before: Plan) -> Bool {
   identical(@faults, before.faults)
     and identical(@checks, before.checks)
     and identical(@tree, before.tree)
@@ -287,10 +287,10 @@ pub fn Plan.add_reading(edit self, index: Size, reading: Reading) {
   claim succeeds
     == (before.fault is none and every done in before.readings { done.check != reading.check })
   claim if succeeds {
-    @has_changed_board(old self, index, before.readings + [reading], none)
+    @has_set_board_record(old self, index, before.readings + [reading], none)
   }
 
-  claim @has_changed_only_boards(old self)
+  claim @keeps_faults_checks_and_tree(old self)
 
   @refuse_if_confirmed(index)
   if @boards[index].outcome(reading.check) is not none {
@@ -305,7 +305,7 @@ pub fn Plan.take_back_reading(edit self, index: Size) {
   spec before = (old @boards)[index].value
   claim succeeds == (before.fault is none and before.readings.size > 0)
   claim if succeeds {
-    @has_changed_board(old self, index, before.readings[..before.readings.size - 1], none)
+    @has_set_board_record(old self, index, before.readings[..before.readings.size - 1], none)
   }
 
   @refuse_if_confirmed(index)
@@ -322,7 +322,7 @@ pub fn Plan.confirm(edit self, index: Size, fault: Size?) {
   require index < @boards.size
   spec readings = (old @boards)[index].readings
   claim fails == (fault is some(chosen) and not could_show(@faults[chosen].value, readings))
-  claim if succeeds { @has_changed_board(old self, index, readings, fault) }
+  claim if succeeds { @has_set_board_record(old self, index, readings, fault) }
   claim identical(@faults, old @faults)
 
   if fault is some(found) {
@@ -336,7 +336,7 @@ pub fn Plan.confirm(edit self, index: Size, fault: Size?) {
 pub fn Plan.confirm_despite_results(edit self, index: Size, fault: Size) {
   require index < @boards.size, fault < @faults.size
   spec readings = (old @boards)[index].readings
-  claim @has_changed_board(old self, index, readings, fault), @faults.size == old @faults.size
+  claim @has_set_board_record(old self, index, readings, fault), @faults.size == old @faults.size
   claim every row, before in old @faults {
     every id: CheckId {
       is_disproved = row == fault and any reading in readings {

@@ -108,7 +108,7 @@ suspects that could get as far as doing it have different results, counting unkn
   information per minute. That it's a valid number, and the right one, is only tested, and so is what
   counts as a tie.
 
-**Boards** (src/board.stet, src/plan.stet, src/progress.stet, src/choices.stet, src/app.stet)
+**Boards** (src/board.stet, src/plan.stet, src/progress.stet, src/out_of_turn.stet, src/app.stet)
 - A board stands where its readings lead in today's tree, and its suspects are exactly the faults
   that fit all its readings. Its confirmed fault is always among them.
 - Unless it's confirmed, it's asked for the check that's chosen out of turn, or else for the step

@@ -7,16 +7,17 @@ import ./outline { Point }
 import ./plan { Plan }
 
 pub type Advice =
-  | next(Choice)
+  | next(Candidate)
   // The best check can't be placed here, because a step under this one already has it.
-  | further_down(Choice)
+  | further_down(Candidate)
   // There's one suspect at most.
   | finished
   // This check would help, but it needs power, and these boards don't pass the required checks.
   | unsafe_to_power(CheckId)
   | nothing_helps
 
-pub data Choice {
+// A check that could be recommended, with its score.
+pub data Candidate {
   check: CheckId,
   // The check that needs power, if this one is chosen to clear the way for it.
   unlocks: CheckId?,
@@ -24,15 +25,15 @@ pub data Choice {
 }
 
 // The check may be placed here, and either it helps, or it's required before one that does.
-spec fn is_sound(plan: Plan, point: Point, choice: Choice) -> Bool {
-  order.may_follow(plan.checks, point.trail, choice.check)
-    and helps(plan, point, choice.goal())
-    and (choice.unlocks is none
-      or plan.checks[choice.check].power is :required
-        and plan.checks[choice.goal()].power is :powered)
+spec fn is_sound(plan: Plan, point: Point, candidate: Candidate) -> Bool {
+  order.may_follow(plan.checks, point.trail, candidate.check)
+    and helps(plan, point, candidate.goal())
+    and (candidate.unlocks is none
+      or plan.checks[candidate.check].power is :required
+        and plan.checks[candidate.goal()].power is :powered)
 }
 
-spec fn Choice.goal(self) -> CheckId { @unlocks else @check }
+spec fn Candidate.goal(self) -> CheckId { @unlocks else @check }
 
 pub fn recommend(plan: Plan, point: Point) -> Advice {
   proved require outline.is_right(plan, point)
@@ -41,16 +42,21 @@ pub fn recommend(plan: Plan, point: Point) -> Advice {
   claim (result is :next(_) | :further_down(_))
     == any id, _ in plan.checks { helps(plan, point, id) }
   claim (result is :finished) == (point.suspects.size <= 1)
-  claim if result is :next(choice) | :further_down(choice) { is_sound(plan, point, choice) }
-  claim if result is :next(choice) | :further_down(choice) and choices(plan, point) returns all {
+  claim if result is :next(candidate) | :further_down(candidate) {
+    is_sound(plan, point, candidate)
+  }
+
+  claim if result is :next(candidate) | :further_down(candidate)
+      and candidates(plan, point) returns all {
     any at, one in all {
-      identical(one, choice) and is_best(all.map(other => other.bits_per_minute), at)
+      identical(one, candidate) and is_best(all.map(other => other.bits_per_minute), at)
     }
   }
 
-  claim if result is :next(choice) | :further_down(choice) {
+  claim if result is :next(candidate) | :further_down(candidate) {
     plan.tree.at(point.trail) is some(here)
-      and (result is :further_down(_)) == (point.check != choice.check and here.has(choice.check))
+      and (result is :further_down(_))
+        == (point.check != candidate.check and here.has(candidate.check))
   }
 
   claim if result is :unsafe_to_power(id) { would_help_with_power(plan, point, id) }
@@ -59,11 +65,12 @@ pub fn recommend(plan: Plan, point: Point) -> Advice {
   }
 
   if point.suspects.size <= 1 { return :finished }
-  found = choices(plan, point)
-  if find_best(found.map(choice => choice.bits_per_minute)) is some(best) {
-    choice = found[best]
-    is_further_down = point.check != choice.check and plan.tree.has_from(point.trail, choice.check)
-    return if is_further_down { :further_down(choice) } else { :next(choice) }
+  found = candidates(plan, point)
+  if find_best(found.map(candidate => candidate.bits_per_minute)) is some(best) {
+    candidate = found[best]
+    is_further_down =
+      point.check != candidate.check and plan.tree.has_from(point.trail, candidate.check)
+    return if is_further_down { :further_down(candidate) } else { :next(candidate) }
   }
 
   // Nothing helps, so a check that would can only be held back by its need for power.
@@ -116,40 +123,46 @@ fn beats(rate: F64, other: F64) -> Bool { rate > other and rate > other * (1.0 +
 
 // Returns each way to make progress from this point. A check that can't have power yet is judged
 // together with the required checks that have to come first.
-pub fn choices(plan: Plan, point: Point) -> List<Choice> {
+pub fn candidates(plan: Plan, point: Point) -> List<Candidate> {
   proved require outline.is_right(plan, point)
-  claim every choice in result { is_sound(plan, point, choice) }
+  claim every candidate in result { is_sound(plan, point, candidate) }
   claim every id, _ in plan.checks {
     if helps(plan, point, id) {
-      any choice in result { choice.goal() == id }
+      any candidate in result { candidate.goal() == id }
     }
   }
 
   start = Trial { chances: forecast.chances(plan, point) }
   power_up = PowerUp.new(plan, point, start)
 
-  var found = List<Choice>()
+  var found = List<Candidate>()
   for id, _ in plan.checks {
-    if choice_for(plan, point, start, power_up, id) is some(choice) { found.push(choice) }
+    if candidate_for(plan, point, start, power_up, id) is some(candidate) { found.push(candidate) }
   }
 
   found
 }
 
-fn choice_for(plan: Plan, point: Point, start: Trial, power_up: PowerUp?, id: CheckId) -> Choice? {
+fn candidate_for(
+  plan: Plan,
+  point: Point,
+  start: Trial,
+  power_up: PowerUp?,
+  id: CheckId,
+) -> Candidate? {
   proved require outline.is_right(plan, point), is_power_up(plan, point, power_up)
   proved require every suspect: Size { start.has(suspect) == point.suspects.has(suspect) }
   claim (result is not none) == helps(plan, point, id)
-  claim if result is some(choice) { choice.goal() == id and is_sound(plan, point, choice) }
+  claim if result is some(candidate) { candidate.goal() == id and is_sound(plan, point, candidate) }
 
   match order.obstacle(plan.checks, point.trail, id) {
     none => {
       proof helping.every_suspect_can_do(plan, point, id)
-      Choice { check: id, unlocks: none, bits_per_minute: try start.rate_ending_with(plan, id) }
+      Candidate { check: id, unlocks: none, bits_per_minute: try start.rate_ending_with(plan, id) }
     }
     some(:awaits(_)) => {
       PowerUp { first, trial } = try power_up
-      Choice { check: first, unlocks: id, bits_per_minute: try trial.rate_ending_with(plan, id) }
+      Candidate { check: first, unlocks: id, bits_per_minute: try trial.rate_ending_with(plan, id) }
     }
     some(:already_done) | some(:unlisted) => none
   }
@@ -306,9 +319,9 @@ fn Split.bits(self) -> F64 {
 
 pub fn Advice.sentence(self, plan: Plan) -> Text {
   match self {
-    :next(choice) => "Try \"{plan.checks[choice.check].name}\" next."
-    :further_down(choice) =>
-      "\"{plan.checks[choice.check].name}\" would be best here, but it's already further down."
+    :next(candidate) => "Try \"{plan.checks[candidate.check].name}\" next."
+    :further_down(candidate) =>
+      "\"{plan.checks[candidate.check].name}\" would be best here, but it's already further down."
     :finished => "No more checks are needed here."
     :unsafe_to_power(id) =>
       "\"{plan.checks[id].name}\" would help, but these boards can't be powered."

@@ -15,11 +15,11 @@ test "an even split wins, unless it's slow, and the first listed wins a tie" {
     plan.add_fault(fault("F{number}", 1, results))
   }
 
-  expect at_row(plan, 0) is :next(choice) and choice.check == CheckId(winner)
+  expect at_row(plan, 0) is :next(candidate) and candidate.check == CheckId(winner)
 }
 
 fn first_check(plan: Plan) -> CheckId? {
-  if at_row(plan, 0) is :next(choice) { choice.check } else { none }
+  if at_row(plan, 0) is :next(candidate) { candidate.check } else { none }
 }
 
 test "the first listed wins a tie between opposite checks" {
@@ -47,9 +47,9 @@ test "the first listed wins a tie between the required checks that unlock anothe
     [(1, :required), (1, :required), (0.1, :powered)],
     [(0.1, a), (0.2, a), (0.3, b), (weight, "ppp"), (weight, "ppf")],
   )
-  expect at_row(plan, 0) is :next(choice)
-    and choice.check == CheckId(0)
-    and choice.unlocks == CheckId(2)
+  expect at_row(plan, 0) is :next(candidate)
+    and candidate.check == CheckId(0)
+    and candidate.unlocks == CheckId(2)
 }
 
 test "a check that's only slightly quicker still wins" {
@@ -60,7 +60,9 @@ test "a check that's only slightly quicker still wins" {
 test "a required check that reveals nothing is recommended for what it unlocks" {
   var plan = samples.listed()
   plan.remove_fault(0)
-  expect at_row(plan, 0) is :next(choice) and choice.check == ohms and choice.unlocks == rail
+  expect at_row(plan, 0) is :next(candidate)
+    and candidate.check == ohms
+    and candidate.unlocks == rail
 }
 
 test "it says why there's nothing to recommend" {
@@ -76,8 +78,8 @@ test "following the advice separates all faults that a check could safely separa
     point = outline.points(plan)
         .first_where(end => end.check is none and recommend(plan, end) is :next(_))
       else break
-    if recommend(plan, point) is :next(choice) {
-      plan.edit_tree(point.trail, :insert(choice.check))
+    if recommend(plan, point) is :next(candidate) {
+      plan.edit_tree(point.trail, :insert(candidate.check))
     }
   }
 
@@ -99,9 +101,9 @@ test "following the advice separates all faults that a check could safely separa
 test "a recommended check, or the one that it unlocks, can rule a suspect out" (seed: u64) {
   plan = samples.random_plan(seed)
   for point in outline.points(plan) {
-    :next(choice) | :further_down(choice) = recommend(plan, point) else continue
+    :next(candidate) | :further_down(candidate) = recommend(plan, point) else continue
     results = point.suspects.map(
-      suspect => plan.faults[suspect].results.get(choice.unlocks else choice.check)
+      suspect => plan.faults[suspect].results.get(candidate.unlocks else candidate.check)
     )
     expect results.any(one => one != results[0])
   }
@@ -115,10 +117,10 @@ test "the advice at every point is what weighing every possible board gives" (
   for point in outline.points(plan) {
     given = recommend(plan, point)
     match advice_model.expected(plan, point.trail) {
-      :run(checks, rate) => expect given is :next(choice) | :further_down(choice)
-        and choice.check == checks[0]
-        and choice.unlocks == checks[1..].last()
-        and (choice.bits_per_minute - rate).abs() < 1e-9
+      :run(checks, rate) => expect given is :next(candidate) | :further_down(candidate)
+        and candidate.check == checks[0]
+        and candidate.unlocks == checks[1..].last()
+        and (candidate.bits_per_minute - rate).abs() < 1e-9
       :finished => expect given == :finished
       :unsafe_to_power(id) => expect given == :unsafe_to_power(id)
       :nothing_helps => expect given == :nothing_helps

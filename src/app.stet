@@ -2,10 +2,10 @@
 import ./advice { Advice }
 import ./bench { CheckId, Outcome }
 import ./board { Board }
-import ./choices { Choices }
 import ./forms { BoardForm, CheckForm, FaultForm, Invalid }
 import ./guide { Guide }
 import ./order
+import ./out_of_turn { OutOfTurn }
 import ./outline { Point }
 import ./plan { Plan }
 import ./progress { Progress, Step }
@@ -56,7 +56,7 @@ pub type App {
   pub readonly revision: Int = 0,
   earlier: List<Version> = [],
   later: List<Version> = [],
-  choices: Choices = Choices.new(),
+  out_of_turn: OutOfTurn = OutOfTurn.new(),
   pub screen: Screen = :faults,
   pub dialog: Dialog? = none,
   // What the last key did, or why it did nothing. The next key clears them.
@@ -77,7 +77,7 @@ pub type App {
   // What's shown and printed is never that of an earlier plan.
   claim identical(@guide.plan.value, @plan.value)
   // **No choice outlasts a change that makes it unsafe,** or answers it, or confirms its board.
-  claim @choices.are_allowed(@plan.value)
+  claim @out_of_turn.are_allowed(@plan.value)
   // Saving goes by the revision, so no change may get past it.
   claim every method {
     @revision > old @revision
@@ -168,7 +168,7 @@ fn App.show_plan(edit self, take plan: Frozen<Plan>) {
   @result_row = nearest_row(@result_row, @plan.faults.size)
   @result_column = nearest_row(@result_column, @plan.checks.size)
   @board_row = nearest_row(@board_row, @plan.boards.size)
-  for serial in @choices.keep_allowed(@plan.value) {
+  for serial in @out_of_turn.keep_allowed(@plan.value) {
     @warning.add("Board {serial} can no longer do its check out of turn, so that's dropped. ")
   }
 }
@@ -259,8 +259,8 @@ pub fn App.advice(self) -> Advice { advice.recommend(@plan.value, @point()) }
 
 pub fn App.take_advice(edit self) {
   match @advice() {
-    :next(choice) if @point().check == choice.check => @warning = "That check is already here."
-    :next(choice) => @place_check(choice.check)
+    :next(best) if @point().check == best.check => @warning = "That check is already here."
+    :next(best) => @place_check(best.check)
     other => @warning = other.sentence(@plan.value)
   }
 }
@@ -284,7 +284,7 @@ pub fn App.progress(self) -> Progress { @progress_of(@board_row) }
 
 pub fn App.progress_of(self, row: Size) -> Progress {
   board = @plan.boards[row].value
-  Progress.new(@guide.value, board, @choices.get(board))
+  Progress.new(@guide.value, board, @out_of_turn.get(board))
 }
 
 pub fn App.offer_out_of_turn(edit self) {
@@ -304,15 +304,15 @@ pub fn App.choose_out_of_turn(edit self, check: CheckId) {
   claim @progress().step == Step { number: none, check }
 
   // There's nothing to save, or to undo.
-  claim identical(self, App { ..old self, choices: @choices, dialog: none })
+  claim identical(self, App { ..old self, out_of_turn: @out_of_turn, dialog: none })
 
-  @choices.set(@board(), check)
+  @out_of_turn.set(@board(), check)
   @dialog = none
 }
 
-pub fn App.is_out_of_turn(self) -> Bool { @choices.get(@board()) is not none }
+pub fn App.is_out_of_turn(self) -> Bool { @out_of_turn.get(@board()) is not none }
 
-pub fn App.drop_out_of_turn(edit self) { @choices.remove(@board()) }
+pub fn App.drop_out_of_turn(edit self) { @out_of_turn.remove(@board()) }
 
 pub fn App.record_reading(edit self, outcome: Outcome) {
   // **A reading goes to the open board, for the check that it's asked for,** and nowhere else.

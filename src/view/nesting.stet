@@ -97,12 +97,12 @@ fn advice_panel(app: App) {
   plan = app.plan.value
   ui.panel("Recommended next check", width: :fill, () => {
     advice = app.advice()
-    :next(choice) = advice else return ui.text(advice.sentence(plan))
-    check = plan.checks[choice.check]
+    :next(best) = advice else return ui.text(advice.sentence(plan))
+    check = plan.checks[best.check]
     ui.text("{check.name} ({wording.minutes(check.minutes)})", style: widgets.strong)
-    ui.text("Suspects left: {widgets.split(plan, app.point(), choice.check)}")
-    if choice.unlocks is some(id) { ui.text("It's required before \"{plan.checks[id].name}\".") }
-    if app.point().check == choice.check { ui.text("This is the check here.", style: widgets.good) }
+    ui.text("Suspects left: {widgets.split(plan, app.point(), best.check)}")
+    if best.unlocks is some(id) { ui.text("It's required before \"{plan.checks[id].name}\".") }
+    if app.point().check == best.check { ui.text("This is the check here.", style: widgets.good) }
   })
 }
 

@@ -4,17 +4,17 @@ import ./board { Board }
 import ./plan { Plan }
 
 // These go by serial, since an undo can move a board to another row.
-pub type Choices { by_serial: Map<Text, CheckId> = Map() }
+pub type OutOfTurn { by_serial: Map<Text, CheckId> = Map() }
 
-pub fn Choices.new() -> Choices { Choices {} }
+pub fn OutOfTurn.new() -> OutOfTurn { OutOfTurn {} }
 
-pub fn Choices.get(self, board: Board) -> CheckId? { @by_serial.get(board.serial) }
+pub fn OutOfTurn.get(self, board: Board) -> CheckId? { @by_serial.get(board.serial) }
 
-pub fn Choices.set(edit self, board: Board, check: CheckId) { @by_serial[board.serial] = check }
+pub fn OutOfTurn.set(edit self, board: Board, check: CheckId) { @by_serial[board.serial] = check }
 
-pub fn Choices.remove(edit self, board: Board) { _ = @by_serial.swap_remove(board.serial) }
+pub fn OutOfTurn.remove(edit self, board: Board) { _ = @by_serial.swap_remove(board.serial) }
 
-pub spec fn Choices.are_allowed(self, plan: Plan) -> Bool {
+pub spec fn OutOfTurn.are_allowed(self, plan: Plan) -> Bool {
   every board in plan.boards {
     if @get(board.value) is some(check) { board.may_do(plan.checks, check) }
   }
@@ -22,7 +22,7 @@ pub spec fn Choices.are_allowed(self, plan: Plan) -> Bool {
 
 // Drops each choice that this plan doesn't allow. Returns the serials of the boards that were still
 // waiting to do theirs, as opposed to having answered it or been confirmed.
-pub fn Choices.keep_allowed(edit self, plan: Plan) -> List<Text> {
+pub fn OutOfTurn.keep_allowed(edit self, plan: Plan) -> List<Text> {
   claim every board in plan.boards {
     chosen = (old self).get(board.value)
     is_allowed = chosen is some(check) and board.may_do(plan.checks, check)
@@ -39,6 +39,6 @@ pub fn Choices.keep_allowed(edit self, plan: Plan) -> List<Text> {
     .map(board => "{board.serial}")
 }
 
-fn Choices.is_waiting(self, board: Board) -> Bool {
+fn OutOfTurn.is_waiting(self, board: Board) -> Bool {
   @get(board) is some(check) and board.fault is none and board.outcome(check) is none
 }

@@ -89,7 +89,7 @@ saved.
   fit its readings. So a fault whose result is unknown stays in both branches.
 
 **The guide's words,** before they're wrapped and joined into a page (src/guide.stet,
-src/numbering.stet, src/ending.stet)
+src/numbering.stet, src/branch_end.stet)
 - Each step has its own number, and step 1 is the top of the tree. A step names the tree's check,
   and is marked POWER ON exactly when that needs power.
 - "Go to step N" after PASS or FAIL leads to the step on that branch.
@@ -155,4 +155,4 @@ suspects that could get as far as doing it have different results, counting unkn
   marks in Results.
 - Reading a plan back, refusing damaged files, and the saving itself, including on a failing disk,
   in a power cut and from two editors at once. Tests try each way of ending against a file that's
-  replaced, deleted or can't be written, and test/endings.py tries some on real terminals.
+  replaced, deleted or can't be written, and test/quitting.py tries some on real terminals.

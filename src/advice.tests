@@ -1,7 +1,7 @@
 import random
-import ./advice_model
 import ./bench { Amount, Check, Power }
 import ./samples { failed, fault, look, numbered, ohms, rail }
+import ./slow_model
 
 fn at_row(plan: Plan, row: Size) -> Advice { recommend(plan, outline.points(plan)[row]) }
 
@@ -116,7 +116,7 @@ test "the advice at every point is what weighing every possible board gives" (
   plan = samples.with_and_without_boards(samples.random_plan(seed, has_round_amounts), seed)
   for point in outline.points(plan) {
     given = recommend(plan, point)
-    match advice_model.expected(plan, point.trail) {
+    match slow_model.expected_advice(plan, point.trail) {
       :run(checks, rate) => expect given is :next(candidate) | :further_down(candidate)
         and candidate.check == checks[0]
         and candidate.unlocks == checks[1..].last()

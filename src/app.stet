@@ -33,7 +33,8 @@ pub type Dialog =
   | pick_fault(row: Size)
   | overrule_results(fault: Size)
 
-pub type PrintRequest = if_new | replacing
+// Asks the workspace to write the guide to its file.
+pub type WriteRequest = if_new | replacing
 
 // An earlier or later plan, and where to look to see how it differs.
 data Version {
@@ -63,7 +64,7 @@ pub type App {
   pub notice: Text = "",
   pub warning: Text = "",
   pub save_failure: Text? = none,
-  pub print_request: PrintRequest? = none,
+  pub write_request: WriteRequest? = none,
   pub fault_row: Size = 0,
   pub check_row: Size = 0,
   // The table of results has a row for each fault and a column for each check.

@@ -1,6 +1,6 @@
 // The numbered guide, and all else that's worked out from a plan.
 import ./bench { Check, CheckId }
-import ./ending
+import ./branch_end
 import ./forecast { Forecast }
 import ./numbering
 import ./outline { Point }
@@ -57,7 +57,7 @@ spec fn is_heading(number: Int?, check: Check, said: [Paragraph]) -> Bool {
 // is given its verdict.
 spec fn Guide.directs(self, label: Str, trail: [Reading], said: [Paragraph]) -> Bool {
   if said.size == 0 or said[0].label != label { return false }
-  if @plan.tree.next_check(trail) is none { return ending.is_right(@plan.value, trail, said) }
+  if @plan.tree.next_check(trail) is none { return branch_end.is_right(@plan.value, trail, said) }
   said.size == 1 and any next in 1..=@numbers.size {
     said[0].text == "Go to step {next}." and @trail_to(next) is some(there) and there == trail
   }
@@ -158,6 +158,7 @@ fn Guide.branch(self, indent: Size, label: Str, row: Size) -> List<Paragraph> {
   proved require row < @points.size
   claim @directs(label, @points[row].trail, result)
 
-  number = @numbers.get(row) else return ending.paragraphs(@plan.value, indent, label, @points[row])
+  number =
+    @numbers.get(row) else return branch_end.paragraphs(@plan.value, indent, label, @points[row])
   [Paragraph { indent, label, text: "Go to step {number}." }]
 }

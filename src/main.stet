@@ -20,7 +20,7 @@ claim never uses files except [
   files.read,
   plan_file.PlanFile.save,
   rescue.write,
-  Workspace.print_guide,
+  Workspace.write_guide,
 ]
 
 // Nests bench checks into a diagnosis guide. Every change is saved in FILE.

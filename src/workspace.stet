@@ -1,7 +1,7 @@
 // The editor together with its files.
 import io
 import extra/term_ui as ui
-import ./app { App, PrintRequest }
+import ./app { App, WriteRequest }
 import ./plan { Plan }
 import ./plan_file { PlanFile }
 import ./view
@@ -22,8 +22,8 @@ pub fn Workspace.new(take file: PlanFile, take plan: Plan, take guide_path: Path
 
 pub fn Workspace.show(edit self) {
   view.show(edit @app)
-  if @app.print_request.take() is some(request) {
-    @print_guide(request) catch e { @app.warning = "The guide wasn't written: {e}" }
+  if @app.write_request.take() is some(request) {
+    @write_guide(request) catch e { @app.warning = "The guide wasn't written: {e}" }
   }
 
   // Editing goes on after a failure, and the save is tried again.
@@ -60,7 +60,7 @@ pub fn Workspace.finish(edit self) {
   @save_changes()
 }
 
-fn Workspace.print_guide(edit self, request: PrintRequest) {
+fn Workspace.write_guide(edit self, request: WriteRequest) {
   // A file is only replaced when that was asked for, and the guide never goes in the plan's.
   claim never uses files except [files.read, io.save, io.save_new, PlanFile.save]
   claim before io.save(path, _, _) {

@@ -2,7 +2,7 @@
 import extra/term_ui as ui
 import extra/tui { Style }
 import /src/app { App }
-import /src/ending
+import /src/branch_end
 import /src/forecast
 import /src/guide
 import /src/order
@@ -14,7 +14,7 @@ import /src/wording
 import ./widgets
 
 // With the same name as the tree screen's list of suspects, this would hand that the focus.
-const suspect_list = "board's suspects"
+const list_name = "board's suspects"
 
 pub fn show(edit app: App) {
   Progress { point, step } = app.progress()
@@ -67,12 +67,12 @@ fn suspect_panel(app: App, point: Point) {
 
   plan = app.plan.value
   ui.panel(point.suspects.size.with_noun("suspect", "suspects"), width: :weighted(3), () => {
-    if ui.has_changed("plan", "{app.revision}") { ui.scroll_to(suspect_list, 0) }
+    if ui.has_changed("plan", "{app.revision}") { ui.scroll_to(list_name, 0) }
     if point.check is none {
-      said = ending.paragraphs(plan, 0, "", point)
-      ui.scroll_list(suspect_list, said.size, row => paragraph(said[row], is_first: row == 0))
+      said = branch_end.paragraphs(plan, 0, "", point)
+      ui.scroll_list(list_name, said.size, row => paragraph(said[row], is_first: row == 0))
     } else {
-      widgets.suspect_list(suspect_list, plan, point)
+      widgets.suspect_list(list_name, plan, point)
     }
   })
 }

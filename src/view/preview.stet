@@ -12,7 +12,7 @@ pub fn show(edit app: App) {
     ui.label("")
   })
 
-  if ui.is_pressed(:char('p'), help: "print to a file") { app.print_request = :if_new }
+  if ui.is_pressed(:char('p'), help: "print to a file") { app.write_request = :if_new }
 }
 
 pub fn replace_dialog(edit app: App, path: Str) {
@@ -22,6 +22,6 @@ pub fn replace_dialog(edit app: App, path: Str) {
     is_confirmed = ui.is_pressed(:char('y'))
   })
 
-  if is_confirmed { app.print_request = :replacing }
+  if is_confirmed { app.write_request = :replacing }
   if is_confirmed or is_canceled { app.dialog = none }
 }

@@ -1,5 +1,6 @@
-// Works out the advice slowly, from every possible board, by the rules in NOTES.md. It must share
-// no helper with advice.stet, or one slip would change both.
+// Works out the advice and the forecast's percentages slowly, from every possible board, by the
+// rules in NOTES.md. It must share no helper with advice.stet or forecast.stet, or one slip would
+// change both.
 import ./bench { CheckId, Outcome }
 import ./plan { Plan }
 import ./tree { Reading }
@@ -78,13 +79,13 @@ fn power_up(plan: Plan, boards: [Board], trail: [Reading]) -> List<CheckId> {
   run
 }
 
-pub type Expected =
+pub type ExpectedAdvice =
   | run(checks: List<CheckId>, bits_per_minute: F64)
   | finished
   | unsafe_to_power(CheckId)
   | nothing_helps
 
-pub fn expected(plan: Plan, trail: [Reading]) -> Expected {
+pub fn expected_advice(plan: Plan, trail: [Reading]) -> ExpectedAdvice {
   boards = boards_after(plan, trail)
   if boards.all(board => board.fault == boards[0].fault) { return :finished }
 

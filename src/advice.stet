@@ -26,7 +26,7 @@ pub data Candidate {
 
 // The check may be placed here, and either it helps, or it's required before one that does.
 spec fn is_sound(plan: Plan, point: Point, candidate: Candidate) -> Bool {
-  order.may_follow(plan.checks, point.trail, candidate.check)
+  order.may_follow(plan.checks, point.readings, candidate.check)
     and helps(plan, point, candidate.goal())
     and (candidate.unlocks is none
       or plan.checks[candidate.check].power is :required
@@ -54,7 +54,7 @@ pub fn recommend(plan: Plan, point: Point) -> Advice {
   }
 
   claim if result is :next(candidate) | :further_down(candidate) {
-    plan.tree.at(point.trail) is some(here)
+    plan.tree.at(point.readings) is some(here)
       and (result is :further_down(_))
         == (point.check != candidate.check and here.has(candidate.check))
   }
@@ -69,19 +69,21 @@ pub fn recommend(plan: Plan, point: Point) -> Advice {
   if find_best(found.map(candidate => candidate.bits_per_minute)) is some(best) {
     candidate = found[best]
     is_further_down =
-      point.check != candidate.check and plan.tree.has_from(point.trail, candidate.check)
+      point.check != candidate.check and plan.tree.has_from(point.readings, candidate.check)
     return if is_further_down { :further_down(candidate) } else { :next(candidate) }
   }
 
   // Nothing helps, so a check that would can only be held back by its need for power.
   prove every id, _ in plan.checks {
-    if order.may_follow(plan.checks, point.trail, id) { not would_help_with_power(plan, point, id) }
+    if order.may_follow(plan.checks, point.readings, id) {
+      not would_help_with_power(plan, point, id)
+    }
   } by {
     helping.every_suspect_can_do(plan, point, id)
   }
 
   for id, _ in plan.checks {
-    is_withheld = order.obstacle(plan.checks, point.trail, id) is some(:awaits(_))
+    is_withheld = order.obstacle(plan.checks, point.readings, id) is some(:awaits(_))
     if is_withheld and tells_apart(plan, point.suspects, id) { return :unsafe_to_power(id) }
   }
 
@@ -93,12 +95,12 @@ pub proof fn advice_can_be_taken(plan: Plan, point: Point, id: CheckId) {
   require outline.is_right(plan, point), point.check != id
   require recommend(plan, point) returns _
   require recommend(plan, point) is :next(best) and best.check == id
-  claim if plan.tree.edited(point.trail, :insert(id)) returns edited {
+  claim if plan.tree.edited(point.readings, :insert(id)) returns edited {
     order.is_in_order(plan.checks, [], edited)
   }
 
-  if plan.tree.edited(point.trail, :insert(id)) returns edited {
-    order.insertion_keeps_order(plan.checks, [], plan.tree, edited, point.trail, id)
+  if plan.tree.edited(point.readings, :insert(id)) returns edited {
+    order.insertion_keeps_order(plan.checks, [], plan.tree, edited, point.readings, id)
   }
 }
 
@@ -155,7 +157,7 @@ fn candidate_for(
   claim (result is not none) == helps(plan, point, id)
   claim if result is some(candidate) { candidate.goal() == id and is_sound(plan, point, candidate) }
 
-  match order.obstacle(plan.checks, point.trail, id) {
+  match order.obstacle(plan.checks, point.readings, id) {
     none => {
       proof helping.every_suspect_can_do(plan, point, id)
       Candidate { check: id, unlocks: none, bits_per_minute: try start.rate_ending_with(plan, id) }
@@ -173,7 +175,7 @@ data PowerUp { first: CheckId, trial: Trial }
 
 spec fn is_power_up(plan: Plan, point: Point, power_up: PowerUp?) -> Bool {
   found = power_up
-    else return is_power_barred(plan, point) or order.is_safe_to_power(plan.checks, point.trail)
+    else return is_power_barred(plan, point) or order.is_safe_to_power(plan.checks, point.readings)
   is_left(plan, point, found.first)
     and plan.checks[found.first].power is :required
     and every suspect: Size {
@@ -213,7 +215,7 @@ fn checks_to_power_up(plan: Plan, point: Point) -> List<CheckId> {
         and plan.checks[id].power is :required)
   }
 
-  if point.trail.any(
+  if point.readings.any(
     done => done.outcome is :failed and plan.checks[done.check].power is :required
   ) {
     return []
@@ -221,7 +223,7 @@ fn checks_to_power_up(plan: Plan, point: Point) -> List<CheckId> {
 
   plan.checks.keys().filter(
     id => plan.checks[id].power is :required
-      and order.obstacle(plan.checks, point.trail, id) is none
+      and order.obstacle(plan.checks, point.readings, id) is none
   )
 }
 

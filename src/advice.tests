@@ -79,7 +79,7 @@ test "following the advice separates all faults that a check could safely separa
         .first_where(end => end.check is none and recommend(plan, end) is :next(_))
       else break
     if recommend(plan, point) is :next(candidate) {
-      plan.edit_tree(point.trail, :insert(candidate.check))
+      plan.edit_tree(point.readings, :insert(candidate.check))
     }
   }
 
@@ -88,7 +88,7 @@ test "following the advice separates all faults that a check could safely separa
     left = point.suspects.map(suspect => plan.faults[suspect].value)
     could_power = plan.checks.all(
       (id, check) => check.power is not :required
-        or not point.trail.has(failed(id)) and left.all(one => one.results.get(id) != :failed)
+        or not point.readings.has(failed(id)) and left.all(one => one.results.get(id) != :failed)
     )
     for id, check in plan.checks {
       if check.power is :powered and not could_power { continue }
@@ -116,7 +116,7 @@ test "the advice at every point is what weighing every possible board gives" (
   plan = samples.with_and_without_boards(samples.random_plan(seed, has_round_amounts), seed)
   for point in outline.points(plan) {
     given = recommend(plan, point)
-    match slow_model.expected_advice(plan, point.trail) {
+    match slow_model.expected_advice(plan, point.readings) {
       :run(checks, rate) => expect given is :next(candidate) | :further_down(candidate)
         and candidate.check == checks[0]
         and candidate.unlocks == checks[1..].last()

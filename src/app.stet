@@ -218,14 +218,14 @@ pub fn App.enter_result(edit self, outcome: Outcome?) {
 pub fn App.point(self) -> read Point { @guide.points[@tree_row] }
 
 pub fn App.edit_tree(edit self, change: Edit) -> ignorable Bool {
-  trail = copy @point().trail
+  trail = copy @point().readings
   @change((edit plan) => plan.edit_tree(trail, change))
 }
 
 pub fn App.offer_checks(edit self) {
-  if not order.allowed_checks(@plan.checks, @point().trail).is_empty() {
+  if not order.allowed_checks(@plan.checks, @point().readings).is_empty() {
     @dialog = :pick_check(0)
-  } else if order.is_power_withheld(@plan.checks, @point().trail) {
+  } else if order.is_power_withheld(@plan.checks, @point().readings) {
     @warning = "The checks that are left need power, and a required check hasn't passed here."
   } else {
     @warning = "There's no check left to add here. Press 2 to list another."
@@ -235,11 +235,11 @@ pub fn App.offer_checks(edit self) {
 // Adds the check, and moves to the first of its two branches that still needs one.
 pub fn App.place_check(edit self, check: CheckId) {
   if not @edit_tree(:insert(check)) { return }
-  depth = @point().trail.size
+  depth = @point().readings.size
   for row in @tree_row + 1..@guide.points.size {
     point = @guide.points[row]
-    if point.trail.size <= depth { return }
-    if point.trail.size == depth + 1 and point.is_confused() {
+    if point.readings.size <= depth { return }
+    if point.readings.size == depth + 1 and point.is_confused() {
       @tree_row = row
       return
     }

@@ -22,8 +22,8 @@ pub fn Board.may_do(self, checks: Map<CheckId, Check>, check: CheckId) -> Bool {
 }
 
 // A board with this fault could give these readings: each is as expected, or its result is unknown.
-pub spec fn could_show(fault: Fault, trail: [Reading]) -> Bool {
-  every reading in trail {
+pub spec fn could_show(fault: Fault, readings: [Reading]) -> Bool {
+  every reading in readings {
     not fault.results.has(reading.check) or fault.results[reading.check] == reading.outcome
   }
 }

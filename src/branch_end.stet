@@ -10,44 +10,49 @@ import ./tree { Reading }
 import ./wording
 
 // The words are true of the faults that fit these readings, whether that's none, one or several.
-pub spec fn is_right(plan: Plan, trail: [Reading], said: [Paragraph]) -> Bool {
-  blames_none(plan, trail, said) or blames_one(plan, trail, said) or lists_all(plan, trail, said)
+pub spec fn is_right(plan: Plan, readings: [Reading], said: [Paragraph]) -> Bool {
+  blames_none(plan, readings, said)
+    or blames_one(plan, readings, said)
+    or lists_all(plan, readings, said)
 }
 
-spec fn blames_none(plan: Plan, trail: [Reading], said: [Paragraph]) -> Bool {
+spec fn blames_none(plan: Plan, readings: [Reading], said: [Paragraph]) -> Bool {
   said.size == 1
     and said[0].text.starts_with("No listed fault fits.")
-    and every fault in plan.faults { not could_show(fault.value, trail) }
+    and every fault in plan.faults { not could_show(fault.value, readings) }
 }
 
-spec fn blames_one(plan: Plan, trail: [Reading], said: [Paragraph]) -> Bool {
+spec fn blames_one(plan: Plan, readings: [Reading], said: [Paragraph]) -> Bool {
   said.size > 0 and any blamed, cause in plan.faults {
     said[0].text == "Cause: {cause.name}"
       and (every note in said[1..] { is_fix(note, cause.value) })
-      and every index, fault in plan.faults { could_show(fault.value, trail) == (index == blamed) }
+      and every index, fault in plan.faults {
+        could_show(fault.value, readings) == (index == blamed)
+      }
   }
 }
 
-spec fn lists_all(plan: Plan, trail: [Reading], said: [Paragraph]) -> Bool {
+spec fn lists_all(plan: Plan, readings: [Reading], said: [Paragraph]) -> Bool {
   said.size > 0
     and said[0].text.starts_with("No single cause.")
-    and several_fit(plan, trail)
+    and several_fit(plan, readings)
     and (every fault in plan.faults {
-      if could_show(fault.value, trail) {
+      if could_show(fault.value, readings) {
         any item in said[1..] { is_item(item, fault.value) }
       }
     })
     and (every item in said[1..] {
       any fault in plan.faults {
-        could_show(fault.value, trail) and (is_item(item, fault.value) or is_fix(item, fault.value))
+        could_show(fault.value, readings)
+          and (is_item(item, fault.value) or is_fix(item, fault.value))
       }
     })
 }
 
-spec fn several_fit(plan: Plan, trail: [Reading]) -> Bool {
+spec fn several_fit(plan: Plan, readings: [Reading]) -> Bool {
   any second, fault in plan.faults {
-    could_show(fault.value, trail)
-      and any first in 0..second { could_show(plan.faults[first].value, trail) }
+    could_show(fault.value, readings)
+      and any first in 0..second { could_show(plan.faults[first].value, readings) }
   }
 }
 
@@ -60,8 +65,8 @@ spec fn is_fix(note: Paragraph, fault: Fault) -> Bool {
 }
 
 pub fn paragraphs(plan: Plan, indent: Size, label: Str, point: Point) -> List<Paragraph> {
-  proved require suspects.are_exact(plan, point.trail, point.suspects)
-  claim is_right(plan, point.trail, result), result[0].label == label
+  proved require suspects.are_exact(plan, point.readings, point.suspects)
+  claim is_right(plan, point.readings, result), result[0].label == label
 
   match suspects.verdict(point.suspects) {
     :unexplained => {
@@ -73,8 +78,8 @@ pub fn paragraphs(plan: Plan, indent: Size, label: Str, point: Point) -> List<Pa
       Paragraph { indent, label, text: "Cause: {fault.name}" }.with_note("Fix: ", fault.fix)
     }
     :confused => {
-      prove could_show(plan.faults[point.suspects[1]].value, point.trail)
-      prove several_fit(plan, point.trail)
+      prove could_show(plan.faults[point.suspects[1]].value, point.readings)
+      prove several_fit(plan, point.readings)
       first = Paragraph { indent, label, text: "No single cause. It could be any of these:" }
       [first] + list(plan, first.margin(), forecast.chances(plan, point))
     }

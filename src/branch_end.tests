@@ -8,8 +8,8 @@ test "the odds between two suspects hold up, however many results are unknown" (
   (first, second) = (1 + rng.below(9), 1 + rng.below(9))
   plan.add_fault(samples.fault("A", Number.units(first), "p".repeat(unknown_to_one)))
   plan.add_fault(samples.fault("B", Number.units(second), ""))
-  trail = List.filled_by(unknown_to_both + unknown_to_one, id => samples.passed(CheckId(id)))
-  point = Point { trail, suspects: [0, 1], check: none }
+  readings = List.filled_by(unknown_to_both + unknown_to_one, id => samples.passed(CheckId(id)))
+  point = Point { readings, suspects: [0, 1], check: none }
 
   odds = F64(second) / F64(first) * F64(0.5).powi(unknown_to_one)
   for (suspect, chance) in forecast.chances(plan, point) {

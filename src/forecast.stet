@@ -33,7 +33,7 @@ data Weights { scaled: List<F64>, scale: F64 }
 // A fault whose result is unknown sends half of its boards down each branch.
 fn Weights.new(plan: Plan, frequencies: [F64], point: Point) -> Weights {
   unknowns = point.suspects.map(
-    suspect => point.trail.count(reading => not plan.faults[suspect].results.has(reading.check))
+    suspect => point.readings.count(reading => not plan.faults[suspect].results.has(reading.check))
   )
   fewest = unknowns.min() else 0
   scaled = List.filled_by(point.suspects.size, at => {
@@ -80,7 +80,7 @@ pub fn Forecast.new(plan: Plan, points: [Point]) -> Forecast {
   for row, point in points {
     if point.check is not none or point.suspects.is_empty() { continue }
     share = Weights.new(plan, frequencies, point).total() / total
-    made.average_minutes += share * minutes_for(plan, point.trail)
+    made.average_minutes += share * minutes_for(plan, point.readings)
     if point.is_confused() {
       made.confusions.push(Confusion { row, share_of_boards: share })
     } else {

@@ -61,7 +61,7 @@ test "the percentages are those of weighing every possible board, the largest fi
     left = chances(plan, point)
     expect left.map(((_, chance)) => -chance).is_sorted()
     for (suspect, chance) in left {
-      expect is_close(chance, slow_model.chance(plan, point.trail, suspect))
+      expect is_close(chance, slow_model.chance(plan, point.readings, suspect))
     }
   }
 
@@ -69,7 +69,7 @@ test "the percentages are those of weighing every possible board, the largest fi
   expect confusions.size == points.count(point => point.check is none and point.suspects.size > 1)
   expect confusions.map(end => -end.share_of_boards).is_sorted()
   for end in confusions {
-    expect is_close(end.share_of_boards, slow_model.share(plan, points[end.row].trail))
+    expect is_close(end.share_of_boards, slow_model.share(plan, points[end.row].readings))
   }
 }
 

@@ -23,7 +23,7 @@ pub type Guide {
 // What a board has shown by the time that it's sent to the step with this number.
 spec fn Guide.trail_to(self, number: Int) -> List<Reading>? {
   entry = try @numbers.entry_list().get(number - 1)
-  @points.get(entry.key)?.trail
+  @points.get(entry.key)?.readings
 }
 
 // **The step numbers lead down the tree.** A step asks for the tree's check, and then says what to
@@ -80,8 +80,8 @@ pub proof fn Guide.powers_only_after_required_steps(self, number: Int, required:
       and trail.find(Reading { check: required, outcome: :passed }) is some(depth) {
     @plan.tree.asks_for_each_reading(trail, depth)
     outline.has_every_place(@plan.value, @points, trail[..depth])
-    if @points.find_where(point => point.trail == trail[..depth]) is some(row) {
-      prove @trail_to(@numbers[row]) == @points[row].trail
+    if @points.find_where(point => point.readings == trail[..depth]) is some(row) {
+      prove @trail_to(@numbers[row]) == @points[row].readings
     }
   }
 }
@@ -156,7 +156,7 @@ pub fn heading(number: Size?, check: Check) -> List<Paragraph> {
 // Says what to do on reaching the point in this row.
 fn Guide.branch(self, indent: Size, label: Str, row: Size) -> List<Paragraph> {
   proved require row < @points.size
-  claim @directs(label, @points[row].trail, result)
+  claim @directs(label, @points[row].readings, result)
 
   number =
     @numbers.get(row) else return branch_end.paragraphs(@plan.value, indent, label, @points[row])

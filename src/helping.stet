@@ -20,7 +20,7 @@ pub spec fn would_help_with_power(plan: Plan, point: Point, id: CheckId) -> Bool
 
 // The check is listed, and hasn't been done on the way here.
 pub spec fn is_left(plan: Plan, point: Point, id: CheckId) -> Bool {
-  plan.checks.has(id) and every done in point.trail { done.check != id }
+  plan.checks.has(id) and every done in point.readings { done.check != id }
 }
 
 pub spec fn any_differ(plan: Plan, suspects: [Size], id: CheckId) -> Bool {
@@ -49,20 +49,20 @@ pub spec fn could_power(plan: Plan, point: Point, suspect: Int) -> Bool {
 }
 
 pub spec fn is_power_barred(plan: Plan, point: Point) -> Bool {
-  any done in point.trail {
+  any done in point.readings {
     done.outcome is :failed and plan.checks.get(done.check)?.power == :required
   }
 }
 
 pub proof fn every_suspect_can_do(plan: Plan, point: Point, id: CheckId) {
-  require outline.is_right(plan, point), order.may_follow(plan.checks, point.trail, id)
+  require outline.is_right(plan, point), order.may_follow(plan.checks, point.readings, id)
   claim every suspect in point.suspects { could_reach(plan, point, suspect, id) }
 
   // No check is done twice, so one that has passed hasn't also failed.
-  prove every depth, done in point.trail {
-    every earlier in 0..depth { point.trail[earlier].check != done.check }
+  prove every depth, done in point.readings {
+    every earlier in 0..depth { point.readings[earlier].check != done.check }
   } by {
-    plan.tree.asks_for_each_reading(point.trail, depth)
-    order.holds_on_every_route(plan.checks, [], plan.tree, point.trail[..depth])
+    plan.tree.asks_for_each_reading(point.readings, depth)
+    order.holds_on_every_route(plan.checks, [], plan.tree, point.readings[..depth])
   }
 }

@@ -42,10 +42,10 @@ pub fn number_steps(plan: Plan, points: [Point]) -> Map<Size, Size> {
   prove every row, point in points {
     if power_at(plan, points, row) == :required { stages[row] == :before_power }
   } by {
-    if point.trail.find_where(reading => plan.checks.get(reading.check)?.power == :powered)
+    if point.readings.find_where(reading => plan.checks.get(reading.check)?.power == :powered)
         is some(depth) {
-      plan.tree.asks_for_each_reading(point.trail, depth)
-      order.holds_on_every_route(plan.checks, [], plan.tree, point.trail[..depth])
+      plan.tree.asks_for_each_reading(point.readings, depth)
+      order.holds_on_every_route(plan.checks, [], plan.tree, point.readings[..depth])
     }
   }
 
@@ -53,7 +53,7 @@ pub fn number_steps(plan: Plan, points: [Point]) -> Map<Size, Size> {
   prove every row, point in points {
     if stages[row] is not none { stages[0] == :before_power or stages[0] == stages[row] }
   } by {
-    if point.trail.size > 0 { plan.tree.asks_for_each_reading(point.trail, 0) }
+    if point.readings.size > 0 { plan.tree.asks_for_each_reading(point.readings, 0) }
   }
 
   var numbers = Map<Size, Size>()
@@ -67,7 +67,7 @@ type Stage = before_power | after_power
 // Returns none at the end of a branch.
 fn stage(plan: Plan, point: Point) -> Stage? {
   check = try point.check
-  if needs_power(plan, check) or point.trail.any(reading => needs_power(plan, reading.check)) {
+  if needs_power(plan, check) or point.readings.any(reading => needs_power(plan, reading.check)) {
     :after_power
   } else {
     :before_power

@@ -1,4 +1,6 @@
 // Which checks may come after which. Above all, a board isn't powered until that's safe.
+//
+// `readings` may be a real board's, in any order. A `trail` is a route from the top of a tree.
 import ./bench { Check, CheckId }
 import ./tree { Edit, Reading, Tree }
 
@@ -11,16 +13,16 @@ pub type Obstacle =
 
 pub data Misplaced { check: CheckId, obstacle: Obstacle }
 
-pub spec fn is_safe_to_power(checks: Map<CheckId, Check>, trail: [Reading]) -> Bool {
+pub spec fn is_safe_to_power(checks: Map<CheckId, Check>, readings: [Reading]) -> Bool {
   every id, check in checks {
-    if check.power is :required { trail.has(Reading { check: id, outcome: :passed }) }
+    if check.power is :required { readings.has(Reading { check: id, outcome: :passed }) }
   }
 }
 
-pub spec fn may_follow(checks: Map<CheckId, Check>, trail: [Reading], id: CheckId) -> Bool {
+pub spec fn may_follow(checks: Map<CheckId, Check>, readings: [Reading], id: CheckId) -> Bool {
   checks.get(id) is some(check)
-    and (every reading in trail { reading.check != id })
-    and (check.power is not :powered or is_safe_to_power(checks, trail))
+    and (every reading in readings { reading.check != id })
+    and (check.power is not :powered or is_safe_to_power(checks, readings))
 }
 
 // Every step of a tree that's reached by this trail may follow the readings above it.
@@ -31,16 +33,17 @@ pub spec fn is_in_order(checks: Map<CheckId, Check>, trail: [Reading], tree: Tre
     and is_in_order(checks, trail + [Reading { check, outcome: :failed }], on_fail.value)
 }
 
-pub fn obstacle(checks: Map<CheckId, Check>, trail: [Reading], id: CheckId) -> Obstacle? {
-  claim (result is none) == may_follow(checks, trail, id)
+pub fn obstacle(checks: Map<CheckId, Check>, readings: [Reading], id: CheckId) -> Obstacle? {
+  claim (result is none) == may_follow(checks, readings, id)
   claim (result == :unlisted) == not checks.has(id)
-  claim (result == :already_done) == (checks.has(id) and any done in trail { done.check == id })
+  claim (result == :already_done) == (checks.has(id) and any done in readings { done.check == id })
 
   check = checks.get(id) else return :unlisted
-  if trail.any(reading => reading.check == id) { return :already_done }
+  if readings.any(reading => reading.check == id) { return :already_done }
   if check.power is not :powered { return none }
   for other_id, other in checks {
-    if other.power is :required and not trail.has(Reading { check: other_id, outcome: :passed }) {
+    if other.power is :required
+        and not readings.has(Reading { check: other_id, outcome: :passed }) {
       return :awaits(other_id)
     }
   }
@@ -49,14 +52,14 @@ pub fn obstacle(checks: Map<CheckId, Check>, trail: [Reading], id: CheckId) -> O
 }
 
 // Returns the checks that may follow these readings, in the order that they're listed.
-pub fn allowed_checks(checks: Map<CheckId, Check>, trail: [Reading]) -> List<CheckId> {
-  claim every id: CheckId { result.has(id) == may_follow(checks, trail, id) }
+pub fn allowed_checks(checks: Map<CheckId, Check>, readings: [Reading]) -> List<CheckId> {
+  claim every id: CheckId { result.has(id) == may_follow(checks, readings, id) }
 
-  checks.keys().filter(id => obstacle(checks, trail, id) is none)
+  checks.keys().filter(id => obstacle(checks, readings, id) is none)
 }
 
-pub fn is_power_withheld(checks: Map<CheckId, Check>, trail: [Reading]) -> Bool {
-  checks.any((id, _) => obstacle(checks, trail, id) is some(:awaits(_)))
+pub fn is_power_withheld(checks: Map<CheckId, Check>, readings: [Reading]) -> Bool {
+  checks.any((id, _) => obstacle(checks, readings, id) is some(:awaits(_)))
 }
 
 pub fn first_misplaced(checks: Map<CheckId, Check>, trail: [Reading], tree: Tree) -> Misplaced? {
@@ -112,14 +115,14 @@ pub proof fn insertion_keeps_order(
 
 proof fn allows_one_more_reading(
   checks: Map<CheckId, Check>,
-  trail: [Reading],
+  readings: [Reading],
   longer: [Reading],
   tree: Tree,
   extra: Reading,
 ) {
-  require is_in_order(checks, trail, tree), not tree.has(extra.check)
+  require is_in_order(checks, readings, tree), not tree.has(extra.check)
   require every reading: Reading {
-    longer.has(reading) == (trail.has(reading) or reading == extra)
+    longer.has(reading) == (readings.has(reading) or reading == extra)
   }
 
   claim is_in_order(checks, longer, tree)
@@ -127,7 +130,7 @@ proof fn allows_one_more_reading(
   if tree is :step(check, on_pass, on_fail) {
     passed = Reading { check, outcome: :passed }
     failed = Reading { check, outcome: :failed }
-    allows_one_more_reading(checks, trail + [passed], longer + [passed], on_pass.value, extra)
-    allows_one_more_reading(checks, trail + [failed], longer + [failed], on_fail.value, extra)
+    allows_one_more_reading(checks, readings + [passed], longer + [passed], on_pass.value, extra)
+    allows_one_more_reading(checks, readings + [failed], longer + [failed], on_fail.value, extra)
   }
 }

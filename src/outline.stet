@@ -5,8 +5,10 @@ import ./plan { Plan }
 import ./suspects
 import ./tree { Reading, Tree }
 
+// A point in a diagnosis: what has been read so far, and the faults that fit that.
 pub data Point {
-  trail: List<Reading>,
+  // In the outline, these are the trail to the point's place. A real board's needn't be a trail.
+  readings: List<Reading>,
   suspects: List<Size>,
   // The check to do here, or none at the end of a branch.
   check: CheckId?,
@@ -19,11 +21,11 @@ pub fn Point.is_confused(self) -> Bool {
 // **The real fault is never ruled out,** and no fault that contradicts a reading is kept. The check
 // here is the tree's, and is safe to do after these readings.
 pub spec fn is_right(plan: Plan, point: Point) -> Bool {
-  suspects.are_exact(plan, point.trail, point.suspects)
-    and plan.tree.at(point.trail) is not none
-    and point.check == plan.tree.next_check(point.trail)
+  suspects.are_exact(plan, point.readings, point.suspects)
+    and plan.tree.at(point.readings) is not none
+    and point.check == plan.tree.next_check(point.readings)
     and if point.check is some(check) {
-      order.may_follow(plan.checks, point.trail, check)
+      order.may_follow(plan.checks, point.readings, check)
     } else {
       true
     }
@@ -31,7 +33,7 @@ pub spec fn is_right(plan: Plan, point: Point) -> Bool {
 
 // This outcome of the point's check leads straight to `next`.
 pub spec fn Point.leads_to(self, outcome: Outcome, next: Point) -> Bool {
-  @check is some(check) and next.trail == @trail + [Reading { check, outcome }]
+  @check is some(check) and next.readings == @readings + [Reading { check, outcome }]
 }
 
 pub spec fn has_both_branches(all: [Point], row: Int) -> Bool {
@@ -44,18 +46,18 @@ pub spec fn has_both_branches(all: [Point], row: Int) -> Bool {
 // The list starts at the top of the tree, misses no branch, and has no place twice.
 pub spec fn is_outline(plan: Plan, all: [Point]) -> Bool {
   all.size > 0
-    and all[0].trail.size == 0
+    and all[0].readings.size == 0
     and (every point in all { is_right(plan, point) })
     and (every row in 0..all.size { has_both_branches(all, row) })
     and (every row in 0..all.size {
-      every earlier in 0..row { all[earlier].trail != all[row].trail }
+      every earlier in 0..row { all[earlier].readings != all[row].readings }
     })
 }
 
 // **No board falls off the outline.** Wherever its readings lead in the tree, that place is listed.
 pub proof fn has_every_place(plan: Plan, all: [Point], trail: [Reading]) {
   require is_outline(plan, all), plan.tree.at(trail) is not none
-  claim any point in all { point.trail == trail }
+  claim any point in all { point.readings == trail }
   decreases trail.size
 
   if trail.last() is some(last) {
@@ -79,19 +81,19 @@ fn add_points(edit found: List<Point>, plan: Plan, tree: Tree, trail: [Reading],
   proved require suspects.are_exact(plan, trail, left), order.is_in_order(plan.checks, trail, tree)
   proved require plan.tree.at(trail) == tree
   spec top = old found.size
-  claim found.size > top, found[top].trail == trail
+  claim found.size > top, found[top].readings == trail
   claim every row in 0..top { identical(found[row], (old found)[row]) }
   claim every row in top..found.size { is_right(plan, found[row]) }
   claim every row in top..found.size { has_both_branches(found, row) }
-  claim every row in top..found.size { trail.is_prefix_of(found[row].trail) }
+  claim every row in top..found.size { trail.is_prefix_of(found[row].readings) }
   claim every row in top..found.size {
-    every earlier in top..row { found[earlier].trail != found[row].trail }
+    every earlier in top..row { found[earlier].readings != found[row].readings }
   }
 
   :step(check, on_pass, on_fail) =
-    tree else return found.push(Point { trail, suspects: left, check: none })
+    tree else return found.push(Point { readings: trail, suspects: left, check: none })
 
-  found.push(Point { trail, suspects: left, check })
+  found.push(Point { readings: trail, suspects: left, check })
   failed = Reading { check, outcome: :failed }
   passed = Reading { check, outcome: :passed }
   proof plan.tree.goes_one_further(trail, failed)
@@ -111,9 +113,9 @@ pub fn branch_row(all: [Point], row: Size, outcome: Outcome) -> Size {
   claim row < result < all.size, all[row].leads_to(outcome, all[result])
 
   check = all[row].check else panic("only a step has branches")
-  trail = all[row].trail + [Reading { check, outcome }]
+  trail = all[row].readings + [Reading { check, outcome }]
   for later in row + 1..all.size {
-    if all[later].trail == trail { return later }
+    if all[later].readings == trail { return later }
   }
 
   prove false  // The search never gets this far.

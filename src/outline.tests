@@ -18,5 +18,5 @@ test "only the end of a branch can be confused" {
 }
 
 test "an empty plan has one point, with no suspects" {
-  expect points(Plan.new()) == [Point { trail: [], suspects: [], check: none }]
+  expect points(Plan.new()) == [Point { readings: [], suspects: [], check: none }]
 }

@@ -9,7 +9,7 @@ import ./plan { Plan }
 import ./suspects
 
 pub data Progress {
-  // Its trail is all of the board's readings, including any that are off today's route.
+  // This has all of the board's readings, including any that are off today's route.
   point: Point,
   // What the board is asked for. That's none at an end, unless a check is chosen out of turn, and
   // once its fault is confirmed.
@@ -23,7 +23,7 @@ pub fn Progress.new(guide: Guide, board: Board, out_of_turn: CheckId? = none) ->
   proved require if out_of_turn is some(check) { board.may_do(guide.plan.checks, check) }
 
   // Its suspects are the faults that fit all its readings.
-  claim result.point.trail == board.readings
+  claim result.point.readings == board.readings
   claim suspects.are_exact(guide.plan.value, board.readings, result.point.suspects)
 
   // It stands where its readings lead, and unless it's confirmed, is asked for the step there,
@@ -51,7 +51,7 @@ pub fn Progress.new(guide: Guide, board: Board, out_of_turn: CheckId? = none) ->
   plan = guide.plan.value
   row = row_reached(guide, board)
   left = suspects.narrow_by_all(plan, guide.points[row].suspects, board.readings)
-  point = Point { trail: board.readings, suspects: left, check: guide.points[row].check }
+  point = Point { readings: board.readings, suspects: left, check: guide.points[row].check }
   if out_of_turn is some(check) {
     Progress { point, step: Step { number: none, check } }
   } else if point.check is some(check) and board.fault is none {
@@ -71,7 +71,7 @@ pub proof fn suspects_the_confirmed_fault(guide: Guide, index: Size) {
 
 // The board has every reading on the way to this point, and none for the check here.
 spec fn stands_at(board: Board, point: Point) -> Bool {
-  (every reading in point.trail { board.readings.has(reading) })
+  (every reading in point.readings { board.readings.has(reading) })
     and every reading in board.readings { reading.check != point.check }
 }
 

@@ -115,7 +115,7 @@ pub fn random_plan(seed: u64, has_round_amounts: Bool = false) -> Plan {
     }
 
     // Many of these are refused, as a user's would be.
-    plan.edit_tree(points[rng.below(points.size)].trail, change) catch _ {}
+    plan.edit_tree(points[rng.below(points.size)].readings, change) catch _ {}
   }
 
   plan

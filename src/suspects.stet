@@ -4,13 +4,13 @@ import ./plan { Plan }
 import ./tree { Reading }
 
 // The list has each fault that could give these readings, once, and no other.
-pub spec fn are_exact(plan: Plan, trail: [Reading], suspects: [Size]) -> Bool {
+pub spec fn are_exact(plan: Plan, readings: [Reading], suspects: [Size]) -> Bool {
   (every suspect in suspects { suspect < plan.faults.size })
     and (every i in 0..suspects.size {
       every j in 0..i { suspects[j] < suspects[i] }
     })
     and (every index, fault in plan.faults {
-      suspects.has(index) == could_show(fault.value, trail)
+      suspects.has(index) == could_show(fault.value, readings)
     })
 }
 
@@ -22,8 +22,8 @@ pub fn at_start(plan: Plan) -> List<Size> {
 
 // Returns the suspects that are left after one more reading.
 pub fn narrow(plan: Plan, suspects: [Size], reading: Reading) -> List<Size> {
-  claim every trail: List<Reading> {
-    if are_exact(plan, trail, suspects) { are_exact(plan, trail + [reading], result) }
+  claim every earlier: List<Reading> {
+    if are_exact(plan, earlier, suspects) { are_exact(plan, earlier + [reading], result) }
   }
 
   suspects.filter(suspect => not is_ruled_out(plan.faults[suspect].value, reading))
@@ -31,8 +31,8 @@ pub fn narrow(plan: Plan, suspects: [Size], reading: Reading) -> List<Size> {
 
 // Returns the suspects that none of these readings rules out.
 pub fn narrow_by_all(plan: Plan, suspects: [Size], readings: [Reading]) -> List<Size> {
-  claim every trail: List<Reading> {
-    if are_exact(plan, trail, suspects) and (every reading in trail { readings.has(reading) }) {
+  claim every earlier: List<Reading> {
+    if are_exact(plan, earlier, suspects) and (every reading in earlier { readings.has(reading) }) {
       are_exact(plan, readings, result)
     }
   }
@@ -56,16 +56,16 @@ pub fn verdict(suspects: [Size]) -> Verdict {
 // **No wrong blame.** A cause is named exactly when it's the only fault that fits the readings.
 pub proof fn names_only_the_last_suspect(
   plan: Plan,
-  trail: [Reading],
+  readings: [Reading],
   suspects: [Size],
   blamed: Size,
 ) {
-  require are_exact(plan, trail, suspects), blamed < plan.faults.size
+  require are_exact(plan, readings, suspects), blamed < plan.faults.size
   claim (verdict(suspects) == :cause(blamed))
-    == every index, fault in plan.faults { could_show(fault.value, trail) == (index == blamed) }
+    == every index, fault in plan.faults { could_show(fault.value, readings) == (index == blamed) }
 
-  if suspects.size > 0 { prove could_show(plan.faults[suspects[0]].value, trail) }
-  if suspects.size > 1 { prove could_show(plan.faults[suspects[1]].value, trail) }
+  if suspects.size > 0 { prove could_show(plan.faults[suspects[0]].value, readings) }
+  if suspects.size > 1 { prove could_show(plan.faults[suspects[1]].value, readings) }
 }
 
 pub fn names(plan: Plan, suspects: [Size]) -> Text {

@@ -26,7 +26,8 @@ pub fn show(edit app: App) {
 fn entry(app: App, confusion: Confusion) {
   plan = app.plan.value
   point = app.guide.points[confusion.row]
-  readings = point.trail.map(reading => "{plan.checks[reading.check].name} {reading.outcome.name}")
+  readings =
+    point.readings.map(reading => "{plan.checks[reading.check].name} {reading.outcome.name}")
   place = if readings.is_empty() { "before any check" } else { "after {readings.join(", ")}" }
   Forecast { solved_ends, confusions, .. } = app.guide.forecast
   share = wording.percent(confusion.share_of_boards, is_partial: solved_ends + confusions.size > 1)

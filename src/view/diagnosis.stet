@@ -18,7 +18,7 @@ const list_name = "board's suspects"
 
 pub fn show(edit app: App) {
   Progress { point, step } = app.progress()
-  spent = wording.time_spent(forecast.minutes_for(app.plan.value, point.trail))
+  spent = wording.time_spent(forecast.minutes_for(app.plan.value, point.readings))
   ui.text("Board {app.board().serial} · {spent} so far")
   if step is some(next) {
     paragraphs(guide.heading(next.number, app.plan.checks[next.check]))
@@ -63,7 +63,7 @@ fn paragraph(said: Paragraph, is_first: Bool) {
 }
 
 fn suspect_panel(app: App, point: Point) {
-  proved require suspects.are_exact(app.plan.value, point.trail, point.suspects)
+  proved require suspects.are_exact(app.plan.value, point.readings, point.suspects)
 
   plan = app.plan.value
   ui.panel(point.suspects.size.with_noun("suspect", "suspects"), width: :weighted(3), () => {
@@ -97,7 +97,7 @@ fn reading_panel(app: App) {
 
 pub fn out_of_turn_dialog(edit app: App, selected: Size) {
   point = app.progress().point
-  ids = order.allowed_checks(app.plan.checks, point.trail)
+  ids = order.allowed_checks(app.plan.checks, point.readings)
   var chosen = selected, is_submitted = false
   hint = "↑↓ choose  Enter do it next"
   is_canceled = widgets.dialog("Do a check out of turn", hint, app.warning, () => {

@@ -30,11 +30,11 @@ pub fn show(edit app: App) {
 
 fn tree_list(edit app: App, width: Size) {
   // A deep tree slides left, so that the selected row has at least two thirds of the screen.
-  first_column: Size = max(app.point().trail.size * indent_width - width / 3, 0)
+  first_column: Size = max(app.point().readings.size * indent_width - width / 3, 0)
   selected = app.tree_row
   app.tree_row = ui.list("tree", app.guide.points.size, selected, row => {
     point = app.guide.points[row]
-    var runs = branch_runs(point.trail)
+    var runs = branch_runs(point.readings)
     if app.guide.numbers.get(row) is some(number) { runs.push(Run { text: "{number}. " }) }
     runs += point_runs(app.plan.value, point)
 
@@ -107,7 +107,7 @@ fn advice_panel(app: App) {
 }
 
 pub fn pick_dialog(edit app: App, selected: Size) {
-  ids = order.allowed_checks(app.plan.checks, app.point().trail)
+  ids = order.allowed_checks(app.plan.checks, app.point().readings)
   var chosen = selected, is_submitted = false
   is_canceled = widgets.dialog("Add a check", "↑↓ choose  Enter add", app.warning, () => {
     if app.point().check is not none { ui.text("The step here will move under its pass branch.") }

@@ -84,7 +84,7 @@ pub fn check_list(plan: Plan, point: Point, ids: [CheckId], selected: Size) -> S
     })
   })
 
-  if order.is_power_withheld(plan.checks, point.trail) {
+  if order.is_power_withheld(plan.checks, point.readings) {
     ui.text("\nChecks that need power come after every required check has passed.", style: muted)
   }
 

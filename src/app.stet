@@ -10,17 +10,8 @@ import ./outline { Point }
 import ./plan { Plan }
 import ./progress { Progress, Step }
 import ./refusal { Refusal }
+import ./selection { Selection }
 import ./tree { Edit, Reading }
-
-pub table Screen | key: Char | title: Str {
-  faults         | '1'       | "Faults"
-  checks         | '2'       | "Checks"
-  results        | '3'       | "Results"
-  tree           | '4'       | "Tree"
-  confused       | '5'       | "Confused"
-  guide          | '6'       | "Guide"
-  boards         | '7'       | "Boards"
-}
 
 pub type Dialog =
   | fault(FaultForm)
@@ -37,17 +28,7 @@ pub type Dialog =
 pub type WriteRequest = if_new | replacing
 
 // An earlier or later plan, and where to look to see how it differs.
-data Version {
-  plan: Frozen<Plan>,
-  screen: Screen,
-  fault_row: Size,
-  check_row: Size,
-  result_row: Size,
-  result_column: Size,
-  tree_row: Size,
-  board_row: Size,
-  is_board_open: Bool,
-}
+data Version { plan: Frozen<Plan>, selection: Selection }
 
 pub type App {
   pub readonly plan: Frozen<Plan>,
@@ -58,22 +39,13 @@ pub type App {
   earlier: List<Version> = [],
   later: List<Version> = [],
   out_of_turn: OutOfTurn = OutOfTurn.new(),
-  pub screen: Screen = :faults,
+  pub selection: Selection = Selection {},
   pub dialog: Dialog? = none,
   // What the last key did, or why it did nothing. The next key clears them.
   pub notice: Text = "",
   pub warning: Text = "",
   pub save_failure: Text? = none,
   pub write_request: WriteRequest? = none,
-  pub fault_row: Size = 0,
-  pub check_row: Size = 0,
-  // The table of results has a row for each fault and a column for each check.
-  pub result_row: Size = 0,
-  pub result_column: Size = 0,
-  pub tree_row: Size = 0,
-  pub confusion_row: Size = 0,
-  pub board_row: Size = 0,
-  pub is_board_open: Bool = false,
 }
   // What's shown and printed is never that of an earlier plan.
   claim identical(@guide.plan.value, @plan.value)
@@ -107,9 +79,9 @@ fn App.change(edit self, apply: fn(edit Plan) fails Refusal | Invalid) -> ignora
 
   @dialog = none
   if changed != @plan.value {
-    @earlier.push(@version())
+    @earlier.push(Version { plan: @plan, selection: @selection })
     @later.clear()
-    @show_plan(Frozen.of(changed))
+    @replace_plan(Frozen.of(changed))
   }
 
   true
@@ -127,72 +99,38 @@ pub fn App.redo(edit self) {
   @restore(version)
 }
 
-fn App.version(self) -> Version {
-  Version {
-    plan: @plan,
-    screen: @screen,
-    fault_row: @fault_row,
-    check_row: @check_row,
-    result_row: @result_row,
-    result_column: @result_column,
-    tree_row: @tree_row,
-    board_row: @board_row,
-    is_board_open: @is_board_open,
-  }
-}
-
 fn App.restore(edit self, version: Version) {
-  @screen = version.screen
-  @fault_row = version.fault_row
-  @check_row = version.check_row
-  @result_row = version.result_row
-  @result_column = version.result_column
-  @tree_row = version.tree_row
-
-  // If the open board were switched out of sight, its next reading could go to another.
-  if version.screen is :boards {
-    @board_row = version.board_row
-    @is_board_open = version.is_board_open
-  }
-
-  @show_plan(version.plan)
+  @selection.return_to(version.selection)
+  @replace_plan(version.plan)
 }
 
-fn App.show_plan(edit self, take plan: Frozen<Plan>) {
+// Puts another plan in place, and brings all that depends on it up to date.
+fn App.replace_plan(edit self, take plan: Frozen<Plan>) {
   @plan = plan
   @revision += 1
   @guide = Frozen.of(Guide.new(@plan))
-  @confusion_row = nearest_row(@confusion_row, @guide.forecast.confusions.size)
-  @tree_row = nearest_row(@tree_row, @guide.points.size)
-  @fault_row = nearest_row(@fault_row, @plan.faults.size)
-  @check_row = nearest_row(@check_row, @plan.checks.size)
-  @result_row = nearest_row(@result_row, @plan.faults.size)
-  @result_column = nearest_row(@result_column, @plan.checks.size)
-  @board_row = nearest_row(@board_row, @plan.boards.size)
+  @selection.keep_within(@guide.value)
   for serial in @out_of_turn.keep_allowed(@plan.value) {
     @warning.add("Board {serial} can no longer do its check out of turn, so that's dropped. ")
   }
 }
 
-// Keeps a cursor on a list that may have become shorter.
-fn nearest_row(row: Size, count: Size) -> Size { max(min(row, count - 1), 0) }
-
 pub fn App.submit_fault(edit self, form: FaultForm) {
   if @change((edit plan) => form.enter(edit plan)) and form.index is none {
-    @fault_row = @plan.faults.size - 1
+    @selection.fault_row = @plan.faults.size - 1
   }
 }
 
 pub fn App.delete_fault(edit self) {
-  index = @fault_row
+  index = @selection.fault_row
   @change((edit plan) => plan.remove_fault(index))
 }
 
-pub fn App.selected_check(self) -> CheckId { @plan.checks.key_at(@check_row) }
+pub fn App.selected_check(self) -> CheckId { @plan.checks.key_at(@selection.check_row) }
 
 pub fn App.submit_check(edit self, form: CheckForm) {
   if @change((edit plan) => form.enter(edit plan)) and form.id is none {
-    @check_row = @plan.checks.size - 1
+    @selection.check_row = @plan.checks.size - 1
   }
 }
 
@@ -204,18 +142,18 @@ pub fn App.delete_check(edit self) {
 // Sets the selected fault's result on the selected check, and moves on to the next cell, so that a
 // whole table can be typed without the arrow keys.
 pub fn App.enter_result(edit self, outcome: Outcome?) {
-  (fault, check) = (@result_row, @plan.checks.key_at(@result_column))
+  (fault, check) = (@selection.result_row, @plan.checks.key_at(@selection.result_column))
   if not @change((edit plan) => plan.set_result(fault, check, outcome)) { return }
-  if @result_row + 1 < @plan.faults.size {
-    @result_row += 1
-  } else if @result_column + 1 < @plan.checks.size {
-    @result_row = 0
-    @result_column += 1
+  if @selection.result_row + 1 < @plan.faults.size {
+    @selection.result_row += 1
+  } else if @selection.result_column + 1 < @plan.checks.size {
+    @selection.result_row = 0
+    @selection.result_column += 1
   }
 }
 
 // The point of the tree that's selected.
-pub fn App.point(self) -> read Point { @guide.points[@tree_row] }
+pub fn App.point(self) -> read Point { @guide.points[@selection.tree_row] }
 
 pub fn App.edit_tree(edit self, change: Edit) -> ignorable Bool {
   trail = copy @point().readings
@@ -236,11 +174,11 @@ pub fn App.offer_checks(edit self) {
 pub fn App.place_check(edit self, check: CheckId) {
   if not @edit_tree(:insert(check)) { return }
   depth = @point().readings.size
-  for row in @tree_row + 1..@guide.points.size {
+  for row in @selection.tree_row + 1..@guide.points.size {
     point = @guide.points[row]
     if point.readings.size <= depth { return }
     if point.readings.size == depth + 1 and point.is_confused() {
-      @tree_row = row
+      @selection.tree_row = row
       return
     }
   }
@@ -250,10 +188,10 @@ pub fn App.place_check(edit self, check: CheckId) {
 pub fn App.go_to_next_confusion(edit self) {
   rows = @guide.forecast.confusions
     .map(confusion => confusion.row)
-    .sorted_by(row => (row <= @tree_row, row))
+    .sorted_by(row => (row <= @selection.tree_row, row))
   next = rows.first_where(row => advice.recommend(@plan.value, @guide.points[row]) is :next(_))
     else rows.first()
-  if next is some(row) { @tree_row = row } else { @warning = "No faults are confused." }
+  if next is some(row) { @selection.tree_row = row } else { @warning = "No faults are confused." }
 }
 
 pub fn App.advice(self) -> Advice { advice.recommend(@plan.value, @point()) }
@@ -268,20 +206,20 @@ pub fn App.take_advice(edit self) {
 
 pub fn App.submit_board(edit self, form: BoardForm) {
   if @change((edit plan) => form.enter(edit plan)) {
-    @board_row = @plan.boards.size - 1
-    @is_board_open = true
+    @selection.board_row = @plan.boards.size - 1
+    @selection.is_board_open = true
   }
 }
 
 pub fn App.delete_board(edit self) {
-  index = @board_row
+  index = @selection.board_row
   @change((edit plan) => plan.remove_board(index))
 }
 
 // The board that's selected, or open.
-pub fn App.board(self) -> read Board { @plan.boards[@board_row].value }
+pub fn App.board(self) -> read Board { @plan.boards[@selection.board_row].value }
 
-pub fn App.progress(self) -> Progress { @progress_of(@board_row) }
+pub fn App.progress(self) -> Progress { @progress_of(@selection.board_row) }
 
 pub fn App.progress_of(self, row: Size) -> Progress {
   board = @plan.boards[row].value
@@ -320,18 +258,18 @@ pub fn App.record_reading(edit self, outcome: Outcome) {
   claim @plan.keeps_faults_checks_and_tree(old @plan.value)
   claim if (old self).progress().step is some(step) {
     readings = (old self).board().readings + [Reading { check: step.check, outcome }]
-    @plan.has_set_board_record(old @plan.value, old @board_row, readings, none)
+    @plan.has_set_board_record(old @plan.value, old @selection.board_row, readings, none)
   } else {
     @revision == old @revision
   }
 
   check = @progress().step?.check else return @warning.add("This board has no check to do.")
-  index = @board_row
+  index = @selection.board_row
   @change((edit plan) => plan.add_reading(index, Reading { check, outcome }))
 }
 
 pub fn App.take_back_reading(edit self) {
-  index = @board_row
+  index = @selection.board_row
   @change((edit plan) => plan.take_back_reading(index))
 }
 
@@ -349,11 +287,11 @@ pub fn App.choose_fault(edit self, choice: Size?) {
     return
   }
 
-  index = @board_row
+  index = @selection.board_row
   @change((edit plan) => plan.confirm(index, choice))
 }
 
 pub fn App.overrule_results(edit self, fault: Size) {
-  index = @board_row
+  index = @selection.board_row
   @change((edit plan) => plan.confirm_despite_results(index, fault))
 }

@@ -1,8 +1,9 @@
 // The frame around the screens, and the keys that work on all of them.
 import extra/term_ui as ui
 import extra/tui { Run }
-import ./app { App, Screen }
+import ./app { App }
 import ./forecast { Forecast }
+import ./selection { Screen }
 import ./view/boards
 import ./view/checks
 import ./view/confused
@@ -27,14 +28,14 @@ pub fn show(edit app: App) {
   screen_tabs(edit app)
   summary(app)
   ui.separator()
-  match app.screen {
+  match app.selection.screen {
     :faults => faults.show(edit app)
     :checks => checks.show(edit app)
     :results => results.show(edit app)
     :tree => nesting.show(edit app)
     :confused => confused.show(edit app)
     :guide => preview.show(edit app)
-    :boards if app.is_board_open => diagnosis.show(edit app)
+    :boards if app.selection.is_board_open => diagnosis.show(edit app)
     :boards => boards.show(edit app)
   }
 
@@ -56,9 +57,9 @@ fn screen_tabs(edit app: App) {
     gap: 3,
     () => for screen in Screen.all {
       ui.row(() => {
-        style = if screen == app.screen { widgets.current_tab } else { widgets.muted }
+        style = if screen == app.selection.screen { widgets.current_tab } else { widgets.muted }
         ui.label("{screen.key} {screen.title}", style: style)
-        if ui.is_pressed(:char(screen.key)) or ui.is_clicked() { app.screen = screen }
+        if ui.is_pressed(:char(screen.key)) or ui.is_clicked() { app.selection.screen = screen }
       })
     },
   )

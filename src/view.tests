@@ -53,7 +53,9 @@ test "a click on a screen's name shows that screen" {
   var editor = Driver.new(samples.example())
   (column, row) = editor.place_of("4 Tree")
   editor.click(column, row)
-  expect row == 0 and editor.app.screen is :tree and editor.shows("Recommended next check")
+  expect row == 0
+    and editor.app.selection.screen is :tree
+    and editor.shows("Recommended next check")
 }
 
 test "each screen's keys fit on a line of 80 columns" {

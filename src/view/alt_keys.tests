@@ -1,5 +1,5 @@
 // A key with Alt is only for a text field. src/main.tests tries some through the real main.
-import /src/app { App, Screen }
+import /src/app { App }
 import /src/driver { Driver }
 import /src/forms { BoardForm, CheckForm, FaultForm }
 import /src/keystrokes {
@@ -7,6 +7,7 @@ import /src/keystrokes {
   to_checks, to_faults, to_power_field, to_tree, undo,
 }
 import /src/samples
+import /src/selection { Screen }
 
 // The editor's state, apart from the text in the form's field that has the focus.
 fn apart_from_typing(editor: Driver) -> App {

@@ -24,14 +24,15 @@ pub fn show(edit app: App) {
 
   if ui.is_pressed(:char('a'), help: "add") { app.dialog = :board(BoardForm {}) }
   if app.plan.boards.is_empty() { return }
-  if ui.is_pressed(:enter, help: "open") { app.is_board_open = true }
+  if ui.is_pressed(:enter, help: "open") { app.selection.is_board_open = true }
   if ui.is_pressed(:char('d'), help: "delete") { app.delete_board() }
 }
 
 fn board_table(edit app: App) {
   plan = app.plan
   boards = plan.boards
-  app.board_row = ui.table_list("boards", columns, boards.size, app.board_row, (row, column) => {
+  selected = app.selection.board_row
+  chosen = ui.table_list("boards", columns, boards.size, selected, (row, column) => {
     board = boards[row].value
     match column {
       0 => ui.text(board.serial)
@@ -42,6 +43,8 @@ fn board_table(edit app: App) {
       else => ui.text(status(app, row))
     }
   })
+
+  app.selection.board_row = chosen
 }
 
 fn status(app: App, row: Size) -> Text {

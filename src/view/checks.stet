@@ -31,7 +31,8 @@ pub fn show(edit app: App) {
 
 fn check_table(edit app: App) {
   checks = app.plan.checks
-  app.check_row = ui.table_list("checks", columns, checks.size, app.check_row, (row, column) => {
+  selected = app.selection.check_row
+  chosen = ui.table_list("checks", columns, checks.size, selected, (row, column) => {
     check = checks.value_at(row)
     match column {
       0 => ui.label(check.name)
@@ -40,6 +41,8 @@ fn check_table(edit app: App) {
       else => ui.label(check.passes_if)
     }
   })
+
+  app.selection.check_row = chosen
 }
 
 pub fn form_dialog(edit app: App, take form: CheckForm) {

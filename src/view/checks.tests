@@ -26,7 +26,7 @@ test "a check is edited, but can't take another's name" {
 
 test "a check that's added after a deletion replaces no other" {
   var editor = with_two_checks()
-  editor.app.check_row = 0
+  editor.app.selection.check_row = 0
   editor.press("d" + add_check("Look", "1"))
   expect editor.app.plan.checks.map((_, check) => "{check.name}") == ["Clock", "Look"]
 }

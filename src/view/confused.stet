@@ -14,12 +14,12 @@ pub fn show(edit app: App) {
     return ui.spacer()
   }
 
-  selected = app.confusion_row
-  app.confusion_row =
+  selected = app.selection.confusion_row
+  app.selection.confusion_row =
     ui.list("confusions", confusions.size, selected, row => { entry(app, confusions[row]) })
   if ui.is_pressed(:enter, help: "show in the tree") {
-    app.tree_row = confusions[app.confusion_row].row
-    app.screen = :tree
+    app.selection.tree_row = confusions[app.selection.confusion_row].row
+    app.selection.screen = :tree
   }
 }
 

@@ -13,7 +13,7 @@ test "confused faults are listed, and lead to their place in the tree" {
 
 test "filling in an unknown result clears up a confusion" {
   var editor = Driver.new(samples.nested(), to_results)
-  (editor.app.result_row, editor.app.result_column) = (3, 3)
+  (editor.app.selection.result_row, editor.app.selection.result_column) = (3, 3)
   editor.press("p" + to_confused)
   expect editor.shows("No faults are confused") and editor.shows("100% of boards")
 }

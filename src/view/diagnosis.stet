@@ -45,7 +45,7 @@ pub fn show(edit app: App) {
 
   if ui.is_pressed(:char('c'), help: "confirm") { app.offer_faults() }
   if ui.is_pressed(:escape, help: if app.is_out_of_turn() { "drop" } else { "list" }) {
-    if app.is_out_of_turn() { app.drop_out_of_turn() } else { app.is_board_open = false }
+    if app.is_out_of_turn() { app.drop_out_of_turn() } else { app.selection.is_board_open = false }
   }
 }
 

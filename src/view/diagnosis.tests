@@ -135,7 +135,9 @@ test "after any keys, p and f record what the screen asks for, and nothing else"
       to_checks + moves + "d" + to_boards,
     ]
 
-    editor.press(if editor.app.is_board_open { keys[rng.below(keys.size)] } else { moves + enter })
+    editor.press(
+      if editor.app.selection.is_board_open { keys[rng.below(keys.size)] } else { moves + enter }
+    )
     editor.press(to_boards)
     if rng.below(2) == 0 { continue }
 

@@ -27,7 +27,7 @@ pub fn show(edit app: App) {
   if ui.is_pressed(:char('a'), help: "add") { app.dialog = :fault(FaultForm {}) }
   if app.plan.faults.is_empty() { return }
   if ui.is_pressed(:enter, help: "edit") {
-    app.dialog = :fault(FaultForm.for_fault(app.plan.value, app.fault_row))
+    app.dialog = :fault(FaultForm.for_fault(app.plan.value, app.selection.fault_row))
   }
 
   if ui.is_pressed(:char('d'), help: "delete") { app.delete_fault() }
@@ -37,7 +37,8 @@ fn fault_table(edit app: App) {
   faults = app.plan.faults
   counts = evidence.board_counts(app.plan.value)
   shares = forecast.fault_shares(app.plan.value)
-  app.fault_row = ui.table_list("faults", columns, faults.size, app.fault_row, (row, column) => {
+  selected = app.selection.fault_row
+  chosen = ui.table_list("faults", columns, faults.size, selected, (row, column) => {
     fault = faults[row]
     match column {
       0 => ui.label(fault.name)
@@ -47,6 +48,8 @@ fn fault_table(edit app: App) {
       else => ui.label(fault.fix)
     }
   })
+
+  app.selection.fault_row = chosen
 }
 
 pub fn form_dialog(edit app: App, take form: FaultForm) {

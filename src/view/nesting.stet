@@ -31,8 +31,8 @@ pub fn show(edit app: App) {
 fn tree_list(edit app: App, width: Size) {
   // A deep tree slides left, so that the selected row has at least two thirds of the screen.
   first_column: Size = max(app.point().readings.size * indent_width - width / 3, 0)
-  selected = app.tree_row
-  app.tree_row = ui.list("tree", app.guide.points.size, selected, row => {
+  selected = app.selection.tree_row
+  app.selection.tree_row = ui.list("tree", app.guide.points.size, selected, row => {
     point = app.guide.points[row]
     var runs = branch_runs(point.readings)
     if app.guide.numbers.get(row) is some(number) { runs.push(Run { text: "{number}. " }) }
@@ -88,7 +88,10 @@ fn point_runs(plan: Plan, point: Point) -> List<Run> {
 fn suspect_panel(app: App) {
   left = app.point().suspects
   ui.panel("{left.size.with_noun("suspect", "suspects")} here", width: :fill, () => {
-    if ui.has_changed("point", "{app.revision} {app.tree_row}") { ui.scroll_to("suspects", 0) }
+    if ui.has_changed("point", "{app.revision} {app.selection.tree_row}") {
+      ui.scroll_to("suspects", 0)
+    }
+
     widgets.suspect_list("suspects", app.plan.value, app.point())
   })
 }

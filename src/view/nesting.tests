@@ -120,16 +120,16 @@ test "once a required check has failed, a says why it lists nothing, in the tree
 
 test "n goes round to the next confused end" {
   var editor = Driver.new(samples.nested(), to_tree)
-  editor.app.tree_row = each(0, 5, 6)
+  editor.app.selection.tree_row = each(0, 5, 6)
   editor.press("n")
-  expect editor.app.tree_row == 5
+  expect editor.app.selection.tree_row == 5
 }
 
 test "n passes over an end where no check would help" {
   var plan = samples.listed()
   plan.add_fault(samples.fault("Another short", 1, "f???"))
   var editor = Driver.new(plan, to_tree + add_recommended)
-  editor.app.tree_row = 0
+  editor.app.selection.tree_row = 0
   editor.press("n")
   expect editor.highlighted.contains("pass → 3 confused")
 }

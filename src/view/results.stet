@@ -25,9 +25,9 @@ pub fn show(edit app: App) {
   ui.column(height: :fixed(2), () => ui.text(selected_cell_meaning(app)))
   ui.text(selected_cell_evidence(app))
 
-  if ui.is_pressed(:left) and app.result_column > 0 { app.result_column -= 1 }
-  if ui.is_pressed(:right) and app.result_column + 1 < app.plan.checks.size {
-    app.result_column += 1
+  if ui.is_pressed(:left) and app.selection.result_column > 0 { app.selection.result_column -= 1 }
+  if ui.is_pressed(:right) and app.selection.result_column + 1 < app.plan.checks.size {
+    app.selection.result_column += 1
   }
 
   if ui.is_pressed(:char('p'), help: "pass") { app.enter_result(:passed) }
@@ -39,7 +39,7 @@ pub fn show(edit app: App) {
 fn result_table(edit app: App, width: Size) {
   plan = app.plan
   page_size = max((width - name_width - gap) / (cell_width + gap), 1)
-  first = app.result_column - app.result_column % page_size
+  first = app.selection.result_column - app.selection.result_column % page_size
   end = min(first + page_size, plan.checks.size)
   corner = if plan.checks.size > page_size {
     "←→ checks {first + 1}-{end} of {plan.checks.size}"
@@ -52,9 +52,9 @@ fn result_table(edit app: App, width: Size) {
     columns.push(ui.TableColumn { title: plan.checks.value_at(at).name })
   }
 
-  selected = (app.result_row, app.result_column)
+  selected = (app.selection.result_row, app.selection.result_column)
   var clicked: (Size, Size)? = none
-  app.result_row = ui.table_list(
+  app.selection.result_row = ui.table_list(
     "results",
     columns,
     plan.faults.size,
@@ -76,7 +76,9 @@ fn result_table(edit app: App, width: Size) {
     },
   )
 
-  if clicked is some(cell) { (app.result_row, app.result_column) = cell }
+  if clicked is some(cell) {
+    (app.selection.result_row, app.selection.result_column) = cell
+  }
 }
 
 // An unknown result is marked, and not filled in, since one board may be a fluke.
@@ -85,8 +87,8 @@ fn is_marked(plan: Plan, fault: Size, check: CheckId) -> Bool {
 }
 
 fn selected_cell_meaning(app: App) -> Text {
-  fault = app.plan.faults[app.result_row]
-  id = app.plan.checks.key_at(app.result_column)
+  fault = app.plan.faults[app.selection.result_row]
+  id = app.plan.checks.key_at(app.selection.result_column)
   check = app.plan.checks[id]
   match fault.results.get(id) {
     some(:passed) => "A board with \"{fault.name}\" passes \"{check.name}\"."
@@ -96,8 +98,13 @@ fn selected_cell_meaning(app: App) -> Text {
 }
 
 fn selected_cell_evidence(app: App) -> Text {
-  id = app.plan.checks.key_at(app.result_column)
-  seen = Evidence.new(app.plan.value, app.result_row, id)
-  legend = if is_marked(app.plan.value, app.result_row, id) { " * They all agree." } else { "" }
+  id = app.plan.checks.key_at(app.selection.result_column)
+  seen = Evidence.new(app.plan.value, app.selection.result_row, id)
+  legend = if is_marked(app.plan.value, app.selection.result_row, id) {
+    " * They all agree."
+  } else {
+    ""
+  }
+
   "Boards confirmed with this fault: {seen.passed} passed and {seen.failed} failed.{legend}"
 }

@@ -26,7 +26,7 @@ test "results survive renaming a fault and deleting another check" {
   var editor = two_by_two()
   editor.press("fp?f")
   editor.press(to_faults + enter + " dead" + enter + to_checks)
-  editor.app.check_row = 0
+  editor.app.selection.check_row = 0
   editor.press("d" + to_results)
   expect editor.shows("Clock Short ? Crystal dead [fail]")
 }
@@ -49,7 +49,7 @@ test "a result that's undone and typed again goes in the same cell" {
 test "a result goes to the selected check on any page, after another is deleted" {
   var editor = Driver.new(Plan.new(), add_fault("Short", "3") + to_checks + add_check("Gone", "1"))
   for number in 0..6 { editor.press(add_check("C{number}", "1")) }
-  editor.app.check_row = 0
+  editor.app.selection.check_row = 0
   column = each(0..6)
   editor.press("d" + to_results + right.repeat(column) + "f")
   editor.press(left.repeat(6) + right.repeat(column))
@@ -156,7 +156,7 @@ test "a click selects the cell or the fault that the screen shows there, and cha
     headings = lines[3].words().filter(word => word.starts_with("C")).map(word => "{word}")
     names = lines.filter(line => line.starts_with("F")).map(line => "{line[..3]}")
     (name, heading) = (names[rng.below(names.size)], headings[rng.below(headings.size)])
-    selected_check = "{plan.checks.value_at(editor.app.result_column).name}"
+    selected_check = "{plan.checks.value_at(editor.app.selection.result_column).name}"
     is_on_name = rng.below(4) == 0
     column = if is_on_name {
       rng.below(name_width)
@@ -165,7 +165,7 @@ test "a click selects the cell or the fault that the screen shows there, and cha
     }
 
     editor.click(column, editor.place_of(name).1)
-    expect plan.faults[editor.app.result_row].name == name
+    expect plan.faults[editor.app.selection.result_row].name == name
     expect editor.shows("\"{if is_on_name { selected_check } else { heading }}\"")
     expect editor.app.plan.value == plan
   }

@@ -1,20 +1,20 @@
 // Undo and redo, on any screen.
 import random
-import /src/app { Screen }
 import /src/driver { Driver }
 import /src/keystrokes {
-  delete_with_branches, down, enter, escape, home, left, open_board, redo, right, to_checks,
-  to_faults, to_guide, to_results, to_tree, undo,
+  delete_with_branches, down, enter, escape, home, left, open_board, redo, right, tab, to_checks,
+  to_confused, to_faults, to_guide, to_results, to_tree, undo,
 }
 import /src/plan { Plan }
 import /src/plan_json
 import /src/samples
+import /src/selection { Screen }
 import /src/tree { Reading }
 
 test "undo brings back a deleted fault with its results, on the screen where it was deleted" {
   var editor = Driver.new(samples.nested(), "d" + to_tree + delete_with_branches)
   editor.press(to_guide + undo + undo)
-  expect editor.app.plan.value == samples.nested() and editor.app.screen == :faults
+  expect editor.app.plan.value == samples.nested() and editor.app.selection.screen == :faults
   editor.press(undo)
   expect editor.shows("There's nothing to undo.")
   editor.press(redo + redo)
@@ -58,6 +58,15 @@ test "undo goes back to what was selected when the change was made" (seed: u64) 
   expect editor.highlighted == before
 }
 
+test "undo leaves the selection on Confused where it is" {
+  reword_a_fix = enter + tab + tab + "!" + enter
+  var editor = Driver.new(samples.example(), reword_a_fix + to_confused + down)
+  before = copy editor.highlighted
+  editor.press(undo + to_confused)
+  expect editor.app.plan.value == samples.example()
+  expect editor.app.selection.confusion_row == 1 and editor.highlighted == before
+}
+
 fn random_arrows(edit rng: random.Rng) -> Text {
   arrows = [down, left, right]
   List.filled_by(6, _ => arrows[rng.below(3)]).join("")
@@ -93,7 +102,7 @@ test "with boards, any keys leave a plan that opens again, and only screen 7 cha
 
     editor.session.send_event(events[rng.below(events.size)])
     editor.press("")
-    expect editor.app.screen is :boards or records(editor.app.plan.value) == before
+    expect editor.app.selection.screen is :boards or records(editor.app.plan.value) == before
   }
 
   saved = plan_json.encode(editor.app.plan.value)

@@ -4,6 +4,7 @@ import ./bench { CheckId, Outcome }
 import ./board { Board }
 import ./forms { BoardForm, CheckForm, FaultForm, Invalid }
 import ./guide { Guide }
+import ./history { History, Version }
 import ./order
 import ./out_of_turn { OutOfTurn }
 import ./outline { Point }
@@ -27,17 +28,13 @@ pub type Dialog =
 // Asks the workspace to write the guide to its file.
 pub type WriteRequest = if_new | replacing
 
-// An earlier or later plan, and where to look to see how it differs.
-data Version { plan: Frozen<Plan>, selection: Selection }
-
 pub type App {
   pub readonly plan: Frozen<Plan>,
   // This is worked out again whenever the plan changes.
   pub readonly guide: Frozen<Guide>,
   // Goes up whenever the plan changes, even by an undo.
   pub readonly revision: Int = 0,
-  earlier: List<Version> = [],
-  later: List<Version> = [],
+  history: History = History.new(),
   out_of_turn: OutOfTurn = OutOfTurn.new(),
   pub selection: Selection = Selection {},
   pub dialog: Dialog? = none,
@@ -79,8 +76,7 @@ fn App.change(edit self, apply: fn(edit Plan) fails Refusal | Invalid) -> ignora
 
   @dialog = none
   if changed != @plan.value {
-    @earlier.push(Version { plan: @plan, selection: @selection })
-    @later.clear()
+    @history.record(Version { plan: @plan, selection: @selection })
     @replace_plan(Frozen.of(changed))
   }
 
@@ -88,14 +84,12 @@ fn App.change(edit self, apply: fn(edit Plan) fails Refusal | Invalid) -> ignora
 }
 
 pub fn App.undo(edit self) {
-  version = @earlier.pop() else return @warning.add("There's nothing to undo.")
-  @later.push(Version { ..version, plan: @plan })
+  version = @history.undo(@plan) else return @warning.add("There's nothing to undo.")
   @restore(version)
 }
 
 pub fn App.redo(edit self) {
-  version = @later.pop() else return @warning.add("There's nothing to redo.")
-  @earlier.push(Version { ..version, plan: @plan })
+  version = @history.redo(@plan) else return @warning.add("There's nothing to redo.")
   @restore(version)
 }
 

@@ -17,16 +17,22 @@ import ./refusal { Refusal }
 import ./selection { Selection }
 import ./tree { Edit, Reading }
 
+// What has been typed or picked so far in the dialog that's open.
 pub type Dialog =
   | fault(FaultForm)
   | check(CheckForm)
-  | pick_check(row: Size)
-  | delete_step
-  | replace_guide(path: Text)
   | board(BoardForm)
-  | pick_out_of_turn(row: Size)
-  | pick_fault(row: Size)
+  | pick_check(Picker<CheckId>)
+  | pick_out_of_turn(Picker<CheckId>)
+  | pick_fault(Picker<Size?>)
   | overrule_results(fault: Size)
+  | delete_step(chosen: Edit?)
+  | replace_guide(path: Text)
+
+// The plan can't change while a dialog is open, so the options are worked out just once.
+pub data Picker<T> { options: List<T>, row: Size = 0 }
+
+pub fn Picker.chosen(self) -> read T { @options[@row] }
 
 // Asks the workspace to write the guide to its file.
 pub type WriteRequest = if_new | replacing

@@ -8,6 +8,7 @@ import ./view/boards
 import ./view/checks
 import ./view/confused
 import ./view/diagnosis
+import ./view/dialogs
 import ./view/faults
 import ./view/nesting
 import ./view/preview
@@ -49,7 +50,7 @@ pub fn show(edit app: App) {
   if ui.is_pressed(:char('U'), help: "redo") { app.redo() }
   if ui.is_pressed(:char('q'), help: "quit") { ui.quit() }
   ui.key_help()
-  open_dialog(edit app)
+  dialogs.show(edit app)
 }
 
 fn screen_tabs(edit app: App) {
@@ -82,19 +83,4 @@ fn summary(app: App) {
   ]
 
   ui.styled_text(runs, wraps: false)
-}
-
-fn open_dialog(edit app: App) {
-  dialog = app.dialog else return
-  match dialog {
-    :fault(form) => faults.form_dialog(edit app, form)
-    :check(form) => checks.form_dialog(edit app, form)
-    :pick_check(row) => nesting.pick_dialog(edit app, row)
-    :delete_step => nesting.delete_dialog(edit app)
-    :replace_guide(path) => preview.replace_dialog(edit app, path)
-    :board(form) => boards.form_dialog(edit app, form)
-    :pick_out_of_turn(row) => diagnosis.out_of_turn_dialog(edit app, row)
-    :pick_fault(row) => diagnosis.pick_dialog(edit app, row)
-    :overrule_results(fault) => diagnosis.overrule_dialog(edit app, fault)
-  }
 }

@@ -12,10 +12,11 @@ pub fn App.progress_of(self, row: Size) -> Progress {
 }
 
 pub fn App.offer_out_of_turn(edit self) {
+  options = order.allowed_checks(@plan.checks, @board().readings)
   if @board().fault is not none {
     @warning = "This board is confirmed, so it has no check to do."
-  } else if not order.allowed_checks(@plan.checks, @board().readings).is_empty() {
-    @dialog = :pick_out_of_turn(0)
+  } else if not options.is_empty() {
+    @dialog = :pick_out_of_turn(Picker { options })
   } else if order.is_power_withheld(@plan.checks, @board().readings) {
     @warning = "The checks that are left need power, and a required check failed on this board."
   } else {
@@ -60,9 +61,9 @@ pub fn App.take_back_reading(edit self) {
 
 pub fn App.offer_faults(edit self) {
   confirmed = @board().fault
-  offered = @progress().faults_to_offer(@plan.value)
-  row = offered.find(confirmed) else panic("every fault is offered, and so is none")
-  @dialog = :pick_fault(if confirmed is none { 0 } else { row })
+  options = @progress().faults_to_offer(@plan.value)
+  row = options.find(confirmed) else panic("every fault is offered, and so is none")
+  @dialog = :pick_fault(Picker { options, row: if confirmed is none { 0 } else { row } })
 }
 
 // Confirms the fault, or asks first if the open board's readings rule it out.

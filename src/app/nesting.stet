@@ -10,8 +10,9 @@ pub fn App.edit_tree(edit self, change: Edit) -> ignorable Bool {
 }
 
 pub fn App.offer_checks(edit self) {
-  if not order.allowed_checks(@plan.checks, @point().readings).is_empty() {
-    @dialog = :pick_check(0)
+  options = order.allowed_checks(@plan.checks, @point().readings)
+  if not options.is_empty() {
+    @dialog = :pick_check(Picker { options })
   } else if order.is_power_withheld(@plan.checks, @point().readings) {
     @warning = "The checks that are left need power, and a required check hasn't passed here."
   } else {

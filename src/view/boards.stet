@@ -6,7 +6,7 @@ import /src/forms { BoardForm }
 import /src/progress { Progress }
 import /src/suspects
 import /src/wording
-import ./widgets
+import ./widgets { Reply }
 
 const columns = [
   ui.TableColumn { title: "Serial", width: :weighted(1) },
@@ -63,12 +63,8 @@ fn status(app: App, row: Size) -> Text {
   }
 }
 
-pub fn form_dialog(edit app: App, take form: BoardForm) {
-  var is_submitted = false
-  is_canceled = widgets.dialog("New board", "Enter add", app.warning, () => {
-    is_submitted = widgets.field("Serial", edit form.serial, "what's on the board's label")
+pub fn form_dialog(app: App, edit form: BoardForm) -> Reply {
+  widgets.dialog("New board", "Enter add", app.warning, () => {
+    widgets.field("Serial", edit form.serial, "what's on the board's label")
   })
-
-  app.dialog = if is_canceled { none } else { :board(form) }
-  if is_submitted { app.submit_board(form) }
 }

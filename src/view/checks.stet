@@ -3,7 +3,7 @@ import extra/term_ui as ui
 import /src/app { App }
 import /src/bench { Power }
 import /src/forms { CheckForm }
-import ./widgets
+import ./widgets { Reply }
 
 const columns = [
   ui.TableColumn { title: "Check" },
@@ -45,25 +45,18 @@ fn check_table(edit app: App) {
   app.selection.check_row = chosen
 }
 
-pub fn form_dialog(edit app: App, take form: CheckForm) {
+pub fn form_dialog(app: App, edit form: CheckForm) -> Reply {
   title = if form.id is none { "New check" } else { "Edit check" }
   arrows = if ui.has_focus("Power") { "←→ choose power  " } else { "" }
   hint = "Tab next field  {arrows}Enter save"
-  var is_submitted = false
-  is_canceled = widgets.dialog(title, hint, app.warning, () => {
-    is_submitted = [
+  widgets.dialog(title, hint, app.warning, () => {
+    [
       widgets.field("Name", edit form.name, "what to measure or inspect"),
       widgets.field("Minutes", edit form.minutes, "how long it takes"),
       widgets.field("Passes if", edit form.passes_if, "optional: what a good board shows"),
       power_field(edit form.power, is_new: form.id is none),
     ].has(true)
   })
-
-  app.dialog = if is_canceled { none } else { :check(form) }
-  if is_submitted {
-    app.submit_check(form)
-    if app.warning == forms.power_question { ui.focus("Power") }
-  }
 }
 
 // Returns true when Enter is pressed, as a text field does.

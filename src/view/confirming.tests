@@ -1,4 +1,3 @@
-// Confirming what a board really had.
 import /src/driver { Driver }
 import /src/keystrokes {
   backspace, confirm_not_known, delete_with_branches, escape, open_board, rename, to_boards,

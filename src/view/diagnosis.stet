@@ -1,17 +1,17 @@
-// An open board: its step, suspects and readings, and the dialogs that choose a check or its fault.
+// An open board: its step, suspects and readings.
 import extra/term_ui as ui
 import extra/tui { Style }
-import /src/app { App }
+import /src/app { App, Picker }
+import /src/bench { CheckId }
 import /src/branch_end
 import /src/forecast
 import /src/guide
-import /src/order
 import /src/outline { Point }
 import /src/page { Paragraph }
 import /src/progress { Progress }
 import /src/suspects
 import /src/wording
-import ./widgets
+import ./widgets { Reply }
 
 // With the same name as the tree screen's list of suspects, this would hand that the focus.
 const list_name = "board's suspects"
@@ -95,62 +95,10 @@ fn reading_panel(app: App) {
   })
 }
 
-pub fn out_of_turn_dialog(edit app: App, selected: Size) {
+pub fn out_of_turn_dialog(app: App, edit picker: Picker<CheckId>) -> Reply {
   point = app.progress().point
-  ids = order.allowed_checks(app.plan.checks, point.readings)
-  var chosen = selected, is_submitted = false
-  hint = "↑↓ choose  Enter do it next"
-  is_canceled = widgets.dialog("Do a check out of turn", hint, app.warning, () => {
-    chosen = widgets.check_list(app.plan.value, point, ids, selected)
-    is_submitted = ui.is_pressed(:enter)
+  widgets.dialog("Do a check out of turn", "↑↓ choose  Enter do it next", app.warning, () => {
+    picker.row = widgets.check_list(app.plan.value, point, picker.options, picker.row)
+    ui.is_pressed(:enter)
   })
-
-  app.dialog = if is_canceled { none } else { :pick_out_of_turn(chosen) }
-
-  // allow(slow-guard): the choice is checked just once, when it's made.
-  if is_submitted { app.choose_out_of_turn(ids[chosen]) }
-}
-
-pub fn pick_dialog(edit app: App, selected: Size) {
-  progress = app.progress()
-  offered = progress.faults_to_offer(app.plan.value)
-  var chosen = selected, is_submitted = false
-  is_canceled = widgets.dialog("What did it have?", "↑↓ choose  Enter confirm", app.warning, () => {
-    chosen = ui.list("choices", offered.size, selected, height: :at_most(12), row => {
-      offer(app, progress.point, offered[row])
-    })
-
-    is_submitted = ui.is_pressed(:enter)
-  })
-
-  app.dialog = if is_canceled { none } else { :pick_fault(chosen) }
-  if is_submitted { app.choose_fault(offered[chosen]) }
-}
-
-fn offer(app: App, point: Point, choice: Size?) {
-  fault = choice else return ui.label("not known")
-  ui.row(gap: 2, () => {
-    ui.text(app.plan.faults[fault].name, width: :fill)
-    ui.label(if point.suspects.has(fault) { "suspect" } else { "ruled out" })
-  })
-}
-
-pub fn overrule_dialog(edit app: App, index: Size) {
-  fault = app.plan.faults[index]
-  against = app.board().readings_against(fault.value)
-  var is_accepted = false, is_declined = false
-  is_canceled = widgets.dialog("Is the table wrong?", "y yes  n no", app.warning, () => {
-    ui.text("These readings rule out \"{fault.name}\":")
-    ui.scroll_list("against", against.size, height: :at_most(10), row => {
-      reading = against[row]
-      ui.text("- {app.plan.checks[reading.check].name} {reading.outcome.name}")
-    })
-
-    ui.text("Confirm it anyway, and make its results for these checks unknown?")
-    is_accepted = ui.is_pressed(:char('y'))
-    is_declined = ui.is_pressed(:char('n'))
-  })
-
-  if is_canceled or is_declined { app.dialog = none }
-  if is_accepted { app.overrule_results(index) }
 }

@@ -6,7 +6,7 @@ import /src/evidence
 import /src/forecast
 import /src/forms { FaultForm }
 import /src/wording
-import ./widgets
+import ./widgets { Reply }
 
 const columns = [
   ui.TableColumn { title: "Fault" },
@@ -52,17 +52,13 @@ fn fault_table(edit app: App) {
   app.selection.fault_row = chosen
 }
 
-pub fn form_dialog(edit app: App, take form: FaultForm) {
+pub fn form_dialog(app: App, edit form: FaultForm) -> Reply {
   title = if form.index is none { "New fault" } else { "Edit fault" }
-  var is_submitted = false
-  is_canceled = widgets.dialog(title, "Tab next field  Enter save", app.warning, () => {
-    is_submitted = [
+  widgets.dialog(title, "Tab next field  Enter save", app.warning, () => {
+    [
       widgets.field("Name", edit form.name, "what is wrong with the board"),
       widgets.field("How common", edit form.frequency, "such as how many boards in 50 have it"),
       widgets.field("Fix", edit form.fix, "optional: what to do about it"),
     ].has(true)
   })
-
-  app.dialog = if is_canceled { none } else { :fault(form) }
-  if is_submitted { app.submit_fault(form) }
 }

@@ -1,14 +1,14 @@
 // The tree of checks, the suspects at the selected point, and the dialogs that change the tree.
 import extra/term_ui as ui
 import extra/tui { Run, Style }
-import /src/app { App }
-import /src/order
+import /src/app { App, Picker }
+import /src/bench { CheckId }
 import /src/outline { Point }
 import /src/plan { Plan }
 import /src/suspects
 import /src/tree { Edit, Reading }
 import /src/wording
-import ./widgets
+import ./widgets { Reply }
 
 const indent_width = 2
 
@@ -23,7 +23,7 @@ pub fn show(edit app: App) {
   if ui.is_pressed(:char('a'), help: "add") or ui.is_pressed(:enter) { app.offer_checks() }
   if ui.is_pressed(:char('n'), help: "next") { app.go_to_next_confusion() }
   if app.point().check is not none {
-    if ui.is_pressed(:char('d'), help: "delete") { app.dialog = :delete_step }
+    if ui.is_pressed(:char('d'), help: "delete") { app.dialog = :delete_step(none) }
     if ui.is_pressed(:char('s'), help: "swap") { app.edit_tree(:swap_branches) }
   }
 }
@@ -109,17 +109,12 @@ fn advice_panel(app: App) {
   })
 }
 
-pub fn pick_dialog(edit app: App, selected: Size) {
-  ids = order.allowed_checks(app.plan.checks, app.point().readings)
-  var chosen = selected, is_submitted = false
-  is_canceled = widgets.dialog("Add a check", "↑↓ choose  Enter add", app.warning, () => {
+pub fn pick_dialog(app: App, edit picker: Picker<CheckId>) -> Reply {
+  widgets.dialog("Add a check", "↑↓ choose  Enter add", app.warning, () => {
     if app.point().check is not none { ui.text("The step here will move under its pass branch.") }
-    chosen = widgets.check_list(app.plan.value, app.point(), ids, selected)
-    is_submitted = ui.is_pressed(:enter)
+    picker.row = widgets.check_list(app.plan.value, app.point(), picker.options, picker.row)
+    ui.is_pressed(:enter)
   })
-
-  app.dialog = if is_canceled { none } else { :pick_check(chosen) }
-  if is_submitted { app.place_check(ids[chosen]) }
 }
 
 table Deletion | key: Char | change: Edit        | label: Str {
@@ -128,15 +123,14 @@ table Deletion | key: Char | change: Edit        | label: Str {
   keep_fail    | 'f'       | :keep_only(:failed) | "Keep its fail branch in its place"
 }
 
-pub fn delete_dialog(edit app: App) {
-  var chosen: Edit? = none
-  is_canceled = widgets.dialog("Delete this step", "d, p or f choose", app.warning, () => {
+pub fn delete_dialog(app: App, edit chosen: Edit?) -> Reply {
+  widgets.dialog("Delete this step", "d, p or f choose", app.warning, () => {
+    var is_chosen = false
     for deletion in Deletion.all {
       ui.label("{deletion.key}  {deletion.label}")
-      if ui.is_pressed(:char(deletion.key)) { chosen = deletion.change }
+      if ui.is_pressed(:char(deletion.key)) { (chosen, is_chosen) = (deletion.change, true) }
     }
-  })
 
-  if is_canceled { app.dialog = none }
-  if chosen is some(change) { app.edit_tree(change) }
+    is_chosen
+  })
 }

@@ -1,7 +1,7 @@
 // The guide as it will be printed.
 import extra/term_ui as ui
 import /src/app { App }
-import ./widgets
+import ./widgets { Reply }
 
 pub fn show(edit app: App) {
   ui.scroll_list("guide", app.guide.section_count(), number => {
@@ -15,13 +15,9 @@ pub fn show(edit app: App) {
   if ui.is_pressed(:char('p'), help: "print to a file") { app.write_request = :if_new }
 }
 
-pub fn replace_dialog(edit app: App, path: Str) {
-  var is_confirmed = false
-  is_canceled = widgets.dialog("Replace the file?", "y replace", app.warning, () => {
+pub fn replace_dialog(app: App, path: Str) -> Reply {
+  widgets.dialog("Replace the file?", "y replace", app.warning, () => {
     ui.text("{path} already exists.")
-    is_confirmed = ui.is_pressed(:char('y'))
+    ui.is_pressed(:char('y'))
   })
-
-  if is_confirmed { app.write_request = :replacing }
-  if is_confirmed or is_canceled { app.dialog = none }
 }

@@ -46,18 +46,29 @@ pub fn field_label(name: Str) {
   ui.label(name, style: style, width: :fixed(13))
 }
 
-// A dialog that shows the warning, if there is one. Returns true when Esc is pressed.
-pub fn dialog(title: Str, hint: Str, warning: Str, children: fn()) -> Bool {
-  var is_canceled = false
+// What the user has just done with a dialog.
+pub type Reply = waiting | submitted | canceled
+
+// A dialog that shows the warning, if there is one. `body` returns true when it's submitted. Esc
+// cancels it, and so does `decline_key`.
+pub fn dialog(
+  title: Str,
+  hint: Str,
+  warning: Str,
+  decline_key: Char? = none,
+  body: fn() -> Bool,
+) -> Reply {
+  var reply: Reply = :waiting
   ui.dialog(title, title, width: :fixed(72), () => {
-    children()
+    if body() { reply = :submitted }
+    if decline_key is some(key) and ui.is_pressed(:char(key)) { reply = :canceled }
     ui.label("")
     if not warning.is_empty() { ui.text(warning, style: bad) }
     ui.text("{hint}  Esc cancel", style: muted)
-    is_canceled = ui.is_pressed(:escape)
+    if ui.is_pressed(:escape) { reply = :canceled }
   })
 
-  is_canceled
+  reply
 }
 
 // The suspects at a point with their percentages, the likeliest first.

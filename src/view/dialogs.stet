@@ -1,0 +1,52 @@
+// Runs the dialog that's open. Each one only draws itself and edits its own state.
+import extra/term_ui as ui
+import /src/app { App, Dialog }
+import /src/forms
+import ./boards
+import ./checks
+import ./confirming
+import ./diagnosis
+import ./faults
+import ./nesting
+import ./preview
+import ./widgets { Reply }
+
+pub fn show(edit app: App) {
+  var dialog = app.dialog else return
+  reply = draw(app, edit dialog)
+  app.dialog = if reply is :canceled { none } else { dialog }
+  if reply is :submitted { submit(edit app, dialog) }
+}
+
+fn draw(app: App, edit dialog: Dialog) -> Reply {
+  match edit dialog {
+    :fault(form) => faults.form_dialog(app, edit form)
+    :check(form) => checks.form_dialog(app, edit form)
+    :board(form) => boards.form_dialog(app, edit form)
+    :pick_check(picker) => nesting.pick_dialog(app, edit picker)
+    :pick_out_of_turn(picker) => diagnosis.out_of_turn_dialog(app, edit picker)
+    :pick_fault(picker) => confirming.pick_fault_dialog(app, edit picker)
+    :overrule_results(fault) => confirming.overrule_dialog(app, fault)
+    :delete_step(chosen) => nesting.delete_dialog(app, edit chosen)
+    :replace_guide(path) => preview.replace_dialog(app, path)
+  }
+}
+
+// Each of these closes the dialog if it succeeds. If it's refused, the dialog stays and says why.
+fn submit(edit app: App, dialog: Dialog) {
+  match dialog {
+    :fault(form) => app.submit_fault(form)
+    :check(form) => {
+      app.submit_check(form)
+      if app.warning == forms.power_question { ui.focus("Power") }
+    }
+    :board(form) => app.submit_board(form)
+    :pick_check(picker) => app.place_check(picker.chosen())
+    // allow(slow-guard): the choice is checked just once, when it's made.
+    :pick_out_of_turn(picker) => app.choose_out_of_turn(picker.chosen())
+    :pick_fault(picker) => app.choose_fault(picker.chosen())
+    :overrule_results(fault) => app.overrule_results(fault)
+    :delete_step(chosen) => app.edit_tree(chosen else panic("it's submitted by choosing"))
+    :replace_guide(_) => (app.write_request, app.dialog) = (:replacing, none)
+  }
+}

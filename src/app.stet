@@ -1,6 +1,6 @@
 // The state of the editor, and the one path that every change to its plan takes. Its parts have
 // what the user can do on each screen. This module draws nothing.
-part app/diagnosis, app/lists, app/nesting
+part app/diagnosis, app/lists, app/nesting, app/picking
 
 import ./advice { Advice }
 import ./bench { CheckId, Outcome }
@@ -22,17 +22,11 @@ pub type Dialog =
   | fault(FaultForm)
   | check(CheckForm)
   | board(BoardForm)
-  | pick_check(Picker<CheckId>)
-  | pick_out_of_turn(Picker<CheckId>)
+  | pick_check(Purpose, Picker<CheckId>)
   | pick_fault(Picker<Size?>)
   | overrule_results(fault: Size)
   | delete_step(chosen: Edit?)
   | replace_guide(path: Text)
-
-// The plan can't change while a dialog is open, so the options are worked out just once.
-pub data Picker<T> { options: List<T>, row: Size = 0 }
-
-pub fn Picker.chosen(self) -> read T { @options[@row] }
 
 // Asks the workspace to write the guide to its file.
 pub type WriteRequest = if_new | replacing

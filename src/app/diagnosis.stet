@@ -11,19 +11,6 @@ pub fn App.progress_of(self, row: Size) -> Progress {
   Progress.new(@guide.value, board, @out_of_turn.get(board))
 }
 
-pub fn App.offer_out_of_turn(edit self) {
-  options = order.allowed_checks(@plan.checks, @board().readings)
-  if @board().fault is not none {
-    @warning = "This board is confirmed, so it has no check to do."
-  } else if not options.is_empty() {
-    @dialog = :pick_out_of_turn(Picker { options })
-  } else if order.is_power_withheld(@plan.checks, @board().readings) {
-    @warning = "The checks that are left need power, and a required check failed on this board."
-  } else {
-    @warning = "There's no check left to do on this board."
-  }
-}
-
 pub fn App.choose_out_of_turn(edit self, check: CheckId) {
   require @board().may_do(@plan.checks, check)
   claim @progress().step == Step { number: none, check }

@@ -9,17 +9,6 @@ pub fn App.edit_tree(edit self, change: Edit) -> ignorable Bool {
   @change((edit plan) => plan.edit_tree(trail, change))
 }
 
-pub fn App.offer_checks(edit self) {
-  options = order.allowed_checks(@plan.checks, @point().readings)
-  if not options.is_empty() {
-    @dialog = :pick_check(Picker { options })
-  } else if order.is_power_withheld(@plan.checks, @point().readings) {
-    @warning = "The checks that are left need power, and a required check hasn't passed here."
-  } else {
-    @warning = "There's no check left to add here. Press 2 to list another."
-  }
-}
-
 // Adds the check, and moves to the first of its two branches that still needs one.
 pub fn App.place_check(edit self, check: CheckId) {
   if not @edit_tree(:insert(check)) { return }

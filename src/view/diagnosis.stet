@@ -1,8 +1,7 @@
 // An open board: its step, suspects and readings.
 import extra/term_ui as ui
 import extra/tui { Style }
-import /src/app { App, Picker }
-import /src/bench { CheckId }
+import /src/app { App }
 import /src/branch_end
 import /src/forecast
 import /src/guide
@@ -11,7 +10,7 @@ import /src/page { Paragraph }
 import /src/progress { Progress }
 import /src/suspects
 import /src/wording
-import ./widgets { Reply }
+import ./widgets
 
 // With the same name as the tree screen's list of suspects, this would hand that the focus.
 const list_name = "board's suspects"
@@ -40,7 +39,7 @@ pub fn show(edit app: App) {
   if ui.is_pressed(:char('f'), help: fail_help) { app.record_reading(:failed) }
   if ui.is_pressed(:backspace) { app.take_back_reading() }
   if ui.is_pressed(:char('a'), help: if app.board().fault is none { "checks" } else { "" }) {
-    app.offer_out_of_turn()
+    app.offer_checks(:do_out_of_turn)
   }
 
   if ui.is_pressed(:char('c'), help: "confirm") { app.offer_faults() }
@@ -92,13 +91,5 @@ fn reading_panel(app: App) {
     if not readings.is_empty() and app.board().fault is none {
       ui.label("Backspace takes back the last", style: widgets.muted)
     }
-  })
-}
-
-pub fn out_of_turn_dialog(app: App, edit picker: Picker<CheckId>) -> Reply {
-  point = app.progress().point
-  widgets.dialog("Do a check out of turn", "↑↓ choose  Enter do it next", app.warning, () => {
-    picker.row = widgets.check_list(app.plan.value, point, picker.options, picker.row)
-    ui.is_pressed(:enter)
   })
 }

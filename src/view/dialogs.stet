@@ -5,9 +5,9 @@ import /src/forms
 import ./boards
 import ./checks
 import ./confirming
-import ./diagnosis
 import ./faults
 import ./nesting
+import ./picking
 import ./preview
 import ./widgets { Reply }
 
@@ -23,8 +23,7 @@ fn draw(app: App, edit dialog: Dialog) -> Reply {
     :fault(form) => faults.form_dialog(app, edit form)
     :check(form) => checks.form_dialog(app, edit form)
     :board(form) => boards.form_dialog(app, edit form)
-    :pick_check(picker) => nesting.pick_dialog(app, edit picker)
-    :pick_out_of_turn(picker) => diagnosis.out_of_turn_dialog(app, edit picker)
+    :pick_check(purpose, picker) => picking.pick_check_dialog(app, purpose, edit picker)
     :pick_fault(picker) => confirming.pick_fault_dialog(app, edit picker)
     :overrule_results(fault) => confirming.overrule_dialog(app, fault)
     :delete_step(chosen) => nesting.delete_dialog(app, edit chosen)
@@ -41,9 +40,9 @@ fn submit(edit app: App, dialog: Dialog) {
       if app.warning == forms.power_question { ui.focus("Power") }
     }
     :board(form) => app.submit_board(form)
-    :pick_check(picker) => app.place_check(picker.chosen())
+    :pick_check(:add_to_tree, picker) => app.place_check(picker.chosen())
     // allow(slow-guard): the choice is checked just once, when it's made.
-    :pick_out_of_turn(picker) => app.choose_out_of_turn(picker.chosen())
+    :pick_check(:do_out_of_turn, picker) => app.choose_out_of_turn(picker.chosen())
     :pick_fault(picker) => app.choose_fault(picker.chosen())
     :overrule_results(fault) => app.overrule_results(fault)
     :delete_step(chosen) => app.edit_tree(chosen else panic("it's submitted by choosing"))

@@ -1,8 +1,7 @@
-// The tree of checks, the suspects at the selected point, and the dialogs that change the tree.
+// The tree of checks, the suspects at the selected point, and the dialog that deletes a step.
 import extra/term_ui as ui
 import extra/tui { Run, Style }
-import /src/app { App, Picker }
-import /src/bench { CheckId }
+import /src/app { App }
 import /src/outline { Point }
 import /src/plan { Plan }
 import /src/suspects
@@ -20,7 +19,10 @@ pub fn show(edit app: App) {
   })
 
   if ui.is_pressed(:char('r'), help: "recommended") { app.take_advice() }
-  if ui.is_pressed(:char('a'), help: "add") or ui.is_pressed(:enter) { app.offer_checks() }
+  if ui.is_pressed(:char('a'), help: "add") or ui.is_pressed(:enter) {
+    app.offer_checks(:add_to_tree)
+  }
+
   if ui.is_pressed(:char('n'), help: "next") { app.go_to_next_confusion() }
   if app.point().check is not none {
     if ui.is_pressed(:char('d'), help: "delete") { app.dialog = :delete_step(none) }
@@ -109,14 +111,6 @@ fn advice_panel(app: App) {
   })
 }
 
-pub fn pick_dialog(app: App, edit picker: Picker<CheckId>) -> Reply {
-  widgets.dialog("Add a check", "↑↓ choose  Enter add", app.warning, () => {
-    if app.point().check is not none { ui.text("The step here will move under its pass branch.") }
-    picker.row = widgets.check_list(app.plan.value, app.point(), picker.options, picker.row)
-    ui.is_pressed(:enter)
-  })
-}
-
 table Deletion | key: Char | change: Edit        | label: Str {
   everything   | 'd'       | :clear              | "Delete it and both of its branches"
   keep_pass    | 'p'       | :keep_only(:passed) | "Keep its pass branch in its place"
@@ -125,12 +119,12 @@ table Deletion | key: Char | change: Edit        | label: Str {
 
 pub fn delete_dialog(app: App, edit chosen: Edit?) -> Reply {
   widgets.dialog("Delete this step", "d, p or f choose", app.warning, () => {
-    var is_chosen = false
+    chosen = none  // An earlier choice may have been refused.
     for deletion in Deletion.all {
       ui.label("{deletion.key}  {deletion.label}")
-      if ui.is_pressed(:char(deletion.key)) { (chosen, is_chosen) = (deletion.change, true) }
+      if ui.is_pressed(:char(deletion.key)) { chosen = deletion.change }
     }
 
-    is_chosen
+    chosen is not none
   })
 }

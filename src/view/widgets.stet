@@ -3,7 +3,6 @@ import extra/term_ui as ui
 import extra/tui { Style }
 import /src/bench { CheckId, Outcome, Power }
 import /src/forecast
-import /src/order
 import /src/outline { Point }
 import /src/plan { Plan }
 import /src/suspects
@@ -81,25 +80,6 @@ pub fn suspect_list(name: Str, plan: Plan, point: Point) {
       ui.text(plan.faults[suspect].name, width: :fill)
     })
   })
-}
-
-// The checks to choose from at a point, and what each would leave. Returns the selected row.
-pub fn check_list(plan: Plan, point: Point, ids: [CheckId], selected: Size) -> Size {
-  ui.label("suspects left", style: muted, align: :right)
-  chosen = ui.list("choices", ids.size, selected, height: :at_most(10), row => {
-    id = ids[row]
-    ui.row(gap: 2, () => {
-      ui.text(plan.checks[id].name, width: :fill)
-      ui.label(wording.minutes(plan.checks[id].minutes))
-      ui.label(split(plan, point, id), align: :right, width: :fixed(24))
-    })
-  })
-
-  if order.is_power_withheld(plan.checks, point.readings) {
-    ui.text("\nChecks that need power come after every required check has passed.", style: muted)
-  }
-
-  chosen
 }
 
 // Says how many suspects each outcome of a check would leave at a point.

@@ -5,7 +5,7 @@ part app/diagnosis, app/lists, app/nesting, app/picking
 import ./advice { Advice }
 import ./bench { CheckId, Outcome }
 import ./board { Board }
-import ./forms { BoardForm, CheckForm, FaultForm, Invalid }
+import ./forms { BoardForm, CheckForm, FaultForm }
 import ./guide { Guide }
 import ./history { History, Version }
 import ./order
@@ -65,22 +65,22 @@ pub fn App.new(take plan: Plan) -> App {
 // Whether the plan has been changed since it was opened, even if that was undone.
 pub fn App.has_changed(self) -> Bool { @revision != 0 }
 
-// Makes a change to the plan and returns true, or else tells the user why it can't be made.
-fn App.change(edit self, apply: fn(edit Plan) fails Refusal | Invalid) -> ignorable Bool {
+// Makes a change to the plan and closes any dialog, or else fails and leaves both as they were.
+fn App.change_or_fail<E>(edit self, apply: fn(edit Plan) fails E) {
   var changed = copy @plan.value
-  apply(edit changed) catch e {
-    @warning = match e {
-      Refusal(refusal) => refusal.message()
-      Invalid(invalid) => invalid.message
-    }
-
-    return false
-  }
-
+  apply(edit changed)
   @dialog = none
   if changed != @plan.value {
     @history.record(Version { plan: @plan, selection: @selection })
     @replace_plan(Frozen.of(changed))
+  }
+}
+
+// Makes a change and returns true, or else tells the user why it can't be made.
+fn App.change(edit self, apply: fn(edit Plan) fails Refusal) -> ignorable Bool {
+  @change_or_fail(apply) catch e {
+    @warning = e.message()
+    return false
   }
 
   true

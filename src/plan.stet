@@ -118,12 +118,17 @@ pub fn Plan.remove_fault(edit self, index: Size) {
 
 spec fn Plan.fault_of(self, board: Board) -> Fault? { (try @faults.get(try board.fault)).value }
 
-pub fn Plan.find_check(self, name: Str) -> CheckId? {
+fn Plan.find_check(self, name: Str) -> CheckId? {
   for id, check in @checks {
     if is_same_name(check.name, name) { return id }
   }
 
   none
+}
+
+// `edited` is the check that would have the name, or none for a new one.
+pub fn Plan.refuse_taken_check_name(self, name: Str, edited: CheckId?) {
+  if @find_check(name) is some(other) and other != edited { fail Refusal.name_taken(name) }
 }
 
 // The checks are as they were, except that this id now has this check, or none.
@@ -139,7 +144,7 @@ pub fn Plan.add_check(edit self, take check: Check) -> ignorable CheckId {
     not (old @checks).has(result) and @has_set_check(old self, result, old check)
   }
 
-  if @find_check(check.name) is not none { fail Refusal.name_taken(check.name) }
+  @refuse_taken_check_name(check.name, none)
   id = CheckId(@checks_added)
   var changed = Plan { ..self, checks_added: @checks_added + 1 }
   changed.put_check(id, check)
@@ -152,7 +157,7 @@ pub fn Plan.replace_check(edit self, id: CheckId, take check: Check) {
   claim @keeps_boards(old self, replaced: none)
   claim if succeeds { @has_set_check(old self, id, old check) }
 
-  if @find_check(check.name) is some(other) and other != id { fail Refusal.name_taken(check.name) }
+  @refuse_taken_check_name(check.name, id)
   @put_check(id, check)
 }
 

@@ -2,9 +2,8 @@
 part of app
 
 pub fn App.submit_fault(edit self, form: FaultForm) {
-  if @change((edit plan) => form.enter(edit plan)) and form.index is none {
-    @selection.fault_row = @plan.faults.size - 1
-  }
+  @change_or_fail((edit plan) => form.enter(edit plan))
+  if form.index is none { @selection.fault_row = @plan.faults.size - 1 }
 }
 
 pub fn App.delete_fault(edit self) {
@@ -15,9 +14,8 @@ pub fn App.delete_fault(edit self) {
 pub fn App.selected_check(self) -> CheckId { @plan.checks.key_at(@selection.check_row) }
 
 pub fn App.submit_check(edit self, form: CheckForm) {
-  if @change((edit plan) => form.enter(edit plan)) and form.id is none {
-    @selection.check_row = @plan.checks.size - 1
-  }
+  @change_or_fail((edit plan) => form.enter(edit plan))
+  if form.id is none { @selection.check_row = @plan.checks.size - 1 }
 }
 
 pub fn App.delete_check(edit self) {
@@ -26,10 +24,9 @@ pub fn App.delete_check(edit self) {
 }
 
 pub fn App.submit_board(edit self, form: BoardForm) {
-  if @change((edit plan) => form.enter(edit plan)) {
-    @selection.board_row = @plan.boards.size - 1
-    @selection.is_board_open = true
-  }
+  @change_or_fail((edit plan) => form.enter(edit plan))
+  @selection.board_row = @plan.boards.size - 1
+  @selection.is_board_open = true
 }
 
 pub fn App.delete_board(edit self) {

@@ -47,27 +47,27 @@ fn check_table(edit app: App) {
 
 pub fn form_dialog(app: App, edit form: CheckForm) -> Reply {
   title = if form.id is none { "New check" } else { "Edit check" }
-  arrows = if ui.has_focus("Power") { "←→ choose power  " } else { "" }
+  arrows = if ui.has_focus(forms.power_field) { "←→ choose power  " } else { "" }
   hint = "Tab next field  {arrows}Enter save"
   widgets.dialog(title, hint, app.warning, () => {
     [
       widgets.field("Name", edit form.name, "what to measure or inspect"),
       widgets.field("Minutes", edit form.minutes, "how long it takes"),
       widgets.field("Passes if", edit form.passes_if, "optional: what a good board shows"),
-      power_field(edit form.power, is_new: form.id is none),
+      power_tabs(edit form.power, is_new: form.id is none),
     ].has(true)
   })
 }
 
 // Returns true when Enter is pressed, as a text field does.
-fn power_field(edit power: Power?, is_new: Bool) -> Bool {
+fn power_tabs(edit power: Power?, is_new: Bool) -> Bool {
   // "not set" stays after a choice, so that the others don't move under the mouse.
   var options: List<Power?> = if is_new { [none] } else { [] }
   for option in Power.all { options.push(option) }
   var choice: Size = options.find(power) else panic("only a new check has no setting")
   ui.row(() => {
-    widgets.field_label("Power")
-    ui.tabs("Power", options.map(option => option?.label else "not set"), edit choice)
+    widgets.field_label(forms.power_field)
+    ui.tabs(forms.power_field, options.map(option => option?.label else "not set"), edit choice)
   })
 
   power = options[choice]

@@ -1,7 +1,8 @@
 // Runs the dialog that's open. Each one only draws itself and edits its own state.
 import extra/term_ui as ui
 import /src/app { App, Dialog }
-import /src/forms
+import /src/forms { Mistake }
+import /src/refusal { Refusal }
 import ./boards
 import ./checks
 import ./confirming
@@ -15,7 +16,16 @@ pub fn show(edit app: App) {
   var dialog = app.dialog else return
   reply = draw(app, edit dialog)
   app.dialog = if reply is :canceled { none } else { dialog }
-  if reply is :submitted { submit(edit app, dialog) }
+  if reply is not :submitted { return }
+  submit(edit app, dialog) catch e {
+    match e {
+      Refusal(refusal) => app.warning = refusal.message()
+      Mistake(mistake) => {
+        app.warning = mistake.message()
+        if mistake.field_to_focus() is some(field) { ui.focus(field) }
+      }
+    }
+  }
 }
 
 fn draw(app: App, edit dialog: Dialog) -> Reply {
@@ -35,10 +45,7 @@ fn draw(app: App, edit dialog: Dialog) -> Reply {
 fn submit(edit app: App, dialog: Dialog) {
   match dialog {
     :fault(form) => app.submit_fault(form)
-    :check(form) => {
-      app.submit_check(form)
-      if app.warning == forms.power_question { ui.focus("Power") }
-    }
+    :check(form) => app.submit_check(form)
     :board(form) => app.submit_board(form)
     :pick_check(:add_to_tree, picker) => app.place_check(picker.chosen())
     // allow(slow-guard): the choice is checked just once, when it's made.

@@ -6,9 +6,9 @@ import tasks
 import unix { FakeTerminal }
 import ./driver { Driver }
 import ./keystrokes {
-  add_board, add_fault, alt, backspace, bare_escape, choose_the_first_check, confirm_the_likeliest,
-  ctrl_c, down, enter, open_board, quit, tab, to_boards, to_faults, to_guide, to_results, to_tree,
-  undo, write_guide,
+  add_board, add_check, add_fault, add_recommended, alt, backspace, bare_escape,
+  choose_the_first_check, confirm_the_likeliest, ctrl_c, down, enter, open_board, quit, tab,
+  to_boards, to_checks, to_faults, to_guide, to_results, to_tree, undo, write_guide,
 }
 import ./samples
 
@@ -101,6 +101,25 @@ test "a file that another program changes is kept, and the work is rescued" {
 // Printing the guide
 
 fn sample_guide() -> Text { Guide.new(Frozen.of(samples.nested())).to_text() }
+
+const readme: [u8] = embed "../README.md"
+
+test "README.md's example prints the guide that it shows" {
+  start(file: "boards.json")
+  send([
+    add_fault("Solder bridge", "3", fix: "Reflow U1"),
+    add_fault("Dead regulator", "2", fix: "Replace U2"),
+    add_fault("Blank flash", "5", fix: "Load the firmware"),
+    to_checks + add_check("Rail ohms", "1", :required, passes_if: "Over 1k"),
+    add_check("Rail voltage", "2", :powered, passes_if: "About 3.3 V"),
+    to_results + "fpp?fp",
+    to_tree + add_recommended.repeat(2),
+    write_guide,
+    quit,
+  ])
+
+  expect main() == 0 and readme.contains(concat(["```\n", Fs.files["guide.txt"], "```"]))
+}
 
 test "--print needs no terminal" {
   start(samples.nested(), options: ["--print"])

@@ -65,7 +65,7 @@ test "a required check that reveals nothing is recommended for what it unlocks" 
     and candidate.unlocks == rail
 }
 
-test "it says why there's nothing to recommend" {
+test "the advice says why there's nothing to recommend" {
   var plan = samples.nested()
   expect at_row(plan, 1) == :finished and at_row(plan, 5) == :nothing_helps
   plan.add_fault(fault("Bridge", 1, "f?f?"))

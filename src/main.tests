@@ -47,7 +47,7 @@ test "a file that isn't a plan is left alone" {
   expect main() == 1 and Fs.files["plan.json"] == "shopping list" and logged("isn't a valid plan")
 }
 
-test "it says so if there's no terminal" {
+test "the editor says so if there's no terminal" {
   // Without `start`, this is also run with faults and damaged input.
   Terminal.attached = false
   expect main() == 1 and logged("can't use the terminal")

@@ -18,7 +18,7 @@ test "filling in an unknown result clears up a confusion" {
   expect editor.shows("No faults are confused") and editor.shows("100% of boards")
 }
 
-test "it says when the check that would help can't have power" {
+test "Confused says when the check that would help can't have power" {
   var plan = samples.nested()
   plan.add_fault(samples.fault("Bridge", 1, "f?f?"))
   expect Driver.new(plan, to_confused)
